@@ -1,0 +1,86 @@
+// The barnacles on one stone. Lengths are whole numbers of grains, measured from the stone's center
+// and along its own axes, so a spot stays the same however the stone moves and turns.
+import ./appraisal { Appraisal }
+import ./reserve { Reserve }
+
+pub const newborn_radius = 42
+pub const largest_radius = 170
+
+// Two barnacles can breed across a gap as wide as this between their shells.
+pub const mating_reach = 130
+
+pub type Coordinate = Int where -2000 <= it <= 2000
+pub type Radius = Int where newborn_radius <= it <= largest_radius
+
+pub data Spot { x: Coordinate, y: Coordinate }
+
+// `id` is the larva's. `reserve` and `appraisal` record the moment that it chose this spot.
+pub data Barnacle {
+  id: Int,
+  spot: Spot,
+  reserve: Reserve,
+  appraisal: Appraisal,
+  radius: Radius = newborn_radius,
+}
+
+pub type Colony { pub readonly barnacles: List<Barnacle> = [] }
+  // No shell ever overlaps another.
+  claim every i, a in @barnacles {
+    every j, b in @barnacles { i == j or not overlap(a, b) }
+  }
+  claim every method { stays_put(old self, self) }
+
+pub spec fn overlap(a: Barnacle, b: Barnacle) -> Bool {
+  (across, down, reach) = (a.spot.x - b.spot.x, a.spot.y - b.spot.y, a.radius + b.radius)
+  across * across + down * down < reach * reach
+}
+
+// Each barnacle that was there before is still there, on the same spot.
+pub spec fn stays_put(before: Colony, after: Colony) -> Bool {
+  before.barnacles.size <= after.barnacles.size and every i, was in before.barnacles {
+    after.barnacles[i].id == was.id and after.barnacles[i].spot == was.spot
+  }
+}
+
+pub fn Spot.is_within(self, distance: Int, other: Spot) -> Bool {
+  (across, down) = (@x - other.x, @y - other.y)
+  across * across + down * down < distance * distance
+}
+
+pub fn Colony.new() -> Colony { Colony {} }
+
+pub fn Colony.has_room(self, spot: Spot, radius: Radius) -> Bool {
+  not @barnacles.any(other => spot.is_within(radius + other.radius, other.spot))
+}
+
+// Returns false if another shell is in the way.
+pub fn Colony.attach(edit self, newcomer: Barnacle) -> Bool {
+  claim result == every other in old @barnacles { not overlap(newcomer, other) }
+  claim if result { @barnacles == old @barnacles + [newcomer] } else { identical(self, old self) }
+
+  if not @has_room(newcomer.spot, newcomer.radius) { return false }
+  @barnacles.push(newcomer)
+  true
+}
+
+// Widens one shell by a grain, unless it would press into a neighbor.
+pub fn Colony.grow(edit self, index: Size) {
+  require index < @barnacles.size
+  claim @barnacles.size == old @barnacles.size
+
+  (spot, wider) = (@barnacles[index].spot, @barnacles[index].radius + 1)
+  if wider > largest_radius { return }
+  for i, other in @barnacles {
+    if i != index and spot.is_within(wider + other.radius, other.spot) { return }
+  }
+
+  @barnacles[index].radius = wider
+}
+
+// How many barnacles a shell of this size could breed with. One on the very spot isn't counted,
+// since that's the shell itself.
+pub fn Colony.count_mates(self, spot: Spot, radius: Radius) -> Size {
+  @barnacles.count(
+    other => spot.is_within(radius + other.radius + mating_reach, other.spot) and other.spot != spot
+  )
+}
