@@ -1,0 +1,105 @@
+// Every larva that was ever released, and what has become of it. Other modules decide where larvae
+// go, but can only change a Population through these methods, so its rules hold whatever they do.
+import ./colony { Barnacle, Colony, overlap, stays_put }
+import ./larva { Activity, Larva }
+
+// `larvae` holds those that are drifting or exploring, by id. There's a colony for each stone that
+// has ever floated here, and a stone's id is its colony's position.
+pub type Population {
+  pub readonly larvae: Map<Int, Larva> = Map(),
+  pub readonly colonies: List<Colony> = [],
+  lost: Int = 0,
+  released: Int = 0,
+}
+  claim @larvae.size + @colonies.sum(head_count) + @lost == @released
+  claim every id, _ in @larvae { id < @released }
+  claim every method { nobody_gets_fussier(old self, self) }
+  claim every method { nobody_moves_house(old self, self) }
+
+// Each larva is either newly released, or has no more energy and no higher a standard than it had.
+spec fn nobody_gets_fussier(before: Population, after: Population) -> Bool {
+  before.released <= after.released and every id, now in after.larvae {
+    id >= before.released
+      or (before.larvae.get(id) is some(was)
+        and now.reserve.energy <= was.reserve.energy
+        and now.reserve.standard() <= was.reserve.standard())
+  }
+}
+
+spec fn nobody_moves_house(before: Population, after: Population) -> Bool {
+  before.colonies.size <= after.colonies.size
+    and every stone, was in before.colonies { stays_put(was, after.colonies[stone]) }
+}
+
+fn head_count(of: Colony) -> Int { of.barnacles.size }
+
+pub data Census { drifting: Int, exploring: Int, settled: Int, lost: Int, released: Int }
+
+pub fn Population.new() -> Population { Population {} }
+
+pub fn Population.census(self) -> Census {
+  claim result.drifting + result.exploring + result.settled + result.lost == result.released
+
+  Census {
+    drifting: @larvae.count((_, larva) => larva.is_drifting()),
+    exploring: @larvae.count((_, larva) => larva.is_exploring()),
+    settled: @colonies.sum(head_count),
+    lost: @lost,
+    released: @released,
+  }
+}
+
+// Returns the new stone's id.
+pub fn Population.add_stone(edit self) -> Size {
+  @colonies.push(Colony())
+  @colonies.size - 1
+}
+
+// Returns the larva's id.
+pub fn Population.release(edit self, larva: Larva) -> ignorable Int {
+  claim @released == old @released + 1 and @lost == old @lost and @larvae.has(result)
+
+  @larvae[@released] = larva
+  @released += 1
+  @released - 1
+}
+
+// Has each larva spend a tick's energy, and then do what `next` says.
+pub fn Population.advance(edit self, next: fn(Int, Larva, [Colony]) -> Activity) {
+  for id, edit larva in @larvae {
+    larva.reserve.spend(larva.effort())
+    larva.activity = next(id, larva, @colonies)
+  }
+}
+
+pub fn Population.lose(edit self, id: Int) {
+  claim not @larvae.has(id) and @released == old @released
+
+  if @larvae.swap_remove(id) is not none { @lost += 1 }
+}
+
+// Attaches a larva where it stands, if the spot meets its standard and has room. Returns whether
+// it did.
+pub fn Population.settle(edit self, id: Int) -> ignorable Bool {
+  claim @released == old @released and @lost == old @lost
+  claim if not result { identical(self, old self) }
+  claim if result {
+    (old @larvae).get(id) is some(was)
+      and was.activity is :exploring(walked)
+      and walked.appraisal.score() >= was.reserve.standard()
+      and @colonies[walked.stone].barnacles.last() is some(settled)
+      and settled.id == id
+      and settled.spot == walked.spot
+  }
+
+  Larva { reserve, activity } = @larvae.get(id) else return false
+  :exploring(walk) = activity else return false
+  if walk.appraisal.score() < reserve.standard() { return false }
+
+  newcomer = Barnacle { id, spot: walk.spot, reserve, appraisal: walk.appraisal }
+  if not @colonies[walk.stone].attach(newcomer) { return false }
+  _ = @larvae.swap_remove(id)
+  true
+}
+
+pub fn Population.grow(edit self, stone: Size, index: Size) { @colonies[stone].grow(index) }

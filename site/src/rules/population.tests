@@ -1,0 +1,55 @@
+import shading { vec2 }
+import ./appraisal { Appraisal }
+import ./colony { Spot }
+import ./larva { Swim, Walk }
+import ./reserve { Reserve, full_energy }
+
+fn drifter() -> Larva {
+  swim = Swim { at: vec2(0, 0), heading: vec2(1, 0) }
+  Larva { reserve: Reserve(full_energy, 80), activity: :drifting(swim) }
+}
+
+// A larva that holds out for 80, on a spot of the first stone that's worth 40.
+fn explorer() -> Larva {
+  spot = Spot { x: 30, y: -50 }
+  walk = Walk { stone: 0, from: spot, spot, appraisal: Appraisal { texture: 40 } }
+  Larva { reserve: Reserve(full_energy, 80), activity: :exploring(walk) }
+}
+
+fn pass_ticks(edit population: Population, ticks: Int) {
+  for _ in 0..ticks { population.advance((_, larva, _) => larva.activity) }
+}
+
+test "a fresh larva turns down a spot that it accepts once it's tired" {
+  var population = Population()
+  stone = population.add_stone()
+  id = population.release(explorer())
+  pass_ticks(edit population, 1462)
+  expect not population.settle(id)
+
+  pass_ticks(edit population, 1)
+  expect population.settle(id)
+  expect population.colonies[stone].barnacles[0].spot == Spot { x: 30, y: -50 }
+}
+
+test "of two larvae that want one spot, only the first gets it" {
+  var population = Population()
+  _ = population.add_stone()
+  (first, second) = (population.release(explorer()), population.release(explorer()))
+  pass_ticks(edit population, 2000)
+  expect population.settle(first) and not population.settle(second)
+}
+
+test "the census counts each larva once" {
+  var population = Population()
+  _ = population.add_stone()
+  for _ in 0..6 { population.release(drifter()) }
+  for _ in 0..4 { population.release(explorer()) }
+  pass_ticks(edit population, 2000)
+  expect population.settle(6) and not population.settle(6) and not population.settle(0)
+
+  // Nobody can be lost twice, or after settling.
+  for id in [0, 1, 1, 6, 99] { population.lose(id) }
+  expect population.census()
+    == Census { drifting: 4, exploring: 3, settled: 1, lost: 2, released: 10 }
+}
