@@ -1,0 +1,34 @@
+// How a larva swims.
+import shading { Vec2, direction, random, saturate, sin }
+import ../rules/larva { Swim }
+import ./current { Current }
+import ./tick
+
+// What a drifting larva can feel around it.
+pub data Surroundings { current: read Current, hearts: [Vec2] }
+
+// `vigor` is the share of its energy that's left. A tired larva swims slowly, so each cloud trails
+// a tail of stragglers.
+pub fn swim_on(id: Int, swim: Swim, vigor: F32, around: Surroundings) -> Swim {
+  urge = toward_cloud(id, around.hearts[swim.cloud] - swim.at) + whim(id, around.current.time)
+  velocity = urge * (1.2 + vigor * 3.2) + around.current.flow(swim.at)
+  Swim {
+    at: swim.at + velocity * tick.seconds,
+    heading: (swim.heading + velocity * 0.04).normalize() else swim.heading,
+    cloud: swim.cloud,
+    shy_for: max(swim.shy_for - 1, 0),
+    depth: max(swim.depth - tick.seconds * 0.6, 0),
+  }
+}
+
+// Each larva circles the heart of its cloud, and turns back when it strays past a limit of its own.
+fn toward_cloud(id: Int, to_heart: Vec2) -> Vec2 {
+  inward = to_heart.normalize_or_zero()
+  strayed = saturate((to_heart.length() - random(id) * 13) / 12)
+  inward * (strayed - 0.15) + inward.perpendicular() * (0.55 * (1 - strayed))
+}
+
+fn whim(id: Int, time: F32) -> Vec2 {
+  phase = F32(id % 977)
+  direction(phase + sin(time * 0.7 + phase * 1.3) * 2.6) * 0.3
+}

@@ -1,0 +1,65 @@
+// A patch of open sea, and all that's in it. Nothing here draws.
+import shading { Vec2 }
+import ../rules/larva { Swim }
+import ../rules/population { Population }
+import ./clouds
+import ./current { Current }
+import ./dice { Dice }
+import ./drifting { Surroundings }
+import ./tick
+
+const cloud_size = 420
+const ticks_between_clouds = 17 * tick.per_second
+
+// No more are released while this many are in the water, which keeps a tick quick.
+pub const most_larvae = 3600
+
+pub type Sea {
+  pub readonly population: Population = Population(),
+  pub readonly current: Current,
+  ticks: Int = 0,
+  dice: Dice,
+}
+
+// `aspect` is the window's width over its height.
+pub fn Sea.new(seed: Int, aspect: F32) -> Sea {
+  var sea = Sea { current: Current(aspect), dice: Dice(seed) }
+  for heart in clouds.hearts(sea.current) { sea.release_cloud(heart, depth: 0) }
+  sea
+}
+
+pub fn Sea.reshape(edit self, aspect: F32) { @current.reshape(aspect) }
+
+// A cloud wells up from the deep around this place.
+pub fn Sea.release_cloud(edit self, center: Vec2, depth: F32 = 1.0) {
+  cloud = clouds.nearest(@current, center)
+  for _ in 0..min(cloud_size, most_larvae - @population.larvae.size) {
+    at = center + @dice.scatter(6.5)
+    swim = Swim { at, heading: @dice.direction(), cloud, depth: depth * @dice.between(0.8, 2) }
+    @population.release(clouds.new_larva(swim, edit @dice))
+  }
+}
+
+pub fn Sea.step(edit self) {
+  @ticks += 1
+  @current.step(@ticks)
+  @move_larvae()
+  if @ticks % ticks_between_clouds == 0 {
+    @release_cloud(clouds.hearts(@current)[@ticks / ticks_between_clouds % clouds.count])
+  }
+}
+
+fn Sea.move_larvae(edit self) {
+  hearts = clouds.hearts(@current)
+  around = Surroundings { current: @current, hearts }
+  var spent = List<Int>()
+  @population.advance((id, larva, _) => {
+    if larva.reserve.energy == 0 { spent.push(id) }
+    match larva.activity {
+      :drifting(swim) => :drifting(drifting.swim_on(id, swim, larva.reserve.share_left(), around))
+      :exploring(walk) => :exploring(walk)
+    }
+  })
+
+  for id in spent { @population.lose(id) }
+}
