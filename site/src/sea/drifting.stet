@@ -1,5 +1,5 @@
 // How a larva swims.
-import shading { Vec2, direction, random, saturate, sin }
+import shading { Vec2, clamp, direction, random, sin }
 import ../rules/larva { Swim }
 import ./current { Current }
 import ./tick
@@ -21,11 +21,11 @@ pub fn swim_on(id: Int, swim: Swim, vigor: F32, around: Surroundings) -> Swim {
   }
 }
 
-// Each larva circles the heart of its cloud, and turns back when it strays past a limit of its own.
+// Each larva circles the heart of its cloud at a distance of its own.
 fn toward_cloud(id: Int, to_heart: Vec2) -> Vec2 {
   inward = to_heart.normalize_or_zero()
-  strayed = saturate((to_heart.length() - random(id) * 13) / 12)
-  inward * (strayed - 0.15) + inward.perpendicular() * (0.55 * (1 - strayed))
+  strayed = clamp((to_heart.length() - 2 - random(id) * 22) / 18, -1, 1)
+  inward * strayed + inward.perpendicular() * (0.7 * (1 - max(strayed, 0)))
 }
 
 fn whim(id: Int, time: F32) -> Vec2 {

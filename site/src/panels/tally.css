@@ -1,0 +1,11 @@
+dl { display: flex; margin: 0; gap: 0; }
+div { display: grid; grid-template-columns: auto auto; text-align: center; }
+dd { grid-area: 1 / 2; margin: 0; font: 1.4rem/1.2 var(--font-heading); font-variant-numeric: lining-nums tabular-nums; }
+dt { grid-area: 2 / 2; min-width: 3.4rem; font-size: 0.75rem; font-weight: 400; color: var(--faint); }
+div + div::before { content: "+"; grid-area: 1 / 1; align-self: center; padding: 0 0.6rem; color: var(--faint); }
+div:last-child::before { content: "="; }
+
+@media (max-width: 480px) {
+  dd { font-size: 1.05rem; }
+  div + div::before { padding: 0 0.15rem; }
+}

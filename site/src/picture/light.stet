@@ -1,0 +1,23 @@
+// The light that everything is seen by, which makes the parts look like one place.
+import shading { Rgb, Vec3, rgb, smoothstep, vec3 }
+
+// `sun` comes from `sunward`, and `sky` from all around. `deep` and `shallow` are the water's own
+// colors. `pixel` is the width of a pixel, in the sea's units.
+pub data Light { time: F32, pixel: F32, sun: Rgb, sunward: Vec3, sky: Rgb, deep: Rgb, shallow: Rgb }
+
+pub fn Light.new(time: F32, pixel: F32) -> Light {
+  Light {
+    time,
+    pixel,
+    sun: rgb(1.0, 0.92, 0.76),
+    sunward: vec3(-0.5, -0.55, 0.67),
+    sky: rgb(0.26, 0.33, 0.42),
+    deep: rgb(0.001, 0.011, 0.05),
+    shallow: rgb(0.002, 0.125, 0.2),
+  }
+}
+
+// How much of a pixel a shape covers, given how far outside the shape the pixel is.
+pub fn Light.coverage(self, outside: F32) -> F32 {
+  smoothstep(@pixel * 0.7, @pixel * -0.7, outside)
+}

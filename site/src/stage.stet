@@ -1,0 +1,57 @@
+// The canvas, and the loop that steps the world and draws it there.
+import browser
+import gpu
+import graphics
+import shading { Camera2d }
+import ./picture/scene
+import ./sea/tick
+import ./world
+
+const tick_ms = 1000.0 / F64(tick.per_second)
+
+// This is none until the browser has answered.
+pub var has_gpu: Bool? = none
+var screen: HTMLCanvasElement? = none
+
+// A browser may take its GPU away, as after a long sleep, and then have none for a while.
+task find_gpu {
+  loop {
+    @has_gpu = await gpu.start()
+    if @has_gpu == true {
+      await gpu.lost()
+      @has_gpu = none
+    }
+
+    await sleep(2s)
+  }
+}
+
+task play {
+  run while @has_gpu == true and @screen is some(canvas)
+
+  var last_frame = await Window.next_frame(), unspent = tick_ms / 4.0
+  loop {
+    now = await Window.next_frame()
+
+    // A hidden tab gets no frames, so the time to catch up on is limited.
+    unspent = min(unspent + now - last_frame, 6.25 * tick_ms)
+    last_frame = now
+    graphics.resize_to_display(canvas)
+    world.reshape(F32(canvas.width) / F32(max(canvas.height, 1)))
+    while unspent >= tick_ms {
+      world.step()
+      unspent -= tick_ms
+    }
+
+    extent = world.sea.current.extent
+    scene.draw(world.sea, Camera2d { top_left: extent * -1, size: extent * 2 }, canvas)
+  }
+}
+
+pub view Stage() {
+  <canvas
+    role="img"
+    aria-label="Pumice stones afloat among clouds of barnacle larvae"
+    on.mount={@screen = element}
+  ></canvas>
+}
