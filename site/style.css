@@ -10,6 +10,8 @@
 html, body { margin: 0; height: 100%; overflow: hidden; background: #06223f; }
 main { color: #f6f1e6; }
 canvas { position: fixed; inset: 0; width: 100%; height: 100%; touch-action: none; }
+canvas.can-grab { cursor: grab; }
+canvas.holding { cursor: grabbing; }
 
 /* Words float over the sea, and let the pointer through to it. */
 main > header, main > footer { position: fixed; pointer-events: none; user-select: none; text-shadow: 0 1px 6px #021226; }

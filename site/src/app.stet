@@ -10,6 +10,8 @@ view Page() {
       <h1>"A Place to Stick"</h1>
       if stage.has_gpu == false {
         <p role="alert">"This page needs a browser that has WebGPU."</p>
+      } else {
+        <p>"Drag a stone through a cloud of larvae."</p>
       }
     </header>
     <footer><Tally census={world.census}/></footer>

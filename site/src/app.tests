@@ -33,17 +33,51 @@ fn Color.is_water(self) -> Bool { @r < 50 and @b > @r + 30 }
 
 fn Color.is_gold(self) -> Bool { @r > 150 and @g > 120 and @r > @b + 25 }
 
+// Rough pumice is warm, and glass is dark gray. Neither is as blue as the water.
+fn Color.is_stone(self) -> Bool { 15 < @r < 190 and @b < @r + 25 }
+
+fn point_at(tab: BrowserTab, at: Vec2) {
+  tab.point_at(css("canvas"), F64(at.x) * 5.0 + 400.0, F64(at.y) * 5.0 + 250.0)
+}
+
+// Drawing is slow in a test, so this draws only the last frames.
+fn play_for(tab: BrowserTab, time: Duration) {
+  tab.set_gpu_drawing(false)
+  wait(time)
+  tab.set_gpu_drawing(true)
+  wait(50ms)
+}
+
 test "fresh larvae are gold specks in blue water" {
-  tab = open_sea()
+  set_time_limit(4m)
+  (tab, twin) = (open_sea(), first_sea())
   expect color_at(tab, vec2(75, 0)).is_water()
-  for id, larva in first_sea().population.larvae {
-    if id % 200 == 0 and larva.activity is :drifting(swim) and swim.at.y.abs() < 30 {
-      expect color_at(tab, swim.at).is_gold()
-    }
+  var checked = 0
+  for id, larva in twin.population.larvae {
+    :drifting(swim) = larva.activity else continue
+    if id % 100 != 0 or swim.at.y.abs() > 48 or twin.raft.stone_at(swim.at) is not none { continue }
+    expect color_at(tab, swim.at).is_gold()
+    checked += 1
   }
+
+  expect checked > 3
+}
+
+test "a stone is drawn where it's dragged, and no longer where it was" {
+  set_time_limit(4m)
+  tab = open_sea()
+  (from, to) = (first_sea().raft.stones[1].at, vec2(-25, -33))
+  expect color_at(tab, from).is_stone() and color_at(tab, to).is_water()
+
+  point_at(tab, from)
+  tab.pointer_down()
+  point_at(tab, to)
+  play_for(tab, 1500ms)
+  expect color_at(tab, to).is_stone() and color_at(tab, from).is_water()
 }
 
 test "the sea is drawn again after the GPU is lost" {
+  set_time_limit(4m)
   tab = open_sea()
   tab.lose_gpu(missing_for: 1s)
   wait(2100ms)
@@ -51,6 +85,7 @@ test "the sea is drawn again after the GPU is lost" {
 }
 
 test "the tally shows the census" {
+  set_time_limit(4m)
   tab = open_sea()
   expect tab.texts(css(".tally dt")) == ["Drifting", "Exploring", "Settled", "Lost", "Released"]
   expect tab.texts(css(".tally dd")) == ["1,680", "0", "0", "0", "1,680"]

@@ -2,8 +2,8 @@
 import browser
 import gpu
 import graphics
-import shading { Camera2d }
 import ./picture/scene
+import ./pointer
 import ./sea/tick
 import ./world
 
@@ -43,8 +43,7 @@ task play {
       unspent -= tick_ms
     }
 
-    extent = world.sea.current.extent
-    scene.draw(world.sea, Camera2d { top_left: extent * -1, size: extent * 2 }, canvas)
+    scene.draw(world.sea, world.window(), canvas)
   }
 }
 
@@ -52,6 +51,12 @@ pub view Stage() {
   <canvas
     role="img"
     aria-label="Pumice stones afloat among clouds of barnacle larvae"
+    class.can-grab={pointer.is_over_stone}
+    class.holding={world.sea.raft.held() is not none}
     on.mount={@screen = element}
+    on.pointerdown={pointer.press(event)}
+    on.pointermove={pointer.move(event)}
+    on.pointerup={world.let_go()}
+    on.pointercancel={world.let_go()}
   ></canvas>
 }

@@ -1,11 +1,14 @@
 // A patch of open sea, and all that's in it. Nothing here draws.
-import shading { Vec2 }
+import shading { Vec2, vec2 }
 import ../rules/larva { Swim }
 import ../rules/population { Population }
 import ./clouds
 import ./current { Current }
 import ./dice { Dice }
 import ./drifting { Surroundings }
+import ./pumice { Pumice }
+import ./raft { Raft }
+import ./stone { Stone }
 import ./tick
 
 const cloud_size = 420
@@ -14,9 +17,18 @@ const ticks_between_clouds = 17 * tick.per_second
 // No more are released while this many are in the water, which keeps a tick quick.
 pub const most_larvae = 3600
 
+// Where the first stones float, as a share of the way to the window's corner, and their radii.
+const first_stones: [(Vec2, F32); _] = [
+  (vec2(-0.02, -0.02), 15),
+  (vec2(-0.62, -0.3), 11.5),
+  (vec2(0.62, 0.42), 12.5),
+  (vec2(0.36, -0.62), 8.5),
+]
+
 pub type Sea {
   pub readonly population: Population = Population(),
   pub readonly current: Current,
+  pub raft: Raft = Raft(),
   ticks: Int = 0,
   dice: Dice,
 }
@@ -24,11 +36,16 @@ pub type Sea {
 // `aspect` is the window's width over its height.
 pub fn Sea.new(seed: Int, aspect: F32) -> Sea {
   var sea = Sea { current: Current(aspect), dice: Dice(seed) }
+  for (place, radius) in first_stones { sea.add_stone(place * sea.current.extent, radius) }
   for heart in clouds.hearts(sea.current) { sea.release_cloud(heart, depth: 0) }
   sea
 }
 
 pub fn Sea.reshape(edit self, aspect: F32) { @current.reshape(aspect) }
+
+fn Sea.add_stone(edit self, at: Vec2, radius: F32) {
+  @raft.stones.push(Stone { id: @population.add_stone(), pumice: Pumice(radius, edit @dice), at })
+}
 
 // A cloud wells up from the deep around this place.
 pub fn Sea.release_cloud(edit self, center: Vec2, depth: F32 = 1.0) {
@@ -43,6 +60,7 @@ pub fn Sea.release_cloud(edit self, center: Vec2, depth: F32 = 1.0) {
 pub fn Sea.step(edit self) {
   @ticks += 1
   @current.step(@ticks)
+  @raft.step(@current)
   @move_larvae()
   if @ticks % ticks_between_clouds == 0 {
     @release_cloud(clouds.hearts(@current)[@ticks / ticks_between_clouds % clouds.count])

@@ -1,0 +1,90 @@
+// Draws pumice: pale and pitted where it's rough, and dark and glassy where it's smooth.
+import shading {
+  Quad, Rgb, Rgba, Vec2, Vec3, exp, floor, mix, noise, rgb, saturate, sin, smoothstep, vec2, white,
+}
+import ../sea/pumice { Pumice }
+import ../sea/stone { Stone }
+import ./light { Light }
+import ./scatter { hash }
+
+// The part of a Stone that shaders need.
+pub data Rock { pumice: Pumice, at: Vec2, facing: Vec2 }
+
+pub fn Rock.of(stone: Stone) -> Rock {
+  Rock { pumice: stone.pumice, at: stone.at, facing: stone.facing }
+}
+
+pub fn Rock.quad(self) -> Quad { Quad.square(@at, @pumice.bound() + 2.5) }
+
+fn Rock.from_sea(self, at: Vec2) -> Vec2 { (at - @at).rotate(vec2(@facing.x, -@facing.y)) }
+
+// The color is premultiplied.
+pub fn Rock.color_at(self, at: Vec2, light: Light) -> Rgba {
+  local = @from_sea(at)
+
+  // The chips only add to the outline, so whatever is on the stone is drawn on it.
+  chips = noise(local * 0.8 + @pumice.grain) * 0.4 + noise(local * 2.3) * 0.15
+  outside = @pumice.outside(local) - chips
+  water = waterline(at, outside, light)
+  if outside > light.pixel { return water }
+
+  water.mix(@surface(local, -outside, light).opaque(), light.coverage(outside))
+}
+
+// A pale glow from the part that's under water, and a lace of foam that laps at the edge.
+fn waterline(at: Vec2, outside: F32, light: Light) -> Rgba {
+  lapping = noise(at * 0.35 + light.time * 0.5)
+  lace = smoothstep(0.5, -0.3, outside - lapping * 1.1 + noise(at * 3 - light.time) * 0.8)
+  glow = light.shallow * (smoothstep(2, 0, outside).powi(2) * 0.8)
+  glow.with_alpha(0).mix(light.shade(white, Vec2.zero()).opaque(), lace * lace * 0.22)
+}
+
+// `inland` is the distance from the water's edge.
+fn Rock.surface(self, local: Vec2, inland: F32, light: Light) -> Rgb {
+  roughness = @pumice.roughness(local)
+  grained = local + @pumice.grain
+  wobbled = grained + vec2(noise(grained * 1.7), noise(grained * 1.7 + 31)) * 0.45
+  pitting = pits(wobbled, vec2(0.5, 0.2), roughness * roughness)
+    + pits(wobbled, vec2(0.7, -1.0), roughness) * 0.8
+    + pits(wobbled, vec2(2.3, 1.4), roughness) * 0.55
+
+  dome = local.normalize_or_zero() * (exp(inland * -0.7) * 1.5) + local * (0.3 / @pumice.radius)
+  lumps = vec2(noise(grained * 0.4), noise(grained * 0.4 + 17)) - 0.5
+  tilt = (dome + lumps * 0.8 + pitting.xy()).rotate(@facing)
+
+  wet = smoothstep(1.1, 0.1, inland)
+  color = @mineral(grained, roughness) * ((1 - saturate(pitting.z) * 0.75) * (1 - wet * 0.45))
+  light.shade(color, tilt) + light.glint(tilt) * (max(1 - roughness, wet) * 0.1)
+}
+
+fn Rock.mineral(self, grained: Vec2, roughness: F32) -> Rgb {
+  froth = rgb(0.16, 0.155, 0.155).mix(rgb(0.26, 0.165, 0.105), @pumice.warmth)
+  flow_bands = sin(grained.x * 3 + noise(grained * 0.3) * 16)
+  glass = rgb(0.04, 0.043, 0.055) * (1 + flow_bands * 0.16)
+  glass.mix(froth * mix(0.75, 1.2, noise(grained * 6)), smoothstep(0, 0.8, roughness))
+}
+
+// One layer of burst bubbles, on a grid that `lattice` turns and scales. `share` of its cells have
+// one. This gives the tilt of the pit's wall in x and y, and its depth in z.
+fn pits(at: Vec2, lattice: Vec2, share: F32) -> Vec3 {
+  on_grid = at.rotate(lattice)
+  cell = on_grid.map(floor)
+  luck = hash(cell + 57)
+  radius = mix(0.18, 0.44, luck.x)
+  offset = (on_grid - cell - radius - hash(cell) * (1 - 2 * radius)) / radius
+  depth = smoothstep(1, 0.6, offset.length()) * smoothstep(0, 0.1, share - luck.y)
+  inward = offset.rotate(vec2(-lattice.x, lattice.y).normalize_or_zero())
+  Vec3.of(inward * (depth * 1.6), depth)
+}
+
+// The stone's shadow hangs in the water below it, away from the sun.
+fn shadow_offset(light: Light) -> Vec2 { light.sunward.xy() * -6 }
+
+pub fn Rock.shadow_quad(self, light: Light) -> Quad {
+  Quad.square(@at + shadow_offset(light), @pumice.bound() + 4)
+}
+
+pub fn Rock.shadow_at(self, at: Vec2, light: Light) -> Rgba {
+  outside = @pumice.outside(@from_sea(at - shadow_offset(light)))
+  (light.deep * 0.4).with_alpha(smoothstep(4, -4, outside) * 0.8)
+}

@@ -1,0 +1,61 @@
+// All of the stones that are afloat, and the viewer's hold on one of them.
+import shading { Vec2, vec2 }
+import ./current { Current }
+import ./stone { Stone }
+
+// A finger that just misses a stone still takes hold of it.
+const grab_margin: F32 = 1.5
+
+// `handle` is the point that's held, in the stone's frame, and `target` is where the pointer is.
+data Grip { stone: Size, handle: Vec2, target: Vec2 }
+
+pub type Raft { pub stones: List<Stone> = [], grip: Grip? = none }
+
+pub fn Raft.new() -> Raft { Raft {} }
+
+pub fn Raft.stone_at(self, at: Vec2) -> read Stone? {
+  nearest = try @stones.min_by(stone => stone.outside(at))
+  if nearest.outside(at) < grab_margin { nearest } else { none }
+}
+
+// The id of the stone that the viewer is holding.
+pub fn Raft.held(self) -> Size? { @grip?.stone }
+
+pub fn Raft.grab(edit self, at: Vec2) {
+  @grip =
+    @stone_at(at).map(stone => Grip { stone: stone.id, handle: stone.from_sea(at), target: at })
+}
+
+pub fn Raft.drag(edit self, to: Vec2) {
+  if edit @grip is some(grip) { grip.target = to }
+}
+
+pub fn Raft.let_go(edit self) { @grip = none }
+
+pub fn Raft.step(edit self, current: Current) {
+  for edit stone in @stones {
+    if @grip is some(grip) and grip.stone == stone.id { stone.pull(grip.handle, grip.target) }
+    stone.float(current)
+  }
+
+  for second in 0..@stones.size {
+    for first in 0..second { @bump(first, second) }
+  }
+}
+
+// Parts two stones if they touch. The smaller one gives way more.
+fn Raft.bump(edit self, first: Int, second: Int) {
+  a = @stones[first]
+  b = @stones[second]
+  apart = (b.at - a.at).normalize() else vec2(1, 0)
+  overlap = a.reach(apart) + b.reach(apart * -1) - (b.at - a.at).length()
+  if overlap <= 0 { return }
+
+  closing = max((a.velocity - b.velocity).dot(apart), 0)
+  (shift, kick) = (apart * (overlap * 0.5), apart * (closing * 1.3 + 0.3))
+  share = a.pumice.radius / (a.pumice.radius + b.pumice.radius)
+  @stones[first].at -= shift * (1 - share)
+  @stones[first].velocity -= kick * (1 - share)
+  @stones[second].at += shift * share
+  @stones[second].velocity += kick * share
+}

@@ -1,0 +1,59 @@
+// A floating stone, which drifts, turns and can be pulled along.
+import shading { Vec2, direction, vec2 }
+import ./current { Current }
+import ./pumice { Pumice }
+import ./tick
+
+const top_speed: F32 = 70
+
+// `facing` is the unit vector along the stone's own x axis.
+pub data Stone {
+  id: Size,
+  pumice: Pumice,
+  at: Vec2,
+  facing: Vec2 = vec2(1, 0),
+  velocity: Vec2 = Vec2.zero(),
+  spin: F32 = 0.0,
+}
+
+pub fn Stone.to_sea(self, on_stone: Vec2) -> Vec2 { @at + on_stone.rotate(@facing) }
+
+pub fn Stone.from_sea(self, at: Vec2) -> Vec2 { (at - @at).rotate(vec2(@facing.x, -@facing.y)) }
+
+// How far a place in the sea is past the stone's edge. It's negative on the stone.
+pub fn Stone.outside(self, at: Vec2) -> F32 { @pumice.outside(@from_sea(at)) }
+
+// Lets the water slow the stone and carry it, and eases it back if it's leaving the window.
+pub fn Stone.float(edit self, current: Current) {
+  room = (current.extent - @pumice.bound()).max(Vec2.zero())
+  overshoot = @at - @at.min(room).max(room * -1)
+  @velocity += (current.flow(@at) * 0.5 - overshoot - @velocity) * (1.3 * tick.seconds)
+  @velocity *= top_speed / max(@velocity.length(), top_speed)
+  @at += @velocity * tick.seconds
+
+  idle_spin = @pumice.two_lobes.x * 0.3
+  @spin += (idle_spin - @spin) * (1.2 * tick.seconds)
+  @facing = @facing.rotate(direction(@spin * tick.seconds)).normalize_or_zero()
+}
+
+// Pulls a point of the stone toward a place, as if by a spring. Pulling off center turns it.
+pub fn Stone.pull(edit self, handle: Vec2, toward: Vec2) {
+  arm = handle.rotate(@facing)
+  handle_velocity = @velocity + arm.perpendicular() * @spin
+  force = (toward - @at - arm) * 22 - handle_velocity * 7
+  @velocity += force * tick.seconds
+  @spin += arm.cross(force) / @pumice.radius.powi(2) * (0.5 * tick.seconds)
+}
+
+// How far the stone sticks out in the direction of a unit vector. A lobe that's a little to one
+// side may reach farthest.
+pub fn Stone.reach(self, toward: Vec2) -> F32 {
+  ahead = @from_sea(@at + toward)
+  var farthest: F32 = 0
+  for k in -2..=2 {
+    aside = direction(F32(k) * 0.2)
+    farthest = max(farthest, @pumice.rim(ahead.rotate(aside)) * aside.x)
+  }
+
+  farthest
+}
