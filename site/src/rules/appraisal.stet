@@ -4,7 +4,7 @@ import ./reserve { Score }
 pub type Percent = Int where 0 <= it <= 100
 
 // `mates` counts the barnacles that are near enough to breed with, and `footprints` those of other
-// larvae. `room` is how much of its full size a shell could reach here.
+// larvae. `room` is how much of its full size a shell could reach here, and is 0 if none would fit.
 pub data Senses { roughness: Percent, mates: Size, footprints: Size, room: Percent }
 
 // The points that a spot earns for three things, and those that it loses for crowding.
@@ -27,14 +27,18 @@ table company_points(mates: Size) -> Score {
 }
 
 pub fn appraise(senses: Senses) -> Appraisal {
+  claim result.has_room() == (senses.room > 0)
+
   rivals = (senses.mates - welcome_neighbors).clamp(0, 8)
   Appraisal {
     texture: senses.roughness * 45 / 100,
     company: company_points(senses.mates),
     footprints: min(senses.footprints, 10) * 2,
-    crowding: (100 - senses.room) * 2 / 5 + rivals * 4,
+    crowding: if senses.room == 0 { 100 } else { (100 - senses.room) * 3 / 5 + rivals * 5 },
   }
 }
+
+pub fn Appraisal.has_room(self) -> Bool { @crowding < 100 }
 
 pub fn Appraisal.score(self) -> Score {
   (@texture + @company + @footprints - @crowding).clamp(0, 100)

@@ -9,6 +9,6 @@ test "texture, company and footprints each add to a spot's score" {
 
 test "a few neighbors are better than none, and better than a crush" {
   few = appraise(Senses { ..bare, mates: 3 })
-  crush = appraise(Senses { ..bare, mates: 11, room: 30 })
-  expect (few.score(), crush.score()) == (62, 6)
+  crush = appraise(Senses { ..bare, mates: 7, room: 30 })
+  expect (few.score(), crush.score()) == (62, 5)
 }

@@ -2,15 +2,20 @@
 import shading { Vec2, clamp, direction, random, sin }
 import ../rules/larva { Swim }
 import ./current { Current }
+import ./stone { Stone }
 import ./tick
+
+// A larva can smell a stone from this far beyond its edge.
+const scent_reach: F32 = 6
 
 // What a drifting larva can feel around it.
 pub data Surroundings { current: read Current, hearts: [Vec2] }
 
 // `vigor` is the share of its energy that's left. A tired larva swims slowly, so each cloud trails
 // a tail of stragglers.
-pub fn swim_on(id: Int, swim: Swim, vigor: F32, around: Surroundings) -> Swim {
-  urge = toward_cloud(id, around.hearts[swim.cloud] - swim.at) + whim(id, around.current.time)
+pub fn swim_on(id: Int, swim: Swim, vigor: F32, around: Surroundings, stones: [Stone]) -> Swim {
+  var urge = toward_cloud(id, around.hearts[swim.cloud] - swim.at) + whim(id, around.current.time)
+  for stone in stones { urge += toward_stone(swim, stone) }
   velocity = urge * (1.2 + vigor * 3.2) + around.current.flow(swim.at)
   Swim {
     at: swim.at + velocity * tick.seconds,
@@ -31,4 +36,18 @@ fn toward_cloud(id: Int, to_heart: Vec2) -> Vec2 {
 fn whim(id: Int, time: F32) -> Vec2 {
   phase = F32(id % 977)
   direction(phase + sin(time * 0.7 + phase * 1.3) * 2.6) * 0.3
+}
+
+// A stone draws a searching larva in, and one that has just left swims clear of it.
+fn toward_stone(swim: Swim, stone: Stone) -> Vec2 {
+  (offset, reach) = (stone.at - swim.at, stone.pumice.radius + scent_reach)
+  if offset.length_squared() > reach * reach { return Vec2.zero() }
+  is_drawn_in = swim.shy_for == 0 and stone.outside(swim.at) > 0.8
+  offset.normalize_or_zero() * (if is_drawn_in { 0.25 } else { -1.2 })
+}
+
+pub fn can_land(swim: Swim, stone: Stone) -> Bool {
+  is_ready = swim.shy_for == 0 and swim.depth == 0 and stone.landings >= 1
+  is_near = (stone.at - swim.at).length_squared() < (stone.pumice.bound() + 1).powi(2)
+  is_ready and is_near and stone.outside(swim.at).abs() < 1
 }

@@ -43,6 +43,10 @@ pub fn Pumice.rim(self, toward: Vec2) -> F32 {
 // How far a point is past the edge. It's negative on the stone.
 pub fn Pumice.outside(self, at: Vec2) -> F32 { at.length() - @rim(at.normalize_or_zero()) }
 
+// A shell with this radius would fit inside the edge. The edge may slant, and so be nearer than it
+// is along a line from the center.
+pub fn Pumice.clearance(self, at: Vec2) -> F32 { @outside(at) * -0.75 }
+
 // From 0.0, for bare volcanic glass, to 1.0, where it's deeply pitted.
 pub fn Pumice.roughness(self, at: Vec2) -> F32 {
   patches = noise(at * 0.16 + @grain) * 0.8 + noise(at.rotate(vec2(0.4, 0.3)) + @grain) * 0.2

@@ -18,6 +18,10 @@ pub fn Raft.stone_at(self, at: Vec2) -> read Stone? {
   if nearest.outside(at) < grab_margin { nearest } else { none }
 }
 
+pub fn Raft.stone(self, id: Size) -> edit Stone? {
+  @stones[try @stones.find_where(stone => stone.id == id)]
+}
+
 // The id of the stone that the viewer is holding.
 pub fn Raft.held(self) -> Size? { @grip?.stone }
 
@@ -36,6 +40,7 @@ pub fn Raft.step(edit self, current: Current) {
   for edit stone in @stones {
     if @grip is some(grip) and grip.stone == stone.id { stone.pull(grip.handle, grip.target) }
     stone.float(current)
+    stone.wash()
   }
 
   for second in 0..@stones.size {

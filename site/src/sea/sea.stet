@@ -1,11 +1,12 @@
 // A patch of open sea, and all that's in it. Nothing here draws.
 import shading { Vec2, vec2 }
-import ../rules/larva { Swim }
+import ../rules/larva { Activity, Swim }
 import ../rules/population { Population }
 import ./clouds
 import ./current { Current }
 import ./dice { Dice }
 import ./drifting { Surroundings }
+import ./exploring
 import ./pumice { Pumice }
 import ./raft { Raft }
 import ./stone { Stone }
@@ -62,6 +63,7 @@ pub fn Sea.step(edit self) {
   @current.step(@ticks)
   @raft.step(@current)
   @move_larvae()
+  @decide_fates()
   if @ticks % ticks_between_clouds == 0 {
     @release_cloud(clouds.hearts(@current)[@ticks / ticks_between_clouds % clouds.count])
   }
@@ -70,14 +72,37 @@ pub fn Sea.step(edit self) {
 fn Sea.move_larvae(edit self) {
   hearts = clouds.hearts(@current)
   around = Surroundings { current: @current, hearts }
-  var spent = List<Int>()
-  @population.advance((id, larva, _) => {
-    if larva.reserve.energy == 0 { spent.push(id) }
-    match larva.activity {
-      :drifting(swim) => :drifting(drifting.swim_on(id, swim, larva.reserve.share_left(), around))
-      :exploring(walk) => :exploring(walk)
+  @population.advance((id, larva, colonies) => match larva.activity {
+    :drifting(swim) => drift(id, swim, larva.reserve.share_left(), around, edit @raft)
+    :exploring(walk) => {
+      edit stone = @raft.stone(walk.stone) else panic("a larva is on a stone that has gone")
+      exploring.walk_on(id, walk, edit stone, colonies[walk.stone], edit @dice)
     }
   })
+}
+
+fn drift(id: Int, swim: Swim, vigor: F32, around: Surroundings, edit raft: Raft) -> Activity {
+  for edit stone in raft.stones {
+    if drifting.can_land(swim, stone) {
+      stone.landings -= 1
+      return :exploring(exploring.land(swim.at, stone))
+    }
+  }
+
+  :drifting(drifting.swim_on(id, swim, vigor, around, raft.stones))
+}
+
+// Ends the search for each larva that's spent, or that has found a spot that's good enough.
+fn Sea.decide_fates(edit self) {
+  var spent = List<Int>(), deciding = List<Int>()
+  for id, larva in @population.larvae {
+    if larva.reserve.energy == 0 {
+      spent.push(id)
+    } else if larva.activity is :exploring(walk) and exploring.is_deciding(id, walk) {
+      deciding.push(id)
+    }
+  }
 
   for id in spent { @population.lose(id) }
+  for id in deciding { @population.settle(id) }
 }

@@ -3,10 +3,12 @@ import shading { Vec2, direction, vec2 }
 import ./current { Current }
 import ./pumice { Pumice }
 import ./tick
+import ./trail { Trail }
 
 const top_speed: F32 = 70
 
-// `facing` is the unit vector along the stone's own x axis.
+// `facing` is the unit vector along the stone's own x axis. `landings` is how many more larvae can
+// find a foothold just now.
 pub data Stone {
   id: Size,
   pumice: Pumice,
@@ -14,6 +16,8 @@ pub data Stone {
   facing: Vec2 = vec2(1, 0),
   velocity: Vec2 = Vec2.zero(),
   spin: F32 = 0.0,
+  trail: Trail = Trail(),
+  landings: F32 = 0.0,
 }
 
 pub fn Stone.to_sea(self, on_stone: Vec2) -> Vec2 { @at + on_stone.rotate(@facing) }
@@ -56,4 +60,10 @@ pub fn Stone.reach(self, toward: Vec2) -> F32 {
   }
 
   farthest
+}
+
+// Footholds open up at a steady rate, so a dense cloud doesn't bury a stone all at once.
+pub fn Stone.wash(edit self) {
+  @landings = min(@landings + @pumice.radius * 0.2 * tick.seconds, @pumice.radius * 3)
+  @trail.step()
 }

@@ -1,0 +1,54 @@
+import shading { vec2 }
+import ../rules/colony { Barnacle }
+import ../rules/reserve { Reserve }
+import ./pumice { Pumice }
+
+const middle = Spot { x: 0, y: 0 }
+
+fn bare_stone(seed: Int = 5) -> Stone {
+  var luck = Dice(seed)
+  Stone { id: 0, pumice: Pumice(9, edit luck), at: vec2(20, -10), facing: direction(1) }
+}
+
+test "a larva heeds other larvae's footprints until they wash off, but not its own" {
+  var rock = bare_stone()
+  rock.trail.tread(7, middle, Spot { x: 100, y: 0 })
+  rock.trail.tread(7, middle, Spot { x: 300, y: 0 })
+  expect judge(7, middle, rock, Colony()).footprints == 0
+  expect judge(8, middle, rock, Colony()).footprints == 2
+
+  for _ in 0..25 * tick.per_second { rock.trail.step() }
+  expect judge(8, middle, rock, Colony()).footprints == 0
+}
+
+test "a larva wants a neighbor within reach, but not underfoot" {
+  var neighbors = Colony()
+  expect neighbors.attach(Barnacle {
+    id: 0,
+    spot: middle,
+    reserve: Reserve(1, 1),
+    appraisal: Appraisal {},
+  })
+
+  [on_top, tight, near, far] = [0, 90, 200, 300].map(
+    x => judge(1, Spot { x, y: 0 }, bare_stone(), neighbors)
+  ) else panic("four spots")
+  expect on_top.score() == 0
+  expect tight.company > 0 and tight.crowding > 20
+  expect near.company > 0 and near.crowding == 0
+  expect far.company == 0
+}
+
+test "a walker stays on the stone, leaves footprints, and swims off in the end" (seed: u8) {
+  var rock = bare_stone(seed), luck = Dice(seed)
+  outward = luck.direction()
+  var doing = Activity.exploring(land(rock.to_sea(outward * rock.pumice.rim(outward)), rock))
+  for _ in 0..25 * tick.per_second {
+    :exploring(walk) = doing else break
+    expect rock.outside(place(walk, rock)) < 0.02
+    doing = walk_on(seed, walk, edit rock, Colony(), edit luck)
+  }
+
+  expect doing is :drifting(swim) and swim.shy_for > 0
+  expect rock.trail.footprints.size > 20
+}
