@@ -1,6 +1,8 @@
 // Draws larvae. Each is a glassy seed with an eye, two feelers, and a drop of oil that it lives on.
 import graphics { Fragment }
-import shading { Quad, Rgb, Rgba, Vec2, abs, rgb, saturate, sin, smoothstep, vec2, white }
+import shading {
+  Quad, Rgb, Rgba, Vec2, abs, cos, rgb, saturate, sign, sin, smoothstep, vec2, white,
+}
 import ../sea/sea { Sea }
 import ./light { Light }
 
@@ -12,15 +14,31 @@ const glow_reach: F32 = 3.2
 // `vigor` is the share of its energy that's left.
 pub data Figure { at: Vec2, heading: Vec2, vigor: F32, opacity: F32, phase: F32 }
 
-pub fn drifters(sea: Sea) -> List<Figure> {
-  var figures = List<Figure>()
+// Those `below` pass under the stones. Those `above` are walking on one, or have just left it.
+pub data Layers { below: List<Figure> = [], above: List<Figure> = [] }
+
+pub fn layers(sea: Sea) -> Layers {
+  var figures = Layers {}
   for id, larva in sea.population.larvae {
-    :drifting(swim) = larva.activity else continue
+    (at, heading) = sea.pose(larva)
     vigor = larva.reserve.share_left()
 
     // A larva fades in as it rises, and fades out as it sinks at the end.
-    opacity = saturate(1 - swim.depth) * smoothstep(0, 0.07, vigor)
-    figures.push(Figure { at: swim.at, heading: swim.heading, vigor, opacity, phase: F32(id % 97) })
+    var figure = Figure {
+      at,
+      heading,
+      vigor,
+      opacity: smoothstep(0, 0.05, vigor),
+      phase: F32(id % 97),
+    }
+
+    var is_below = false
+    if larva.activity is :drifting(swim) {
+      figure.opacity *= saturate(1 - swim.depth)
+      is_below = swim.shy_for == 0
+    }
+
+    if is_below { figures.below.push(figure) } else { figures.above.push(figure) }
   }
 
   figures
@@ -61,12 +79,11 @@ fn Figure.flesh(self, at: Vec2, outside: F32, light: Light) -> Rgb {
 // Two feelers step in front, and a brush of legs beats behind.
 fn Figure.limbs(self, at: Vec2, light: Light) -> F32 {
   beat = sin(light.time * 11 + @phase)
-  feeler_length = 1.55 + beat * 0.2 * shading.sign(at.y)
+  feeler_length = 1.55 + beat * 0.2 * sign(at.y)
   feelers = smoothstep(0.07, 0.02, abs(abs(at.y) - (at.x - 0.7) * 0.4))
     * smoothstep(feeler_length, feeler_length - 0.1, at.x)
   fan = (at.y + beat * 0.1 * (at.x + 0.6)) / max(-0.3 - at.x, 0.01)
-  legs =
-    saturate(shading.cos(fan * 28)) * smoothstep(0.4, 0.3, abs(fan)) * smoothstep(-1.7, -0.9, at.x)
+  legs = saturate(cos(fan * 28)) * smoothstep(0.4, 0.3, abs(fan)) * smoothstep(-1.7, -0.9, at.x)
   max(feelers, legs) * 0.6 * close_up(light)
 }
 

@@ -4,6 +4,8 @@ import gpu
 import graphics { Frame, RenderPass }
 import shading { Camera2d, black, transparent }
 import ../sea/sea { Sea }
+import ./barnacles
+import ./footprints
 import ./larvae { Figure }
 import ./light { Light }
 import ./stones { Rock }
@@ -13,9 +15,11 @@ pub fn draw(sea: Sea, view: Camera2d, canvas: HTMLCanvasElement) {
   var frame = Frame.new(canvas)
   light = Light(sea.current.time, view.size.y / F32(frame.height))
   rocks = gpu.Buffer.of(sea.raft.stones.map(Rock.of))
+  figures = larvae.layers(sea)
   below = frame.render_to_texture(frame.width, frame.height, transparent, (edit pass) => {
     pass.camera = view
-    draw_below(edit pass, sea, rocks, light)
+    draw_depths(edit pass, rocks, light)
+    draw_larvae(edit pass, figures.below, light)
   })
 
   frame.render_to_screen(black, (edit pass) => {
@@ -25,11 +29,13 @@ pub fn draw(sea: Sea, view: Camera2d, canvas: HTMLCanvasElement) {
       water.surface(pixel.sample(below, pixel.uv).rgb(), at, water.swell(at, light.time), light)
     })
 
-    draw_afloat(edit pass, rocks, light)
+    draw_stones(edit pass, sea, rocks, light)
+    draw_barnacles(edit pass, sea, light)
+    draw_larvae(edit pass, figures.above, light)
   })
 }
 
-fn draw_below(edit pass: RenderPass, sea: Sea, rocks: gpu.Buffer<Rock>, light: Light) {
+fn draw_depths(edit pass: RenderPass, rocks: gpu.Buffer<Rock>, light: Light) {
   pass.fill(pixel => water.depths(pixel.position_2d(), light))
   pass.draw_quads(
     rocks,
@@ -37,15 +43,38 @@ fn draw_below(edit pass: RenderPass, sea: Sea, rocks: gpu.Buffer<Rock>, light: L
     rock => rock.shadow_quad(light),
     (pixel, rock) => rock.shadow_at(pixel.position_2d(), light),
   )
-  draw_larvae(edit pass, larvae.drifters(sea), light)
 }
 
-fn draw_afloat(edit pass: RenderPass, rocks: gpu.Buffer<Rock>, light: Light) {
+fn draw_stones(edit pass: RenderPass, sea: Sea, rocks: gpu.Buffer<Rock>, light: Light) {
   pass.draw_quads(
     rocks,
     :premultiplied,
     rock => rock.quad(),
     (pixel, rock) => rock.color_at(pixel.position_2d(), light),
+  )
+  tracks = gpu.Buffer.of(footprints.tracks(sea))
+  pass.draw_quads(
+    tracks,
+    :alpha,
+    track => track.quad(),
+    (pixel, track) => track.color_at(pixel, light),
+  )
+}
+
+// All of the shadows go first, so that none falls on a neighbor.
+fn draw_barnacles(edit pass: RenderPass, sea: Sea, light: Light) {
+  shells = gpu.Buffer.of(barnacles.shells(sea))
+  pass.draw_quads(
+    shells,
+    :premultiplied,
+    shell => shell.shadow_quad(),
+    (pixel, shell) => shell.shadow_at(pixel.position_2d(), light),
+  )
+  pass.draw_quads(
+    shells,
+    :alpha,
+    shell => shell.quad(),
+    (pixel, shell) => shell.color_at(pixel.position_2d(), light),
   )
 }
 

@@ -14,12 +14,14 @@ pub type Radius = Int where newborn_radius <= it <= largest_radius
 
 pub data Spot { x: Coordinate, y: Coordinate }
 
-// `id` is the larva's. `reserve` and `appraisal` record the moment that it chose this spot.
+// `id` is the larva's. `reserve` and `appraisal` record the moment that it chose this spot, which
+// was at the tick `settled_at`.
 pub data Barnacle {
   id: Int,
   spot: Spot,
   reserve: Reserve,
   appraisal: Appraisal,
+  settled_at: Int = 0,
   radius: Radius = newborn_radius,
 }
 

@@ -80,7 +80,7 @@ pub fn Population.lose(edit self, id: Int) {
 
 // Attaches a larva where it stands, if the spot meets its standard and has room. Returns whether
 // it did.
-pub fn Population.settle(edit self, id: Int) -> ignorable Bool {
+pub fn Population.settle(edit self, id: Int, now: Int) -> ignorable Bool {
   claim @released == old @released and @lost == old @lost
   claim if not result { identical(self, old self) }
   claim if result {
@@ -96,7 +96,7 @@ pub fn Population.settle(edit self, id: Int) -> ignorable Bool {
   :exploring(walk) = activity else return false
   if walk.appraisal.score() < reserve.standard() { return false }
 
-  newcomer = Barnacle { id, spot: walk.spot, reserve, appraisal: walk.appraisal }
+  newcomer = Barnacle { id, spot: walk.spot, reserve, appraisal: walk.appraisal, settled_at: now }
   if not @colonies[walk.stone].attach(newcomer) { return false }
   _ = @larvae.swap_remove(id)
   true

@@ -25,10 +25,10 @@ test "a fresh larva turns down a spot that it accepts once it's tired" {
   stone = population.add_stone()
   id = population.release(explorer())
   pass_ticks(edit population, 1462)
-  expect not population.settle(id)
+  expect not population.settle(id, 0)
 
   pass_ticks(edit population, 1)
-  expect population.settle(id)
+  expect population.settle(id, 0)
   expect population.colonies[stone].barnacles[0].spot == Spot { x: 30, y: -50 }
 }
 
@@ -37,7 +37,7 @@ test "of two larvae that want one spot, only the first gets it" {
   _ = population.add_stone()
   (first, second) = (population.release(explorer()), population.release(explorer()))
   pass_ticks(edit population, 2000)
-  expect population.settle(first) and not population.settle(second)
+  expect population.settle(first, 0) and not population.settle(second, 0)
 }
 
 test "the census counts each larva once" {
@@ -46,7 +46,7 @@ test "the census counts each larva once" {
   for _ in 0..6 { population.release(drifter()) }
   for _ in 0..4 { population.release(explorer()) }
   pass_ticks(edit population, 2000)
-  expect population.settle(6) and not population.settle(6) and not population.settle(0)
+  expect population.settle(6, 0) and not population.settle(6, 0) and not population.settle(0, 0)
 
   // Nobody can be lost twice, or after settling.
   for id in [0, 1, 1, 6, 99] { population.lose(id) }

@@ -1,12 +1,14 @@
 // A patch of open sea, and all that's in it. Nothing here draws.
 import shading { Vec2, vec2 }
-import ../rules/larva { Activity, Swim }
+import ../rules/larva { Activity, Larva, Swim }
 import ../rules/population { Population }
 import ./clouds
 import ./current { Current }
 import ./dice { Dice }
 import ./drifting { Surroundings }
 import ./exploring
+import ./founders
+import ./growing
 import ./pumice { Pumice }
 import ./raft { Raft }
 import ./stone { Stone }
@@ -30,7 +32,7 @@ pub type Sea {
   pub readonly population: Population = Population(),
   pub readonly current: Current,
   pub raft: Raft = Raft(),
-  ticks: Int = 0,
+  pub readonly ticks: Int = 0,
   dice: Dice,
 }
 
@@ -38,7 +40,14 @@ pub type Sea {
 pub fn Sea.new(seed: Int, aspect: F32) -> Sea {
   var sea = Sea { current: Current(aspect), dice: Dice(seed) }
   for (place, radius) in first_stones { sea.add_stone(place * sea.current.extent, radius) }
-  for heart in clouds.hearts(sea.current) { sea.release_cloud(heart, depth: 0) }
+  founders.visit(edit sea.population, sea.raft.stones[0], 170, edit sea.dice)
+  founders.visit(edit sea.population, sea.raft.stones[1], 16, edit sea.dice)
+
+  // The first clouds have been adrift for different times.
+  for cloud, heart in clouds.hearts(sea.current) {
+    sea.release_cloud(heart, depth: 0, spent: cloud * cloud * 350)
+  }
+
   sea
 }
 
@@ -48,13 +57,26 @@ fn Sea.add_stone(edit self, at: Vec2, radius: F32) {
   @raft.stones.push(Stone { id: @population.add_stone(), pumice: Pumice(radius, edit @dice), at })
 }
 
-// A cloud wells up from the deep around this place.
-pub fn Sea.release_cloud(edit self, center: Vec2, depth: F32 = 1.0) {
+// A cloud wells up from the deep around this place. Its larvae have already used `spent` energy.
+pub fn Sea.release_cloud(edit self, center: Vec2, depth: F32 = 1.0, spent: Size = 0) {
   cloud = clouds.nearest(@current, center)
   for _ in 0..min(cloud_size, most_larvae - @population.larvae.size) {
     at = center + @dice.scatter(6.5)
     swim = Swim { at, heading: @dice.direction(), cloud, depth: depth * @dice.between(0.8, 2) }
-    @population.release(clouds.new_larva(swim, edit @dice))
+    var newcomer = clouds.new_larva(swim, edit @dice)
+    newcomer.reserve.spend(spent)
+    @population.release(newcomer)
+  }
+}
+
+// Where a larva is, and the way that it faces.
+pub fn Sea.pose(self, larva: Larva) -> (Vec2, Vec2) {
+  match larva.activity {
+    :drifting(swim) => (swim.at, swim.heading)
+    :exploring(walk) => {
+      stone = @raft.stone(walk.stone) else panic("a larva is on a stone that has gone")
+      (exploring.place(walk, stone), exploring.heading(walk).rotate(stone.facing))
+    }
   }
 }
 
@@ -64,6 +86,14 @@ pub fn Sea.step(edit self) {
   @raft.step(@current)
   @move_larvae()
   @decide_fates()
+
+  // The stones take turns to grow, which spreads the work over the ticks.
+  for stone in @raft.stones {
+    if (@ticks + stone.id) % growing.ticks_per_grain == 0 {
+      growing.grow_all(edit @population, stone)
+    }
+  }
+
   if @ticks % ticks_between_clouds == 0 {
     @release_cloud(clouds.hearts(@current)[@ticks / ticks_between_clouds % clouds.count])
   }
@@ -104,5 +134,5 @@ fn Sea.decide_fates(edit self) {
   }
 
   for id in spent { @population.lose(id) }
-  for id in deciding { @population.settle(id) }
+  for id in deciding { @population.settle(id, @ticks) }
 }

@@ -1,4 +1,6 @@
+import shading { direction }
 import ../rules/colony { Barnacle }
+import ./pumice { from_grains, point_of }
 
 fn run_for(edit sea: Sea, seconds: Int) {
   for _ in 0..seconds * tick.per_second { sea.step() }
@@ -6,10 +8,16 @@ fn run_for(edit sea: Sea, seconds: Int) {
 
 test "larvae stay in view, and are lost when their energy runs out" {
   var sea = Sea(1, 1.6)
-  sea.raft.stones.clear()
+  for edit stone in sea.raft.stones { stone.landings = -1e6 }  // Nobody can land.
+  for id in sea.population.larvae.filter((_, larva) => larva.is_exploring()).keys() {
+    sea.population.lose(id)
+  }
+
+  doomed = sea.population.census().lost
+    + sea.population.larvae.count((_, larva) => larva.reserve.energy <= 70 * 60)
   first = sea.population.census().released
   run_for(edit sea, 70)
-  expect sea.population.census().lost == 0
+  expect sea.population.census().lost == doomed
   in_view = sea.population.larvae.count(
     (_, larva) => larva.activity is :drifting(swim)
       and swim.at.x.abs() < 80
@@ -24,7 +32,7 @@ test "larvae stay in view, and are lost when their energy runs out" {
 test "the water holds only so many larvae" {
   var sea = Sea(1, 1.6)
   for _ in 0..20 { sea.release_cloud(Vec2.zero()) }
-  expect sea.population.census().released == 3600
+  expect sea.population.larvae.size == 3600
 }
 
 fn mean_score(barnacles: [Barnacle]) -> Int {
@@ -39,4 +47,20 @@ test "those that settle early get better spots than those that settle late" {
   late = all.filter(barnacle => barnacle.reserve.energy < 1800)
   expect early.size > 30 and late.size > 30
   expect mean_score(early) > mean_score(late) + 15
+}
+
+test "shells grow, the early ones most, and none hangs over the edge" {
+  var sea = Sea(each(1, 2, 3), 1.6)
+  run_for(edit sea, 90)
+  for stone in sea.raft.stones {
+    for barnacle in sea.population.colonies[stone.id].barnacles {
+      expect barnacle.radius <= 80 or barnacle.reserve.energy > 1200
+      for k in 0..32 {
+        rim = point_of(barnacle.spot) + direction(F32(k) * 0.2) * from_grains(barnacle.radius)
+        expect stone.pumice.outside(rim) <= 0
+      }
+    }
+  }
+
+  expect sea.population.colonies[2].barnacles.any(barnacle => barnacle.radius > 100)
 }
