@@ -1,10 +1,11 @@
 // Draws the sea, from the bottom up.
 import browser
 import gpu
-import graphics { Frame, RenderPass }
+import graphics { Frame, RenderPass, Texture }
 import shading { Camera2d, black, transparent }
 import ../sea/sea { Sea }
 import ./barnacles
+import ./foam
 import ./footprints
 import ./larvae { Figure }
 import ./light { Light }
@@ -22,13 +23,20 @@ pub fn draw(sea: Sea, view: Camera2d, canvas: HTMLCanvasElement) {
     draw_larvae(edit pass, figures.below, light)
   })
 
+  slopes = frame.render_to_texture(
+    frame.width.ceil_div(2),
+    frame.height.ceil_div(2),
+    transparent,
+    (edit pass) => {
+      pass.camera = view
+      draw_ripples(edit pass, sea)
+    },
+  )
+
   frame.render_to_screen(black, (edit pass) => {
     pass.camera = view
-    pass.fill(pixel => {
-      at = pixel.position_2d()
-      water.surface(pixel.sample(below, pixel.uv).rgb(), at, water.swell(at, light.time), light)
-    })
-
+    draw_surface(edit pass, below, slopes, light)
+    draw_bubbles(edit pass, sea, light)
     draw_stones(edit pass, sea, rocks, light)
     draw_barnacles(edit pass, sea, light)
     draw_larvae(edit pass, figures.above, light)
@@ -42,6 +50,34 @@ fn draw_depths(edit pass: RenderPass, rocks: gpu.Buffer<Rock>, light: Light) {
     :alpha,
     rock => rock.shadow_quad(light),
     (pixel, rock) => rock.shadow_at(pixel.position_2d(), light),
+  )
+}
+
+fn draw_ripples(edit pass: RenderPass, sea: Sea) {
+  pass.draw_quads(
+    gpu.Buffer.of(sea.wake.ripples),
+    :sum,
+    foam.ripple_quad,
+    (pixel, ripple) => foam.ripple_slope(ripple, pixel.position_2d()),
+  )
+}
+
+// Ripples bend the view of what's below them.
+fn draw_surface(edit pass: RenderPass, below: Texture, slopes: Texture, light: Light) {
+  view_size = pass.camera.size
+  pass.fill(pixel => {
+    ripple = pixel.sample(slopes, pixel.uv).rg()
+    refracted = pixel.sample(below, pixel.uv + ripple * 0.25 / view_size).rgb()
+    water.surface(refracted, pixel.position_2d(), ripple, light)
+  })
+}
+
+fn draw_bubbles(edit pass: RenderPass, sea: Sea, light: Light) {
+  pass.draw_quads(
+    gpu.Buffer.of(sea.wake.bubbles),
+    :alpha,
+    foam.bubble_quad,
+    (pixel, bubble) => foam.bubble_color(bubble, pixel.position_2d(), light),
   )
 }
 

@@ -44,9 +44,10 @@ pub fn caustics(at: Vec2, time: F32) -> F32 {
   exp((nearest - second) * 9) * smoothstep(0.1, 0.8, nearest)
 }
 
-// What's below, with the surface's own light added.
-pub fn surface(below: Rgb, at: Vec2, slope: Vec2, light: Light) -> Rgb {
-  facing = slope.dot(light.sunward.xy())
+// What's below, with the surface's own light added. `ripple` is the slope that stones have made.
+pub fn surface(below: Rgb, at: Vec2, ripple: Vec2, light: Light) -> Rgb {
+  slope = swell(at, light.time) + ripple * 0.2
+  facing = max((slope + ripple * 1.5).dot(light.sunward.xy()) + ripple.length() * 0.4, -1.5)
   patches = smoothstep(0.2, 0.9, noise(at * 0.03 - light.time * 0.04))
   net = caustics(at * 0.13 + slope * 0.85, light.time) * (0.06 + patches * 0.5)
   sheen = smoothstep(0.3, 0.75, facing)

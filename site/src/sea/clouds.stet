@@ -1,5 +1,5 @@
 // Larvae gather in a few clouds, each around a heart that wanders over the sea.
-import shading { Vec2, sin, vec2 }
+import shading { Vec2, direction, sin, vec2 }
 import ../rules/larva { Larva, Swim }
 import ../rules/reserve { Reserve, full_energy }
 import ./current { Current }
@@ -24,6 +24,12 @@ pub fn nearest(current: Current, to: Vec2) -> Size {
   }
 
   best
+}
+
+// A new cloud is a loose spiral with two arms.
+pub fn place_in_spiral(edit dice: Dice) -> Vec2 {
+  along = dice.between(-1, 1)
+  direction(along.abs() * 4) * (along * 21) + dice.scatter(1.9)
 }
 
 // No two larvae begin with quite the same store or the same temperament.

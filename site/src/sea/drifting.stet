@@ -5,9 +5,6 @@ import ./current { Current }
 import ./stone { Stone }
 import ./tick
 
-// A larva can smell a stone from this far beyond its edge.
-const scent_reach: F32 = 6
-
 // What a drifting larva can feel around it.
 pub data Surroundings { current: read Current, hearts: [Vec2] }
 
@@ -15,8 +12,13 @@ pub data Surroundings { current: read Current, hearts: [Vec2] }
 // a tail of stragglers.
 pub fn swim_on(id: Int, swim: Swim, vigor: F32, around: Surroundings, stones: [Stone]) -> Swim {
   var urge = toward_cloud(id, around.hearts[swim.cloud] - swim.at) + whim(id, around.current.time)
-  for stone in stones { urge += toward_stone(swim, stone) }
-  velocity = urge * (1.2 + vigor * 3.2) + around.current.flow(swim.at)
+  var flow = around.current.flow(swim.at)
+  for stone in stones {
+    urge += clear_of(stone, id, swim.at)
+    flow += stone.bow_wave(swim.at)
+  }
+
+  velocity = urge * (1.8 + vigor * 2.8) + flow
   Swim {
     at: swim.at + velocity * tick.seconds,
     heading: (swim.heading + velocity * 0.04).normalize() else swim.heading,
@@ -38,12 +40,11 @@ fn whim(id: Int, time: F32) -> Vec2 {
   direction(phase + sin(time * 0.7 + phase * 1.3) * 2.6) * 0.3
 }
 
-// A stone draws a searching larva in, and one that has just left swims clear of it.
-fn toward_stone(swim: Swim, stone: Stone) -> Vec2 {
-  (offset, reach) = (stone.at - swim.at, stone.pumice.radius + scent_reach)
-  if offset.length_squared() > reach * reach { return Vec2.zero() }
-  is_drawn_in = swim.shy_for == 0 and stone.outside(swim.at) > 0.8
-  offset.normalize_or_zero() * (if is_drawn_in { 0.25 } else { -1.2 })
+// A larva skirts a stone that's in its way, and some give it a wider berth than others.
+fn clear_of(stone: Stone, id: Int, at: Vec2) -> Vec2 {
+  if (at - stone.at).length_squared() > (stone.pumice.bound() + 5).powi(2) { return Vec2.zero() }
+  berth = F32(id % 11) * 0.5
+  (at - stone.at).normalize_or_zero() * clamp((berth - stone.outside(at)) * 0.25, 0, 1.2)
 }
 
 pub fn can_land(swim: Swim, stone: Stone) -> Bool {

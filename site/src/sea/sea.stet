@@ -13,7 +13,9 @@ import ./pumice { Pumice }
 import ./raft { Raft }
 import ./stone { Stone }
 import ./tick
+import ./wake { Wake }
 
+const ticks_between_eddies = 24
 const cloud_size = 420
 const ticks_between_clouds = 17 * tick.per_second
 
@@ -32,6 +34,7 @@ pub type Sea {
   pub readonly population: Population = Population(),
   pub readonly current: Current,
   pub raft: Raft = Raft(),
+  pub readonly wake: Wake = Wake(),
   pub readonly ticks: Int = 0,
   dice: Dice,
 }
@@ -60,9 +63,11 @@ fn Sea.add_stone(edit self, at: Vec2, radius: F32) {
 // A cloud wells up from the deep around this place. Its larvae have already used `spent` energy.
 pub fn Sea.release_cloud(edit self, center: Vec2, depth: F32 = 1.0, spent: Size = 0) {
   cloud = clouds.nearest(@current, center)
+  turn = @dice.direction()
   for _ in 0..min(cloud_size, most_larvae - @population.larvae.size) {
-    at = center + @dice.scatter(6.5)
-    swim = Swim { at, heading: @dice.direction(), cloud, depth: depth * @dice.between(0.8, 2) }
+    offset = clouds.place_in_spiral(edit @dice).rotate(turn)
+    heading = (offset.perpendicular() * -1).normalize() else turn
+    swim = Swim { at: center + offset, heading, cloud, depth: depth * @dice.between(0.8, 2) }
     var newcomer = clouds.new_larva(swim, edit @dice)
     newcomer.reserve.spend(spent)
     @population.release(newcomer)
@@ -82,20 +87,33 @@ pub fn Sea.pose(self, larva: Larva) -> (Vec2, Vec2) {
 
 pub fn Sea.step(edit self) {
   @ticks += 1
-  @current.step(@ticks)
+  @move_water()
   @raft.step(@current)
   @move_larvae()
   @decide_fates()
-
-  // The stones take turns to grow, which spreads the work over the ticks.
-  for stone in @raft.stones {
-    if (@ticks + stone.id) % growing.ticks_per_grain == 0 {
-      growing.grow_all(edit @population, stone)
-    }
-  }
-
+  @tend_colonies()
   if @ticks % ticks_between_clouds == 0 {
     @release_cloud(clouds.hearts(@current)[@ticks / ticks_between_clouds % clouds.count])
+  }
+}
+
+fn Sea.move_water(edit self) {
+  @current.step(@ticks)
+  @wake.step(@current)
+  for stone in @raft.stones {
+    if @ticks % ticks_between_eddies == 0 {
+      @current.stir(stone.at, stone.pumice.radius, stone.velocity)
+    }
+
+    @wake.follow(stone, @ticks, edit @dice)
+  }
+}
+
+// The stones take turns, which spreads the work over the ticks.
+fn Sea.tend_colonies(edit self) {
+  for stone in @raft.stones {
+    if (@ticks + stone.id) % growing.ticks_per_grain != 0 { continue }
+    growing.grow_all(edit @population, stone)
   }
 }
 

@@ -42,7 +42,11 @@ fn mean_score(barnacles: [Barnacle]) -> Int {
 test "those that settle early get better spots than those that settle late" {
   var sea = Sea(1, 1.6)
   run_for(edit sea, 120)
-  all = sea.population.colonies.flat_map(colony => colony.barnacles)
+
+  // The founders are left out, since they were given lower standards.
+  all = sea.population.colonies
+    .flat_map(colony => colony.barnacles)
+    .filter(barnacle => barnacle.settled_at > 0)
   early = all.filter(barnacle => barnacle.reserve.energy > 3600)
   late = all.filter(barnacle => barnacle.reserve.energy < 1800)
   expect early.size > 30 and late.size > 30
@@ -63,4 +67,37 @@ test "shells grow, the early ones most, and none hangs over the edge" {
   }
 
   expect sea.population.colonies[2].barnacles.any(barnacle => barnacle.radius > 100)
+}
+
+// Pulls a stone along a straight line for two seconds.
+fn sweep(edit sea: Sea, stone: Size, to: Vec2) {
+  from = sea.raft.stones[stone].at
+  sea.raft.grab(from)
+  for k in 1..=120 {
+    sea.raft.drag(from.mix(to, F32(k) / 120))
+    sea.step()
+  }
+
+  sea.raft.let_go()
+}
+
+fn visitors(sea: Sea, stone: Size) -> Int {
+  sea.population.larvae.count(
+    (_, larva) => larva.activity is :exploring(walk) and walk.stone == stone
+  )
+}
+
+test "a stone that's dragged through a cloud picks up larvae, and leaves a wake that dies away" {
+  var dragged = Sea(1, 1.6), untouched = Sea(1, 1.6)
+  cloud = clouds.hearts(dragged.current)[3]
+  sweep(edit dragged, 0, cloud)
+  sweep(edit dragged, 0, Vec2.zero())
+  run_for(edit untouched, 4)
+  expect visitors(dragged, 0) > visitors(untouched, 0) + 15
+  expect dragged.wake.bubbles.size > 100
+  expect dragged.current.flow(cloud) != dragged.current.drift(cloud)
+
+  run_for(edit dragged, 15)
+  expect dragged.wake.bubbles.is_empty()
+  expect dragged.current.flow(cloud) == dragged.current.drift(cloud)
 }

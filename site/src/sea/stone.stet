@@ -1,5 +1,5 @@
 // A floating stone, which drifts, turns and can be pulled along.
-import shading { Vec2, direction, vec2 }
+import shading { Vec2, direction, mix, saturate, vec2 }
 import ./current { Current }
 import ./pumice { Pumice }
 import ./tick
@@ -31,7 +31,7 @@ pub fn Stone.outside(self, at: Vec2) -> F32 { @pumice.outside(@from_sea(at)) }
 pub fn Stone.float(edit self, current: Current) {
   room = (current.extent - @pumice.bound()).max(Vec2.zero())
   overshoot = @at - @at.min(room).max(room * -1)
-  @velocity += (current.flow(@at) * 0.5 - overshoot - @velocity) * (1.3 * tick.seconds)
+  @velocity += (current.drift(@at) * 0.5 - overshoot - @velocity) * (1.3 * tick.seconds)
   @velocity *= top_speed / max(@velocity.length(), top_speed)
   @at += @velocity * tick.seconds
 
@@ -62,8 +62,17 @@ pub fn Stone.reach(self, toward: Vec2) -> F32 {
   farthest
 }
 
-// Footholds open up at a steady rate, so a dense cloud doesn't bury a stone all at once.
+// Larvae trickle onto a stone that lies still, but one that's moving sweeps them up.
 pub fn Stone.wash(edit self) {
-  @landings = min(@landings + @pumice.radius * 0.2 * tick.seconds, @pumice.radius * 3)
+  per_second = @pumice.radius * mix(0.06, 1.4, saturate((@velocity.length() - 2) / 15))
+  @landings = min(@landings + per_second * tick.seconds, @pumice.radius)
   @trail.step()
+}
+
+// How the water moves as the stone goes through it: out ahead, back along the sides, and in behind.
+pub fn Stone.bow_wave(self, at: Vec2) -> Vec2 {
+  nearness = min(@pumice.radius.powi(2) / max((at - @at).length_squared(), 1), 1) - 0.12
+  if nearness <= 0 { return Vec2.zero() }
+  outward = (at - @at).normalize_or_zero()
+  (outward * (2 * @velocity.dot(outward)) - @velocity) * nearness
 }
