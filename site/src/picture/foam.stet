@@ -22,5 +22,8 @@ pub fn bubble_quad(bubble: Bubble) -> Quad { Quad.square(bubble.at, bubble.radiu
 pub fn bubble_color(bubble: Bubble, at: Vec2, light: Light) -> Rgba {
   outside = (at - bubble.at).length() - bubble.radius
   film = light.coverage(outside) * (0.1 + smoothstep(-0.12, 0, outside) * 0.45)
-  light.shade(rgb(0.6, 1.1, 1.3), Vec2.zero()).with_alpha(film * smoothstep(0, 0.7, bubble.life))
+
+  // At night, stirred water glows.
+  color = light.shade(rgb(0.6, 1.1, 1.3), Vec2.zero()) + rgb(0, 1.2, 1.5) * light.night
+  color.with_alpha(film * smoothstep(0, 0.7, bubble.life))
 }

@@ -63,7 +63,8 @@ pub fn Figure.color_at(self, pixel: Fragment, light: Light) -> Rgba {
   outside = abs(at.y) - (1 - at.x * at.x) * (0.42 + at.x * 0.12)
   body = light.coverage(outside * half_length) * smoothstep(1.3, 1.0, abs(at.x))
   limbs = @limbs(at, light) * (1 - body)
-  glow = smoothstep(glow_reach, 0, at.length()).powi(3) * (0.04 + @vigor * 0.1)
+  glow =
+    smoothstep(glow_reach, 0, at.length()).powi(3) * (0.04 + @vigor * 0.08 + light.night * 0.04)
 
   color = @flesh(at, outside, light) * body + tint(@vigor) * (limbs + glow)
   color.with_alpha(body * 0.9 + limbs) * @opacity

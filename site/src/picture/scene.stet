@@ -14,7 +14,7 @@ import ./water
 
 pub fn draw(sea: Sea, view: Camera2d, canvas: HTMLCanvasElement) {
   var frame = Frame.new(canvas)
-  light = Light(sea.current.time, view.size.y / F32(frame.height))
+  light = Light(sea.ticks, view.size.y / F32(frame.height))
   rocks = gpu.Buffer.of(sea.raft.stones.map(Rock.of))
   figures = larvae.layers(sea)
   below = frame.render_to_texture(frame.width, frame.height, transparent, (edit pass) => {

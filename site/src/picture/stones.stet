@@ -8,10 +8,12 @@ import ./light { Light }
 import ./scatter { hash }
 
 // The part of a Stone that shaders need.
-pub data Rock { pumice: Pumice, at: Vec2, facing: Vec2 }
+pub data Rock { pumice: Pumice, at: Vec2, facing: Vec2, depth: F32 }
 
 pub fn Rock.of(stone: Stone) -> Rock {
-  Rock { pumice: stone.pumice, at: stone.at, facing: stone.facing }
+  // A stone that's still rising looks smaller.
+  seen = Pumice { ..stone.pumice, radius: stone.pumice.radius * (1 - stone.depth * 0.6) }
+  Rock { pumice: seen, at: stone.at, facing: stone.facing, depth: stone.depth }
 }
 
 pub fn Rock.quad(self) -> Quad { Quad.square(@at, @pumice.bound() + 2.5) }
@@ -25,10 +27,11 @@ pub fn Rock.color_at(self, at: Vec2, light: Light) -> Rgba {
   // The chips only add to the outline, so whatever is on the stone is drawn on it.
   chips = noise(local * 0.8 + @pumice.grain) * 0.4 + noise(local * 2.3) * 0.15
   outside = @pumice.outside(local) - chips
-  water = waterline(at, outside, light)
+  water = waterline(at, outside, light) * smoothstep(0.15, 0, @depth)
   if outside > light.pixel { return water }
 
-  water.mix(@surface(local, -outside, light).opaque(), light.coverage(outside))
+  color = @surface(local, -outside, light).mix(light.shallow, smoothstep(0, 0.4, @depth) * 0.7)
+  water.mix(color.opaque(), light.coverage(outside) * (1 - @depth))
 }
 
 // A pale glow from the part that's under water, and a lace of foam that laps at the edge.
@@ -86,5 +89,5 @@ pub fn Rock.shadow_quad(self, light: Light) -> Quad {
 
 pub fn Rock.shadow_at(self, at: Vec2, light: Light) -> Rgba {
   outside = @pumice.outside(@from_sea(at - shadow_offset(light)))
-  (light.deep * 0.4).with_alpha(smoothstep(4, -4, outside) * 0.8)
+  (light.deep * 0.4).with_alpha(smoothstep(4, -4, outside) * 0.8 * (1 - @depth))
 }

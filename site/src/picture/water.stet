@@ -1,7 +1,9 @@
 // The open water, as it looks from straight above.
-import shading { Rgb, Vec2, direction, exp, floor, noise, sin, smoothstep, sqrt, vec2 }
+import shading { Rgb, Vec2, direction, exp, floor, noise, rgb, sin, smoothstep, sqrt, vec2 }
 import ./scatter { hash }
 import ./light { Light }
+
+const sunset = rgb(1, 0.46, 0.08)
 
 // Sunbeams slant down into the deep, and seem to meet at a point that's opposite the sun.
 pub fn depths(at: Vec2, light: Light) -> Rgb {
@@ -51,7 +53,12 @@ pub fn surface(below: Rgb, at: Vec2, ripple: Vec2, light: Light) -> Rgb {
   patches = smoothstep(0.2, 0.9, noise(at * 0.03 - light.time * 0.04))
   net = caustics(at * 0.13 + slope * 0.85, light.time) * (0.06 + patches * 0.5)
   sheen = smoothstep(0.3, 0.75, facing)
+
+  // A low sun gilds the side of the sea that's nearest to it.
+  gilding = light.twilight * smoothstep(-50, 70, at.dot(light.sunward.xy()))
+    * (net * net * 2.5 + sheen.powi(3) * 0.16 + 0.008)
   below * (1 + facing * 0.3)
     + light.shallow * (net + sheen * 0.2)
     + light.sky * (sheen * sheen * 0.05)
+    + sunset * gilding
 }

@@ -26,6 +26,10 @@ pub fn Larva.is_drifting(self) -> Bool { @activity is :drifting(_) }
 
 pub fn Larva.is_exploring(self) -> Bool { @activity is :exploring(_) }
 
+pub fn Larva.is_on(self, stone: Size) -> Bool {
+  @activity is :exploring(walk) and walk.stone == stone
+}
+
 // Walking is twice as tiring as drifting.
 pub fn Larva.effort(self) -> Size {
   if @is_drifting() { 1 } else { 2 }

@@ -2,8 +2,10 @@
 import shading { Vec2, vec2 }
 import ../rules/larva { Activity, Larva, Swim }
 import ../rules/population { Population }
+import ./breeding
 import ./clouds
 import ./current { Current }
+import ./day
 import ./dice { Dice }
 import ./drifting { Surroundings }
 import ./exploring
@@ -13,11 +15,12 @@ import ./pumice { Pumice }
 import ./raft { Raft }
 import ./stone { Stone }
 import ./tick
+import ./voyages
 import ./wake { Wake }
 
 const ticks_between_eddies = 24
 const cloud_size = 420
-const ticks_between_clouds = 17 * tick.per_second
+const ticks_between_clouds = 14 * tick.per_second
 
 // No more are released while this many are in the water, which keeps a tick quick.
 pub const most_larvae = 3600
@@ -42,7 +45,7 @@ pub type Sea {
 // `aspect` is the window's width over its height.
 pub fn Sea.new(seed: Int, aspect: F32) -> Sea {
   var sea = Sea { current: Current(aspect), dice: Dice(seed) }
-  for (place, radius) in first_stones { sea.add_stone(place * sea.current.extent, radius) }
+  for (place, radius) in first_stones { sea.add_stone(place * sea.current.extent, radius, 0) }
   founders.visit(edit sea.population, sea.raft.stones[0], 170, edit sea.dice)
   founders.visit(edit sea.population, sea.raft.stones[1], 16, edit sea.dice)
 
@@ -56,8 +59,22 @@ pub fn Sea.new(seed: Int, aspect: F32) -> Sea {
 
 pub fn Sea.reshape(edit self, aspect: F32) { @current.reshape(aspect) }
 
-fn Sea.add_stone(edit self, at: Vec2, radius: F32) {
-  @raft.stones.push(Stone { id: @population.add_stone(), pumice: Pumice(radius, edit @dice), at })
+fn Sea.add_stone(edit self, at: Vec2, radius: F32, depth: F32) {
+  @raft.stones.push(Stone {
+    id: @population.add_stone(),
+    pumice: Pumice(radius, edit @dice),
+    at,
+    depth,
+  })
+}
+
+pub fn Sea.has_room_for_stones(self) -> Bool { @raft.stones.size < voyages.most_afloat }
+
+// A bare stone bobs up in open water.
+pub fn Sea.raise_stone(edit self) {
+  if not @has_room_for_stones() { return }
+  at = voyages.open_water(@raft, @current.extent, edit @dice)
+  @add_stone(at, @dice.between(8.5, 15), 1)
 }
 
 // A cloud wells up from the deep around this place. Its larvae have already used `spent` energy.
@@ -88,11 +105,14 @@ pub fn Sea.pose(self, larva: Larva) -> (Vec2, Vec2) {
 pub fn Sea.step(edit self) {
   @ticks += 1
   @move_water()
-  @raft.step(@current)
+  @move_stones()
   @move_larvae()
   @decide_fates()
-  @tend_colonies()
-  if @ticks % ticks_between_clouds == 0 {
+  @grow_shells()
+  @hatch_broods()
+
+  // Strangers well up by day, and the night belongs to the stones' own young.
+  if @ticks % ticks_between_clouds == 0 and day.sun_height(@ticks) > 0 {
     @release_cloud(clouds.hearts(@current)[@ticks / ticks_between_clouds % clouds.count])
   }
 }
@@ -109,13 +129,32 @@ fn Sea.move_water(edit self) {
   }
 }
 
+fn Sea.move_stones(edit self) {
+  @raft.step(@current)
+  voyages.plan_departures(edit @raft, @population.colonies)
+  voyages.forget_departed(edit @raft, @population, @current.extent)
+  if voyages.count_staying(@raft) < voyages.fewest_staying { @raise_stone() }
+}
+
 // The stones take turns, which spreads the work over the ticks.
-fn Sea.tend_colonies(edit self) {
+fn Sea.grow_shells(edit self) {
   for stone in @raft.stones {
     if (@ticks + stone.id) % growing.ticks_per_grain != 0 { continue }
     growing.grow_all(edit @population, stone)
   }
 }
+
+fn Sea.hatch_broods(edit self) {
+  for stone in @raft.stones {
+    cloud = clouds.nearest(@current, stone.at)
+    brood = breeding.hatchlings(stone, @population.colonies[stone.id], @ticks, cloud, edit @dice)
+    for swim in brood {
+      if @has_room_for_larvae() { @population.release(clouds.new_larva(swim, edit @dice)) }
+    }
+  }
+}
+
+pub fn Sea.has_room_for_larvae(self) -> Bool { @population.larvae.size < most_larvae }
 
 fn Sea.move_larvae(edit self) {
   hearts = clouds.hearts(@current)

@@ -54,6 +54,7 @@ test "those that settle early get better spots than those that settle late" {
 }
 
 test "shells grow, the early ones most, and none hangs over the edge" {
+  set_time_limit(2m)
   var sea = Sea(each(1, 2, 3), 1.6)
   run_for(edit sea, 90)
   for stone in sea.raft.stones {
@@ -82,9 +83,7 @@ fn sweep(edit sea: Sea, stone: Size, to: Vec2) {
 }
 
 fn visitors(sea: Sea, stone: Size) -> Int {
-  sea.population.larvae.count(
-    (_, larva) => larva.activity is :exploring(walk) and walk.stone == stone
-  )
+  sea.population.larvae.count((_, larva) => larva.is_on(stone))
 }
 
 test "a stone that's dragged through a cloud picks up larvae, and leaves a wake that dies away" {

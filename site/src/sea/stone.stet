@@ -6,9 +6,11 @@ import ./tick
 import ./trail { Trail }
 
 const top_speed: F32 = 70
+const sailing_speed: F32 = 5
+const seconds_to_rise: F32 = 2.5
 
 // `facing` is the unit vector along the stone's own x axis. `landings` is how many more larvae can
-// find a foothold just now.
+// find a foothold just now. `depth` falls from 1.0 to 0.0 as a new stone rises to the surface.
 pub data Stone {
   id: Size,
   pumice: Pumice,
@@ -18,6 +20,9 @@ pub data Stone {
   spin: F32 = 0.0,
   trail: Trail = Trail(),
   landings: F32 = 0.0,
+  depth: F32 = 0.0,
+  ticks_full: Int = 0,
+  is_leaving: Bool = false,
 }
 
 pub fn Stone.to_sea(self, on_stone: Vec2) -> Vec2 { @at + on_stone.rotate(@facing) }
@@ -27,17 +32,24 @@ pub fn Stone.from_sea(self, at: Vec2) -> Vec2 { (at - @at).rotate(vec2(@facing.x
 // How far a place in the sea is past the stone's edge. It's negative on the stone.
 pub fn Stone.outside(self, at: Vec2) -> F32 { @pumice.outside(@from_sea(at)) }
 
-// Lets the water slow the stone and carry it, and eases it back if it's leaving the window.
+// Lets the water slow the stone and carry it.
 pub fn Stone.float(edit self, current: Current) {
-  room = (current.extent - @pumice.bound()).max(Vec2.zero())
-  overshoot = @at - @at.min(room).max(room * -1)
-  @velocity += (current.drift(@at) * 0.5 - overshoot - @velocity) * (1.3 * tick.seconds)
+  @depth = max(@depth - tick.seconds / seconds_to_rise, 0)
+  carried = current.drift(@at) * 0.5 + @course(current.extent)
+  @velocity += (carried - @velocity) * (1.3 * tick.seconds)
   @velocity *= top_speed / max(@velocity.length(), top_speed)
   @at += @velocity * tick.seconds
 
   idle_spin = @pumice.two_lobes.x * 0.3
   @spin += (idle_spin - @spin) * (1.2 * tick.seconds)
   @facing = @facing.rotate(direction(@spin * tick.seconds)).normalize_or_zero()
+}
+
+// A stone that's leaving heads outward, and any other eases back if it strays from the window.
+fn Stone.course(self, extent: Vec2) -> Vec2 {
+  if @is_leaving { return @at.normalize_or_zero() * sailing_speed }
+  room = (extent - @pumice.bound() - 3).max(Vec2.zero())
+  @at.min(room).max(room * -1) - @at
 }
 
 // Pulls a point of the stone toward a place, as if by a spring. Pulling off center turns it.
@@ -59,13 +71,14 @@ pub fn Stone.reach(self, toward: Vec2) -> F32 {
     farthest = max(farthest, @pumice.rim(ahead.rotate(aside)) * aside.x)
   }
 
-  farthest
+  farthest * (1 - @depth)
 }
 
 // Larvae trickle onto a stone that lies still, but one that's moving sweeps them up.
 pub fn Stone.wash(edit self) {
   per_second = @pumice.radius * mix(0.06, 1.4, saturate((@velocity.length() - 2) / 15))
   @landings = min(@landings + per_second * tick.seconds, @pumice.radius)
+  if @is_leaving or @depth > 0 { @landings = 0 }
   @trail.step()
 }
 

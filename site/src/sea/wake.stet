@@ -39,6 +39,8 @@ pub fn Wake.splash(edit self, at: Vec2, radius: F32, height: F32 = 1.0) {
 
 // A stone at rest only bobs, but a fast one churns the water along both of its sides.
 pub fn Wake.follow(edit self, stone: Stone, ticks: Int, edit dice: Dice) {
+  if stone.depth > 0 { return @boil(stone, ticks, edit dice) }
+
   haste = saturate((stone.velocity.length() - 2) / 25)
   ticks_between_ripples = if haste > 0 { 14 } else { 130 }
   if (ticks + stone.id * 47) % ticks_between_ripples == 0 {
@@ -49,7 +51,19 @@ pub fn Wake.follow(edit self, stone: Stone, ticks: Int, edit dice: Dice) {
     if not dice.chance(haste) { continue }
     flank = stone.velocity.normalize_or_zero().perpendicular() * F32(side) + dice.scatter(0.3)
     outward = flank.normalize_or_zero()
-    at = stone.at + outward * (stone.reach(outward) + dice.between(-0.5, 1))
-    @bubbles.push(Bubble { at, radius: 0.1 + dice.between(0, 1).powi(5) * 0.4 })
+    @blow_bubble(stone.at + outward * (stone.reach(outward) + dice.between(-0.5, 1)), edit dice)
   }
+}
+
+// The water seethes over a stone that's coming up.
+fn Wake.boil(edit self, stone: Stone, ticks: Int, edit dice: Dice) {
+  radius = stone.pumice.radius * (1.3 - stone.depth)
+  if ticks % 25 == 0 { @splash(stone.at, radius * 0.8) }
+  for _ in 0..3 {
+    @blow_bubble(stone.at + dice.direction() * radius + dice.scatter(1.5), edit dice)
+  }
+}
+
+fn Wake.blow_bubble(edit self, at: Vec2, edit dice: Dice) {
+  @bubbles.push(Bubble { at, radius: 0.1 + dice.between(0, 1).powi(5) * 0.4 })
 }

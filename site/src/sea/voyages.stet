@@ -1,0 +1,63 @@
+// Stones come and go. One that's covered in barnacles lingers for a while and then sails on, and
+// fresh pumice bobs up from the vent below to take its place.
+import shading { Vec2, vec2 }
+import ../rules/colony { Colony }
+import ../rules/population { Population }
+import ./dice { Dice }
+import ./pumice { from_grains }
+import ./raft { Raft }
+import ./stone { Stone }
+import ./tick
+
+pub const fewest_staying = 4
+const most_staying = 6
+pub const most_afloat = 8
+
+// A stone is full once shells cover this share of it. Round shells can't cover much more.
+const full_cover: F32 = 0.45
+const ticks_to_linger = 75 * tick.per_second
+
+pub fn cover(stone: Stone, colony: Colony) -> F32 {
+  var area: F32 = 0
+  for barnacle in colony.barnacles { area += from_grains(barnacle.radius).powi(2) }
+  area / stone.pumice.radius.powi(2)
+}
+
+pub fn count_staying(raft: Raft) -> Int { raft.stones.count(stone => not stone.is_leaving) }
+
+// Taking hold of a stone makes it stay, even if it had set off.
+pub fn plan_departures(edit raft: Raft, colonies: [Colony]) {
+  held = raft.held()
+  for edit stone in raft.stones {
+    if cover(stone, colonies[stone.id]) >= full_cover { stone.ticks_full += 1 }
+    if stone.ticks_full > ticks_to_linger { stone.is_leaving = true }
+    if stone.id == held { (stone.ticks_full, stone.is_leaving) = (0, false) }
+  }
+
+  // When there are too many, the oldest makes way.
+  if count_staying(raft) <= most_staying { return }
+  oldest = raft.stones.find_where(stone => not stone.is_leaving and stone.id != held) else return
+  raft.stones[oldest].is_leaving = true
+}
+
+// A stone's colony stays in the population, so its barnacles still count as settled.
+pub fn forget_departed(edit raft: Raft, population: Population, extent: Vec2) {
+  raft.stones.retain(stone => {
+    beyond = stone.at.abs() - extent
+    is_gone = stone.is_leaving and max(beyond.x, beyond.y) > stone.pumice.bound() + 8
+    not is_gone or population.larvae.any((_, larva) => larva.is_on(stone.id))
+  })
+}
+
+// The most open of a few places that are tried at random.
+pub fn open_water(raft: Raft, extent: Vec2, edit dice: Dice) -> Vec2 {
+  var best = Vec2.zero(), widest: F32 = -99
+  for _ in 0..24 {
+    place = vec2(dice.between(-0.7, 0.7), dice.between(-0.7, 0.7)) * extent
+    var gap: F32 = 99
+    for stone in raft.stones { gap = min(gap, stone.outside(place)) }
+    if gap > widest { (best, widest) = (place, gap) }
+  }
+
+  best
+}

@@ -1,0 +1,39 @@
+import ./sea { Sea }
+
+fn run_until_one_leaves(edit world: Sea) -> Stone {
+  for _ in 0..400 * tick.per_second {
+    world.step()
+    if world.raft.stones.first_where(stone => stone.is_leaving) is some(leaver) { return leaver }
+  }
+
+  panic("no stone left")
+}
+
+test "a full stone sails on with its barnacles, and a bare one takes its place" {
+  set_time_limit(3m)
+  var world = Sea(1, 1.6)
+  leaver = run_until_one_leaves(edit world)
+  aboard = world.population.colonies[leaver.id].barnacles.size
+  expect aboard > 50
+
+  for _ in 0..45 * tick.per_second { world.step() }
+  expect world.raft.stone(leaver.id) is none
+  expect world.population.colonies[leaver.id].barnacles.size >= aboard
+  expect count_staying(world.raft) == 4 and world.raft.stone(4)?.depth == some(0)
+}
+
+test "the oldest stone makes way for a seventh, unless the viewer takes hold of it" {
+  var world = Sea(1, 1.6)
+  for _ in 0..3 { world.raise_stone() }
+  leaver = run_until_one_leaves(edit world)
+  expect leaver.id == 0 and world.ticks == 1
+
+  world.raft.grab(leaver.at)
+  expect run_until_one_leaves(edit world).id == 1
+}
+
+test "only so many stones can be afloat" {
+  var world = Sea(1, 1.6)
+  for _ in 0..20 { world.raise_stone() }
+  expect world.raft.stones.size == 8
+}
