@@ -160,7 +160,7 @@ fn Sea.move_larvae(edit self) {
   hearts = clouds.hearts(@current)
   around = Surroundings { current: @current, hearts }
   @population.advance((id, larva, colonies) => match larva.activity {
-    :drifting(swim) => drift(id, swim, larva.reserve.share_left(), around, edit @raft)
+    :drifting(swim) => drift(id, swim, larva.reserve.share_left(), around, edit @raft, edit @dice)
     :exploring(walk) => {
       edit stone = @raft.stone(walk.stone) else panic("a larva is on a stone that has gone")
       exploring.walk_on(id, walk, edit stone, colonies[walk.stone], edit @dice)
@@ -168,9 +168,17 @@ fn Sea.move_larvae(edit self) {
   })
 }
 
-fn drift(id: Int, swim: Swim, vigor: F32, around: Surroundings, edit raft: Raft) -> Activity {
+fn drift(
+  id: Int,
+  swim: Swim,
+  vigor: F32,
+  around: Surroundings,
+  edit raft: Raft,
+  edit dice: Dice,
+) -> Activity {
   for edit stone in raft.stones {
-    if drifting.can_land(swim, stone) {
+    // Without an element of luck, the oldest larvae would get every foothold.
+    if drifting.can_land(swim, stone) and dice.chance(stone.landings.powi(2) * 0.004) {
       stone.landings -= 1
       return :exploring(exploring.land(swim.at, stone))
     }

@@ -1,5 +1,5 @@
-// Stones come and go. One that's covered in barnacles lingers for a while and then sails on, and
-// fresh pumice bobs up from the vent below to take its place.
+// Stones come and go. When several are covered in barnacles, the oldest sails on, and fresh pumice
+// bobs up from the vent below to take its place.
 import shading { Vec2, vec2 }
 import ../rules/colony { Colony }
 import ../rules/population { Population }
@@ -15,9 +15,14 @@ pub const most_afloat = 8
 
 // A stone is full once shells cover this share of it. Round shells can't cover much more.
 const full_cover: F32 = 0.45
-const ticks_to_linger = 75 * tick.per_second
 
-pub fn cover(stone: Stone, colony: Colony) -> F32 {
+// A full stone is finished once latecomers have had this long to fill its gaps.
+const ticks_to_finish = 40 * tick.per_second
+
+// This many finished stones stay to be looked at.
+const most_finished = 2
+
+fn cover(stone: Stone, colony: Colony) -> F32 {
   var area: F32 = 0
   for barnacle in colony.barnacles { area += from_grains(barnacle.radius).powi(2) }
   area / stone.pumice.radius.powi(2)
@@ -30,15 +35,19 @@ pub fn plan_departures(edit raft: Raft, colonies: [Colony]) {
   held = raft.held()
   for edit stone in raft.stones {
     if cover(stone, colonies[stone.id]) >= full_cover { stone.ticks_full += 1 }
-    if stone.ticks_full > ticks_to_linger { stone.is_leaving = true }
     if stone.id == held { (stone.ticks_full, stone.is_leaving) = (0, false) }
   }
 
-  // When there are too many, the oldest makes way.
-  if count_staying(raft) <= most_staying { return }
-  oldest = raft.stones.find_where(stone => not stone.is_leaving and stone.id != held) else return
-  raft.stones[oldest].is_leaving = true
+  if next_to_leave(raft) is some(index) { raft.stones[index].is_leaving = true }
 }
+
+fn next_to_leave(raft: Raft) -> Int? {
+  if raft.stones.count(is_finished) > most_finished { return raft.stones.find_where(is_finished) }
+  if count_staying(raft) <= most_staying { return none }
+  raft.stones.find_where(stone => not stone.is_leaving and stone.id != raft.held())
+}
+
+fn is_finished(stone: Stone) -> Bool { stone.ticks_full > ticks_to_finish and not stone.is_leaving }
 
 // A stone's colony stays in the population, so its barnacles still count as settled.
 pub fn forget_departed(edit raft: Raft, population: Population, extent: Vec2) {

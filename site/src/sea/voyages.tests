@@ -14,7 +14,7 @@ test "a full stone sails on with its barnacles, and a bare one takes its place" 
   var world = Sea(1, 1.6)
   leaver = run_until_one_leaves(edit world)
   aboard = world.population.colonies[leaver.id].barnacles.size
-  expect aboard > 50
+  expect aboard > 50 and world.raft.stones.count(is_finished) == 2
 
   for _ in 0..45 * tick.per_second { world.step() }
   expect world.raft.stone(leaver.id) is none
