@@ -1,4 +1,6 @@
 // The page: the sea fills the window, and a few words and controls float over it.
+import widgets/tooltips
+import ./panels/controls { Controls, ZoomButtons }
 import ./panels/tally { Tally }
 import ./stage { Stage }
 import ./world
@@ -14,6 +16,11 @@ view Page() {
         <p>"Drag a stone through a cloud of larvae."</p>
       }
     </header>
-    <footer><Tally census={world.census}/></footer>
+    <footer>
+      <Tally census={world.census}/>
+      <Controls/>
+    </footer>
+    <ZoomButtons/>
+    <tooltips.Tooltips/>
   </main>
 }

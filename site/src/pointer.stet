@@ -1,16 +1,43 @@
-// What the mouse and fingers do on the canvas.
+// What the mouse and fingers do on the canvas. One that's on a stone drags it. Otherwise they pan
+// and zoom.
+import extra/gestures { Motion }
 import shading { Vec2, vec2 }
 import ./world
 
 pub var is_over_stone = false
+var pointers = gestures.Pointers.new()
 
 pub fn press(event: PointerEvent) {
-  if event.button == 0 { world.grab(place_of(event)) }
+  if event.button != 0 { return }
+  @pointers.press(event)
+  if @pointers.count() == 1 { world.grab(place_of(event)) } else { world.let_go() }
 }
 
 pub fn move(event: PointerEvent) {
   @is_over_stone = world.sea.raft.stone_at(place_of(event)) is not none
-  world.drag(place_of(event))
+  motion = @pointers.move(event) else return
+  if world.is_holding { world.drag(place_of(event)) } else { move_camera(motion, event) }
+}
+
+pub fn lift(event: PointerEvent) {
+  @pointers.lift(event)
+  world.let_go()
+}
+
+pub fn cancel(event: PointerEvent) {
+  @pointers.cancel(event)
+  world.let_go()
+}
+
+pub fn turn_wheel(event: PointerEvent) {
+  event.prevent_default()
+  move_camera(gestures.wheel(event, always_zooms: true), event)
+}
+
+fn move_camera(motion: Motion, event: PointerEvent) {
+  shift = in_sea_units(motion.dx, motion.dy, event)
+  about = world.window().top_left + in_sea_units(motion.x, motion.y, event) - shift
+  world.pinch(about, F32(motion.scale), shift)
 }
 
 fn place_of(event: PointerEvent) -> Vec2 {

@@ -52,11 +52,12 @@ pub view Stage() {
     role="img"
     aria-label="Pumice stones afloat among clouds of barnacle larvae"
     class.can-grab={pointer.is_over_stone}
-    class.holding={world.sea.raft.held() is not none}
+    class.holding={world.is_holding}
     on.mount={@screen = element}
     on.pointerdown={pointer.press(event)}
     on.pointermove={pointer.move(event)}
-    on.pointerup={world.let_go()}
-    on.pointercancel={world.let_go()}
+    on.pointerup={pointer.lift(event)}
+    on.pointercancel={pointer.cancel(event)}
+    on.wheel={pointer.turn_wheel(event)}
   ></canvas>
 }

@@ -77,6 +77,10 @@ pub fn Sea.raise_stone(edit self) {
   @add_stone(at, @dice.between(8.5, 15), 1)
 }
 
+pub fn Sea.release_cloud_in_open_water(edit self) {
+  @release_cloud(voyages.open_water(@raft, @current.extent, edit @dice))
+}
+
 // A cloud wells up from the deep around this place. Its larvae have already used `spent` energy.
 pub fn Sea.release_cloud(edit self, center: Vec2, depth: F32 = 1.0, spent: Size = 0) {
   cloud = clouds.nearest(@current, center)

@@ -1,0 +1,78 @@
+// Helpers for tests that look at the page's picture.
+import shading { Camera2d, Vec2, vec2 }
+import test_tabs { BrowserTab, css, open_blank_tab, wait }
+import ./sea/sea { Sea }
+
+const window_size = vec2(480, 300)
+
+// `window` is the part of the sea that the tab should be showing.
+pub data Viewer { tab: BrowserTab, window: Camera2d }
+
+pub fn open_sea() -> Viewer {
+  tab = open_blank_tab()
+  tab.add_gpu()
+  tab.resize(480, 300)
+  tab.visit("/")
+  wait(50ms)
+  Viewer { tab, window: Camera2d { top_left: vec2(-80, -50), size: vec2(160, 100) } }
+}
+
+// The page always begins with the same sea, so a twin of it says where to look for things. Two
+// ticks pass in `open_sea`.
+pub fn twin_sea(more_ticks: Int = 0) -> Sea {
+  var twin = Sea(1, 1.6)
+  for _ in 0..2 + more_ticks { twin.step() }
+  twin
+}
+
+// Drawing is slow in a test, so this draws only the last frames.
+pub fn Viewer.play_for(self, time: Duration) {
+  @tab.set_gpu_drawing(false)
+  wait(time - 48ms)
+  @tab.set_gpu_drawing(true)
+  wait(48ms)
+}
+
+fn Viewer.pixel_of(self, at: Vec2) -> (F64, F64) {
+  pixel = (at - @window.top_left) / @window.size * window_size
+  (F64(pixel.x), F64(pixel.y))
+}
+
+pub fn Viewer.point_at(self, at: Vec2) {
+  (x, y) = @pixel_of(at)
+  @tab.point_at(css("canvas"), x, y)
+}
+
+// Spreads two fingers about a place, far enough to zoom all the way in from all the way out.
+pub fn Viewer.zoom_in_on(edit self, at: Vec2) {
+  (x, y) = @pixel_of(at)
+  @tab.finger_down(css("canvas"), x - 4.0, y, finger: 1)
+  @tab.finger_down(css("canvas"), x + 4.0, y, finger: 2)
+  @tab.finger_move(css("canvas"), x - 32.0, y, finger: 1)
+  @tab.finger_move(css("canvas"), x + 32.0, y, finger: 2)
+  @tab.finger_up(finger: 1)
+  @tab.finger_up(finger: 2)
+  @window = Camera2d { top_left: at + (@window.top_left - at) / 8, size: @window.size / 8 }
+  @play_for(48ms)
+}
+
+pub data Color { r: Int, g: Int, b: Int }
+
+pub fn Viewer.color_at(self, at: Vec2) -> Color {
+  (x, y) = @pixel_of(at)
+  seen = @tab.color_at(css("canvas"), x, y)
+  Color { r: seen.r, g: seen.g, b: seen.b }
+}
+
+pub fn Color.is_water(self) -> Bool { @r < 50 and @b > @r + 30 }
+
+pub fn Color.is_gold(self) -> Bool { @r > 150 and @g > 120 and @r > @b + 25 }
+
+pub fn Color.is_violet(self) -> Bool { @r > 70 and @b > @g + 40 }
+
+pub fn Color.is_white(self) -> Bool { @r > 190 and @g > 190 and @b > 190 }
+
+pub fn Color.is_green(self) -> Bool { @g > 170 and @g > @r + 60 and @g > @b }
+
+// Rough pumice is warm, and glass is dark gray. Neither is as blue as the water.
+pub fn Color.is_stone(self) -> Bool { 15 < @r < 190 and @b < @r + 25 }

@@ -1,0 +1,31 @@
+// The buttons along the bottom of the window.
+import extra/zoomable/buttons
+import icons { Icon }
+import ../camera { most_zoom }
+import ../world
+
+pub view Controls() {
+  live pause_label = if world.is_paused { "Resume" } else { "Pause" }
+
+  <div class="controls">
+    <button disabled={not world.sea.has_room_for_larvae()} on.click={world.release_cloud()}>
+      <Icon name={icons.sparkles}/>"More larvae"
+    </button>
+    <button disabled={not world.sea.has_room_for_stones()} on.click={world.raise_stone()}>
+      <Icon name={icons.plus}/>"New stone"
+    </button>
+    <button class="icon" aria-label={@pause_label} data-tip={@pause_label} on.click={world.toggle_pause()}>
+      <Icon name={if world.is_paused { icons.play } else { icons.pause }}/>
+    </button>
+  </div>
+}
+
+pub view ZoomButtons() {
+  <div class="zoom">
+    <buttons.Buttons
+      can_zoom_in={world.lens.wanted_zoom < most_zoom}
+      can_zoom_out={world.lens.wanted_zoom > 1}
+      on.zoom={world.zoom_by(F32(value))}
+    />
+  </div>
+}
