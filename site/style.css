@@ -4,7 +4,8 @@
 :root {
   --font-heading: "Iowan Old Style", Palatino, "Palatino Linotype", Georgia, serif;
   --faint: #b9d3e0;
-  --glass: rgb(4 18 36 / 0.72);
+  --glass: rgb(4 18 36 / 0.78);
+  --hairline: rgb(190 225 245 / 0.28);
 }
 
 html, body { margin: 0; height: 100%; overflow: hidden; background: #06223f; }

@@ -60,6 +60,40 @@ test "a barnacle is white, around a lid that's gold if it settled early and viol
   expect lid.any(color => if is_early { color.is_gold() } else { color.is_violet() })
 }
 
+test "a tap on a barnacle tells its story, until the viewer stops following it" {
+  set_time_limit(4m)
+  (viewer, twin) = (open_sea(), twin_sea())
+  (tab, founder) = (viewer.tab, twin.population.colonies[0].barnacles[0])
+  tab.set_gpu_drawing(false)
+  viewer.point_at(twin.raft.stones[0].to_sea(point_of(founder.spot)))
+  tab.pointer_down()
+  tab.pointer_up()
+  expect tab.texts(css(".story h2")) == ["Barnacle no. {founder.id + 1}"]
+  expect tab.has_text(css(".story p"), "It chose early, and chose well.")
+
+  // The first to settle had nothing to go on but the texture.
+  texture = founder.appraisal.texture
+  expect tab.texts(css(".story b"))
+    == ["{founder.reserve.energy / 60}", "{founder.reserve.standard()}", "{texture}"]
+  expect tab.texts(css(".story dd")) == ["+{texture}", "+0", "+0", "−0"]
+
+  tab.click("Stop following")
+  expect tab.count(css(".story")) == 0
+}
+
+test "a followed larva is brought to the middle of the window, with a ring around it" {
+  set_time_limit(4m)
+  var viewer = open_sea()
+  viewer.tab.click("Pause")
+  viewer.tab.click("Follow a larva")
+  viewer.play_for(3s)
+
+  // Places are now measured from the larva.
+  viewer.window = shading.Camera2d { top_left: vec2(-80, -50) / 3, size: vec2(160, 100) / 3 }
+  expect viewer.color_at(Vec2.zero()).is_gold()
+  for k in 0..6 { expect viewer.color_at(direction(F32(k))).is_white() }
+}
+
 test "the sea is drawn again after the GPU is lost" {
   set_time_limit(4m)
   viewer = open_sea()

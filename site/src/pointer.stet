@@ -1,7 +1,7 @@
 // What the mouse and fingers do on the canvas. One that's on a stone drags it. Otherwise they pan
-// and zoom.
-import extra/gestures { Motion }
+// and zoom, and a tap picks someone to follow.
 import shading { Vec2, vec2 }
+import extra/gestures { Motion }
 import ./world
 
 pub var is_over_stone = false
@@ -20,7 +20,7 @@ pub fn move(event: PointerEvent) {
 }
 
 pub fn lift(event: PointerEvent) {
-  @pointers.lift(event)
+  if @pointers.lift(event) { world.pick(place_of(event)) }
   world.let_go()
 }
 

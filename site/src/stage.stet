@@ -43,7 +43,7 @@ task play {
       unspent -= tick_ms
     }
 
-    scene.draw(world.sea, world.window(), canvas)
+    scene.draw(world.sea, world.window(), world.subject?.outline, canvas)
   }
 }
 

@@ -2,14 +2,21 @@
 import shading { Camera2d, Vec2 }
 import ./camera { Camera }
 import ./rules/population { Census }
+import ./sea/portrait { Portrait }
 import ./sea/sea { Sea }
+
+const following_zoom: F32 = 3
 
 // The GPU keeps nothing from frame to frame, so the sea survives losing it.
 pub var sea = Sea(1, 1.6)
 pub var lens = Camera()
 pub var is_paused = false
 
+// The id of the larva that the viewer is following.
+pub var followed: Int? = none
+
 pub live census: Census = @sea.population.census()
+pub live subject: Portrait? = if @followed is some(id) { portrait.of(id, @sea) } else { none }
 pub live is_holding: Bool = @sea.raft.held() is not none
 
 // The sea is laid out afresh for the window's shape, unless it has already begun.
@@ -19,7 +26,10 @@ pub fn reshape(aspect: F32) {
 
 pub fn step() {
   if not @is_paused { @sea.step() }
-  @lens.glide(none, @sea.current.extent)
+
+  // If the camera chased a stone that's being dragged, the stone would run away with it.
+  focus = if @is_holding { none } else { @subject?.outline?.at }
+  @lens.glide(focus, @sea.current.extent)
 }
 
 pub fn toggle_pause() { @is_paused = not @is_paused }
@@ -34,6 +44,26 @@ pub fn pinch(about: Vec2, factor: F32, shift: Vec2) {
 }
 
 pub fn zoom_by(factor: F32) { @lens.zoom_to(@lens.wanted_zoom * factor) }
+
+// Follows whoever is at this place. If nobody is, it stops following.
+pub fn pick(at: Vec2) {
+  found = portrait.nearest(@sea, at, window().size.length() * 0.012)
+  if found is some(id) { follow(id) } else { stop_following() }
+}
+
+pub fn follow_another() {
+  if portrait.worth_following(@sea, @followed) is some(id) { follow(id) }
+}
+
+fn follow(id: Int) {
+  @followed = id
+  @lens.zoom_to(max(@lens.wanted_zoom, following_zoom))
+}
+
+pub fn stop_following() {
+  if @followed is not none { @lens.zoom_to(1) }
+  @followed = none
+}
 
 // ## Meddling
 

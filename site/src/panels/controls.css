@@ -1,5 +1,5 @@
 .controls { display: flex; flex-wrap: wrap; justify-content: center; gap: 0.4rem; pointer-events: auto; }
-button { border: 1px solid rgb(190 225 245 / 0.28); border-radius: 2rem; color: inherit; background: var(--glass); }
+button, .zoom :global(button) { border: 1px solid var(--hairline); border-radius: 2rem; color: inherit; background: var(--glass); }
 button:hover:enabled { border-color: var(--primary); }
 .zoom { position: fixed; inset: auto 0.9rem 3.6rem auto; width: 8rem; }
 

@@ -1,6 +1,6 @@
 // The buttons along the bottom of the window.
-import extra/zoomable/buttons
 import icons { Icon }
+import extra/zoomable/buttons
 import ../camera { most_zoom }
 import ../world
 
@@ -8,13 +8,19 @@ pub view Controls() {
   live pause_label = if world.is_paused { "Resume" } else { "Pause" }
 
   <div class="controls">
+    <button on.click={world.follow_another()}><Icon name={icons.eye}/>"Follow a larva"</button>
     <button disabled={not world.sea.has_room_for_larvae()} on.click={world.release_cloud()}>
       <Icon name={icons.sparkles}/>"More larvae"
     </button>
     <button disabled={not world.sea.has_room_for_stones()} on.click={world.raise_stone()}>
       <Icon name={icons.plus}/>"New stone"
     </button>
-    <button class="icon" aria-label={@pause_label} data-tip={@pause_label} on.click={world.toggle_pause()}>
+    <button
+      class="icon"
+      aria-label={@pause_label}
+      data-tip={@pause_label}
+      on.click={world.toggle_pause()}
+    >
       <Icon name={if world.is_paused { icons.play } else { icons.pause }}/>
     </button>
   </div>

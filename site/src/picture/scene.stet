@@ -3,16 +3,18 @@ import browser
 import gpu
 import graphics { Frame, RenderPass, Texture }
 import shading { Camera2d, black, transparent }
+import ../sea/portrait { Outline }
 import ../sea/sea { Sea }
 import ./barnacles
 import ./foam
 import ./footprints
 import ./larvae { Figure }
 import ./light { Light }
+import ./marker
 import ./stones { Rock }
 import ./water
 
-pub fn draw(sea: Sea, view: Camera2d, canvas: HTMLCanvasElement) {
+pub fn draw(sea: Sea, view: Camera2d, followed: Outline?, canvas: HTMLCanvasElement) {
   var frame = Frame.new(canvas)
   light = Light(sea.ticks, view.size.y / F32(frame.height))
   rocks = gpu.Buffer.of(sea.raft.stones.map(Rock.of))
@@ -40,6 +42,7 @@ pub fn draw(sea: Sea, view: Camera2d, canvas: HTMLCanvasElement) {
     draw_stones(edit pass, sea, rocks, light)
     draw_barnacles(edit pass, sea, light)
     draw_larvae(edit pass, figures.above, light)
+    if followed is some(outline) { draw_marker(edit pass, outline, light) }
   })
 }
 
@@ -120,5 +123,14 @@ fn draw_larvae(edit pass: RenderPass, figures: List<Figure>, light: Light) {
     :premultiplied,
     figure => figure.quad(),
     (pixel, figure) => figure.color_at(pixel, light),
+  )
+}
+
+fn draw_marker(edit pass: RenderPass, around: Outline, light: Light) {
+  pass.draw_quads(
+    gpu.Buffer.of([around]),
+    :alpha,
+    outline => marker.quad(outline, light),
+    (pixel, outline) => marker.color_at(outline, pixel.position_2d(), light),
   )
 }

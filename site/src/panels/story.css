@@ -1,0 +1,31 @@
+aside {
+  position: fixed;
+  inset: 1.2rem 1.4rem auto auto;
+  width: 19rem;
+  padding: 0.7rem 1rem 0.9rem;
+  border: 1px solid var(--hairline);
+  border-radius: 0.8rem;
+  background: var(--glass);
+  backdrop-filter: blur(8px);
+  font-variant-numeric: lining-nums tabular-nums;
+}
+
+header { display: flex; align-items: center; justify-content: space-between; }
+h2 { margin: 0; font-size: 1.2rem; font-weight: 400; font-style: italic; }
+p { min-height: 3em; margin: 0.1rem 0 0.5rem; }
+
+.gauge { display: grid; grid-template-columns: 4.4rem 1fr 2rem; align-items: center; color: var(--faint); }
+.gauge b { color: white; font-weight: 400; text-align: end; }
+.track, .track span { display: block; height: 6px; border-radius: 3px; background: rgb(255 255 255 / 0.14); }
+.track span { background: #f2c063; transition: width 0.3s; }
+.gauge:nth-of-type(2) .track span { background: #f6f1e6; }
+.gauge:nth-of-type(3) .track span { background: #59e8cb; }
+
+dl { display: flex; justify-content: space-between; gap: 0; margin: 0.6rem 0 0; text-align: center; }
+dl div { display: block; }
+dt { font-size: 0.75rem; font-weight: 400; color: var(--faint); }
+dd { margin: 0; }
+
+@media (max-width: 700px) {
+  aside { inset: 0.6rem 0.6rem auto; width: auto; background: rgb(4 18 36 / 0.92); }
+}

@@ -1,0 +1,30 @@
+import shading { Vec2 }
+import ../sea/portrait { Outline, Stage }
+
+fn about(stage: Stage, energy: reserve.Energy) -> Text {
+  on(Portrait {
+    stage,
+    reserve: Reserve(energy, 100),
+    outline: Outline { at: Vec2.zero(), radius: 1 },
+  })
+}
+
+test "a lonely spot puts off a fresh larva, and tempts a tired one" {
+  lonely = Appraisal { texture: 40 }
+  expect about(:exploring(lonely), 5000) == "Nobody here to breed with."
+  expect about(:exploring(lonely), 2400) == "This might do."
+}
+
+test "a walker names what's wrong with a spot" {
+  expect about(:exploring(Appraisal { crowding: 100 }), 1) == "There's no room here."
+  expect about(:exploring(Appraisal { texture: 45, crowding: 40 }), 5000) == "Too cramped here."
+  expect about(:exploring(Appraisal { company: 35 }), 5000) == "Too smooth to grip."
+}
+
+test "each ending has its words" {
+  expect about(:settled(Appraisal {}, mates: 1), 5000)
+    == "It chose early, and chose well. It has 1 mate in reach."
+  expect about(:settled(Appraisal {}, mates: 0), 500)
+    == "It left it late, and took what it could get. It has no mate in reach."
+  expect on(none) == "Lost. It never found its place."
+}

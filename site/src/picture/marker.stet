@@ -1,0 +1,19 @@
+// Draws the ring around the larva that the viewer is following. It's white with a dark edge, so
+// that it shows on both water and shells.
+import shading { Quad, Rgba, Vec2, abs, gray }
+import ../sea/portrait { Outline }
+import ./light { Light }
+
+pub const margin: F32 = 0.4
+
+pub fn quad(outline: Outline, light: Light) -> Quad {
+  Quad.square(outline.at, outline.radius + margin + half_width(light) * 4)
+}
+
+pub fn color_at(outline: Outline, at: Vec2, light: Light) -> Rgba {
+  off_ring = abs((at - outline.at).length() - outline.radius - margin)
+  gray(light.coverage(off_ring - half_width(light)))
+    .with_alpha(light.coverage(off_ring - half_width(light) * 2.2) * 0.9)
+}
+
+fn half_width(light: Light) -> F32 { max(light.pixel, 0.04) }
