@@ -25,10 +25,9 @@ main > footer {
   display: flex;
   flex-wrap: wrap;
   gap: 0.7rem 2rem;
-  align-items: center;
+  align-items: end;
   justify-content: space-between;
-  padding: 2rem 1.4rem 1rem;
-  background: linear-gradient(transparent, rgb(2 12 28 / 0.7));
+  padding: 0 1.4rem 1rem;
 }
 
 @media (max-width: 900px) {

@@ -7,19 +7,20 @@ with test_tabs
 
 test "larvae are specks in blue water, gold when fresh and violet when tired" {
   set_time_limit(4m)
-  (viewer, twin) = (open_sea(), twin_sea())
-  expect viewer.color_at(vec2(75, 0)).is_water()
+  (twin, is_fresh) = (twin_sea(), each(true, false))
+  at = twin.population.larvae.values()
+      .filter(larva => if is_fresh {
+        larva.reserve.energy > 5500
+      } else {
+        larva.reserve.energy < 1420
+      })
+      .map(larva => twin.pose(larva).0)
+      .first_where(place => place.y.abs() < 20 and twin.raft.stone_at(place) is none)
+    else panic("no such larva is in plain sight")
 
-  var fresh = List<Vec2>(), tired = List<Vec2>()
-  for _, larva in twin.population.larvae {
-    (at, _) = twin.pose(larva)
-    if at.y.abs() > 20 or twin.raft.stone_at(at) is not none { continue }
-    if larva.reserve.energy > 5500 { fresh.push(at) }
-    if larva.reserve.energy < 1420 { tired.push(at) }
-  }
-
-  expect close_up_of(fresh[0]).color_at(fresh[0]).is_gold()
-  expect close_up_of(tired[0]).color_at(tired[0]).is_violet()
+  viewer = close_up_of(at)
+  expect if is_fresh { viewer.color_at(at).is_gold() } else { viewer.color_at(at).is_violet() }
+  expect [0, 2, 4].any(angle => viewer.color_at(at + direction(F32(angle)) * 1.5).is_water())
 }
 
 // The sea as it opens, paused and seen from close by.
@@ -58,6 +59,25 @@ test "a barnacle is white, around a lid that's gold if it settled early and viol
   expect not spokes.any(spoke => viewer.color_at(center + spoke * 1.05).is_white())
   lid = spokes.map(spoke => viewer.color_at(center + spoke * 0.2))
   expect lid.any(color => if is_early { color.is_gold() } else { color.is_violet() })
+}
+
+test "walkers are drawn on their stone, and leave green footprints behind them" {
+  set_time_limit(4m)
+  var viewer = open_sea()
+  viewer.play_for(2s)
+  viewer.tab.set_gpu_drawing(false)
+  viewer.tab.click("Pause")
+
+  twin = twin_sea(more_ticks: 120)
+  stone = twin.raft.stones[2]
+  print = stone.trail.footprints[0]
+  (walker, _) = twin.pose(twin.population.larvae.get(print.walker) else panic("it has gone"))
+  viewer.zoom_in_on(walker)
+  expect viewer.color_at(walker).is_gold()
+
+  // One of the stride's two dabs is three quarters of the way along it, and a little to one side.
+  (from, to) = (stone.to_sea(point_of(print.from)), stone.to_sea(point_of(print.spot)))
+  expect viewer.color_at(from + (to - from).rotate(vec2(0.75, 0.08))).is_green()
 }
 
 test "a tap on a barnacle tells its story, until the viewer stops following it" {

@@ -17,11 +17,11 @@ pub fn open_sea() -> Viewer {
   Viewer { tab, window: Camera2d { top_left: vec2(-80, -50), size: vec2(160, 100) } }
 }
 
-// The page always begins with the same sea, so a twin of it says where to look for things. Two
+// The page always begins with the same sea, so a twin of it says where to look for things. Three
 // ticks pass in `open_sea`.
 pub fn twin_sea(more_ticks: Int = 0) -> Sea {
   var twin = Sea(1, 1.6)
-  for _ in 0..2 + more_ticks { twin.step() }
+  for _ in 0..3 + more_ticks { twin.step() }
   twin
 }
 

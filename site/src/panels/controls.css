@@ -1,7 +1,7 @@
 .controls { display: flex; flex-wrap: wrap; justify-content: center; gap: 0.4rem; pointer-events: auto; }
 button, .zoom :global(button) { border: 1px solid var(--hairline); border-radius: 2rem; color: inherit; background: var(--glass); }
 button:hover:enabled { border-color: var(--primary); }
-.zoom { position: fixed; inset: auto 0.9rem 3.6rem auto; width: 8rem; }
+.zoom { position: fixed; inset: auto 0.9rem 3rem auto; width: 8rem; }
 
 @media (max-width: 900px) {
   .zoom { bottom: 7rem; }

@@ -71,7 +71,7 @@ fn Shell.wall(self, local: Vec2, turn: Vec2, past_crater: F32, light: Light) -> 
 
   steepness = smoothstep(0, 0.12, past_crater) * 0.75 + growth_lines * 0.07
   tilt = outward * steepness + outward.perpendicular() * (across_plate * 0.35 + ribs * 0.2)
-  chalk = rgb(0.72, 0.76, 0.9).mix(rgb(0.95, 0.9, 0.8), smoothstep(0.15, 0.55, @vigor))
+  chalk = rgb(0.74, 0.76, 0.88).mix(rgb(0.88, 0.83, 0.77), smoothstep(0.15, 0.55, @vigor))
   color = light.shade(chalk * (1 - seam * 0.4), tilt.rotate(turn))
   (color, 0.98 - seam * 0.07 + ribs * 0.015)
 }

@@ -67,7 +67,8 @@ pub fn Figure.color_at(self, pixel: Fragment, light: Light) -> Rgba {
     smoothstep(glow_reach, 0, at.length()).powi(3) * (0.04 + @vigor * 0.08 + light.night * 0.04)
 
   color = @flesh(at, outside, light) * body + tint(@vigor) * (limbs + glow)
-  color.with_alpha(body * 0.9 + limbs) * @opacity
+  shadow = smoothstep(1.5, 0.5, (at * vec2(1, 1.5)).length()) * 0.7
+  color.with_alpha(max(body * 0.9 + limbs, shadow)) * @opacity
 }
 
 fn Figure.flesh(self, at: Vec2, outside: F32, light: Light) -> Rgb {
@@ -83,8 +84,9 @@ fn Figure.limbs(self, at: Vec2, light: Light) -> F32 {
   feeler_length = 1.55 + beat * 0.2 * sign(at.y)
   feelers = smoothstep(0.07, 0.02, abs(abs(at.y) - (at.x - 0.7) * 0.4))
     * smoothstep(feeler_length, feeler_length - 0.1, at.x)
-  fan = (at.y + beat * 0.1 * (at.x + 0.6)) / max(-0.3 - at.x, 0.01)
-  legs = saturate(cos(fan * 28)) * smoothstep(0.4, 0.3, abs(fan)) * smoothstep(-1.7, -0.9, at.x)
+  fan = (at.y + beat * 0.1 * (at.x + 0.6)) / max(-0.3 - at.x, 0.2)
+  legs =
+    saturate(cos(fan * 28)) * smoothstep(0.4, 0.3, abs(fan)) * smoothstep(0.8, 0, abs(at.x + 0.9))
   max(feelers, legs) * 0.6 * close_up(light)
 }
 

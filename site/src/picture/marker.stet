@@ -4,7 +4,7 @@ import shading { Quad, Rgba, Vec2, abs, gray }
 import ../sea/portrait { Outline }
 import ./light { Light }
 
-pub const margin: F32 = 0.4
+const margin: F32 = 0.4
 
 pub fn quad(outline: Outline, light: Light) -> Quad {
   Quad.square(outline.at, outline.radius + margin + half_width(light) * 4)

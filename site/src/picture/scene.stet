@@ -89,6 +89,12 @@ fn draw_stones(edit pass: RenderPass, sea: Sea, rocks: gpu.Buffer<Rock>, light: 
     rocks,
     :premultiplied,
     rock => rock.quad(),
+    (pixel, rock) => rock.waterline_at(pixel.position_2d(), light),
+  )
+  pass.draw_quads(
+    rocks,
+    :alpha,
+    rock => rock.quad(),
     (pixel, rock) => rock.color_at(pixel.position_2d(), light),
   )
   tracks = gpu.Buffer.of(footprints.tracks(sea))

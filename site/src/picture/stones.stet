@@ -1,6 +1,7 @@
 // Draws pumice: pale and pitted where it's rough, and dark and glassy where it's smooth.
 import shading {
-  Quad, Rgb, Rgba, Vec2, Vec3, exp, floor, mix, noise, rgb, saturate, sin, smoothstep, vec2, white,
+  Quad, Rgb, Rgba, Vec2, Vec3, exp, floor, fract, mix, noise, rgb, saturate, sin, smoothstep, vec2,
+  white,
 }
 import ../sea/pumice { Pumice }
 import ../sea/stone { Stone }
@@ -20,26 +21,32 @@ pub fn Rock.quad(self) -> Quad { Quad.square(@at, @pumice.bound() + 2.5) }
 
 fn Rock.from_sea(self, at: Vec2) -> Vec2 { (at - @at).rotate(vec2(@facing.x, -@facing.y)) }
 
-// The color is premultiplied.
-pub fn Rock.color_at(self, at: Vec2, light: Light) -> Rgba {
-  local = @from_sea(at)
-
-  // The chips only add to the outline, so whatever is on the stone is drawn on it.
+// The chips only add to the outline, so whatever is on the stone is drawn on it.
+fn Rock.outside(self, local: Vec2) -> F32 {
   chips = noise(local * 0.8 + @pumice.grain) * 0.4 + noise(local * 2.3) * 0.15
-  outside = @pumice.outside(local) - chips
-  water = waterline(at, outside, light) * smoothstep(0.15, 0, @depth)
-  if outside > light.pixel { return water }
-
-  color = @surface(local, -outside, light).mix(light.shallow, smoothstep(0, 0.4, @depth) * 0.7)
-  water.mix(color.opaque(), light.coverage(outside) * (1 - @depth))
+  @pumice.outside(local) - chips
 }
 
-// A pale glow from the part that's under water, and a lace of foam that laps at the edge.
-fn waterline(at: Vec2, outside: F32, light: Light) -> Rgba {
-  lapping = noise(at * 0.35 + light.time * 0.5)
-  lace = smoothstep(0.5, -0.3, outside - lapping * 1.1 + noise(at * 3 - light.time) * 0.8)
-  glow = light.shallow * (smoothstep(2, 0, outside).powi(2) * 0.8)
-  glow.with_alpha(0).mix(light.shade(white, Vec2.zero()).opaque(), lace * lace * 0.22)
+pub fn Rock.color_at(self, at: Vec2, light: Light) -> Rgba? {
+  local = @from_sea(at)
+  outside = @outside(local)
+  if outside > light.pixel { return none }
+
+  color = @surface(local, -outside, light).mix(light.shallow, smoothstep(0, 0.4, @depth) * 0.7)
+  color.with_alpha(light.coverage(outside) * (1 - @depth))
+}
+
+// A pale glow from the part that's under water, and threads of foam that lap at the edge. The color
+// is premultiplied.
+pub fn Rock.waterline_at(self, at: Vec2, light: Light) -> Rgba {
+  outside = @outside(@from_sea(at))
+  lapping = noise(at * 0.3 + light.time * 0.3)
+  wavelet = fract(outside * 1.1 + lapping * 1.4 + noise(at * 1.6) * 0.25 - light.time * 0.3) - 0.5
+  thickness = (noise(at * 0.7 - light.time * 0.4) - outside * 0.45) * 0.16
+  foam = light.coverage(wavelet.abs() - thickness) * saturate(thickness * 25)
+  glow = light.shallow * smoothstep(2, 0, outside).powi(2)
+  froth = light.shade(rgb(0.7, 0.95, 1.1), Vec2.zero()).opaque()
+  glow.with_alpha(0).mix(froth, foam * 0.45) * smoothstep(0.15, 0, @depth)
 }
 
 // `inland` is the distance from the water's edge.

@@ -35,7 +35,8 @@ pub fn walk_on(
 ) -> Activity {
   if not has_arrived(walk) { return :exploring(Walk { ..walk, ticks: walk.ticks + 1 }) }
 
-  stone.trail.tread(id, walk.from, walk.spot)
+  // The first stride begins in the water, which keeps no footprints.
+  if walk.ticks > stride_ticks { stone.trail.tread(id, walk.from, walk.spot) }
   if walk.ticks > patience(id) { return :drifting(take_off(id, walk, stone)) }
 
   // It feels ahead with each of its two feelers, and follows the one that finds the better spot.
