@@ -149,6 +149,20 @@ test "a new stone comes up in open water" {
   expect viewer.color_at(at).is_stone()
 }
 
+test "the manta is a dark shape that passes under the water" {
+  set_time_limit(4m)
+  (viewer, twin) = (open_sea(), twin_sea(more_ticks: 21 * 60))
+  ray = twin.visitor() else panic("the manta is away")
+  wing = ray.at + ray.heading.perpendicular() * 9
+  expect viewer.color_at(wing).g > 50
+
+  viewer.tab.set_frame_rate(10)
+  viewer.play_for(21s)
+  viewer.tab.set_frame_rate(60)
+  test_tabs.wait(100ms)
+  expect viewer.color_at(wing).g < 45
+}
+
 test "a browser without a GPU is told what it needs" {
   expect open_tab("/").is_visible("This page needs a browser that has WebGPU.")
 }

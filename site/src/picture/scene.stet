@@ -11,6 +11,7 @@ import ./footprints
 import ./larvae { Figure }
 import ./light { Light }
 import ./marker
+import ./ray
 import ./stones { Rock }
 import ./water
 
@@ -21,7 +22,7 @@ pub fn draw(sea: Sea, view: Camera2d, followed: Outline?, canvas: HTMLCanvasElem
   figures = larvae.layers(sea)
   below = frame.render_to_texture(frame.width, frame.height, transparent, (edit pass) => {
     pass.camera = view
-    draw_depths(edit pass, rocks, light)
+    draw_depths(edit pass, sea, rocks, light)
     draw_larvae(edit pass, figures.below, light)
   })
 
@@ -46,8 +47,17 @@ pub fn draw(sea: Sea, view: Camera2d, followed: Outline?, canvas: HTMLCanvasElem
   })
 }
 
-fn draw_depths(edit pass: RenderPass, rocks: gpu.Buffer<Rock>, light: Light) {
+fn draw_depths(edit pass: RenderPass, sea: Sea, rocks: gpu.Buffer<Rock>, light: Light) {
   pass.fill(pixel => water.depths(pixel.position_2d(), light))
+  if sea.visitor() is some(manta) {
+    pass.draw_quads(
+      gpu.Buffer.of([manta]),
+      :alpha,
+      ray.quad,
+      (pixel, _) => ray.color_at(pixel, light),
+    )
+  }
+
   pass.draw_quads(
     rocks,
     :alpha,

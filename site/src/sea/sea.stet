@@ -1,18 +1,19 @@
 // A patch of open sea, and all that's in it. Nothing here draws.
 import shading { Vec2, vec2 }
-import ../rules/larva { Activity, Larva, Swim }
+import ../rules/larva { Larva, Swim }
 import ../rules/population { Population }
 import ./breeding
 import ./clouds
 import ./current { Current }
 import ./day
 import ./dice { Dice }
-import ./drifting { Surroundings }
 import ./exploring
 import ./founders
 import ./growing
+import ./manta { Manta }
 import ./pumice { Pumice }
 import ./raft { Raft }
+import ./searching
 import ./stone { Stone }
 import ./tick
 import ./voyages
@@ -96,6 +97,8 @@ pub fn Sea.release_cloud(edit self, center: Vec2, depth: F32 = 1.0, spent: Size 
   }
 }
 
+pub fn Sea.visitor(self) -> Manta? { manta.visiting(@ticks, @current.extent) }
+
 // Where a larva is, and the way that it faces.
 pub fn Sea.pose(self, larva: Larva) -> (Vec2, Vec2) {
   match larva.activity {
@@ -111,8 +114,8 @@ pub fn Sea.step(edit self) {
   @ticks += 1
   @move_water()
   @move_stones()
-  @move_larvae()
-  @decide_fates()
+  searching.move_all(edit @population, edit @raft, @current, edit @dice)
+  searching.decide_fates(edit @population, @visitor(), @ticks)
   @grow_shells()
   @hatch_broods()
 
@@ -125,12 +128,12 @@ pub fn Sea.step(edit self) {
 fn Sea.move_water(edit self) {
   @current.step(@ticks)
   @wake.step(@current)
-  for stone in @raft.stones {
-    if @ticks % ticks_between_eddies == 0 {
-      @current.stir(stone.at, stone.pumice.radius, stone.velocity)
-    }
+  for stone in @raft.stones { @wake.follow(stone, @ticks, edit @dice) }
+  if @ticks % ticks_between_eddies != 0 { return }
 
-    @wake.follow(stone, @ticks, edit @dice)
+  for stone in @raft.stones { @current.stir(stone.at, stone.pumice.radius, stone.velocity) }
+  if @visitor() is some(ray) {
+    @current.stir(ray.at, manta.half_span * 0.7, ray.heading * 7)
   }
 }
 
@@ -160,49 +163,3 @@ fn Sea.hatch_broods(edit self) {
 }
 
 pub fn Sea.has_room_for_larvae(self) -> Bool { @population.larvae.size < most_larvae }
-
-fn Sea.move_larvae(edit self) {
-  hearts = clouds.hearts(@current)
-  around = Surroundings { current: @current, hearts }
-  @population.advance((id, larva, colonies) => match larva.activity {
-    :drifting(swim) => drift(id, swim, larva.reserve.share_left(), around, edit @raft, edit @dice)
-    :exploring(walk) => {
-      edit stone = @raft.stone(walk.stone) else panic("a larva is on a stone that has gone")
-      exploring.walk_on(id, walk, edit stone, colonies[walk.stone], edit @dice)
-    }
-  })
-}
-
-fn drift(
-  id: Int,
-  swim: Swim,
-  vigor: F32,
-  around: Surroundings,
-  edit raft: Raft,
-  edit dice: Dice,
-) -> Activity {
-  for edit stone in raft.stones {
-    // Without an element of luck, the oldest larvae would get every foothold.
-    if drifting.can_land(swim, stone) and dice.chance(stone.landings.powi(2) * 0.004) {
-      stone.landings -= 1
-      return :exploring(exploring.land(swim.at, stone))
-    }
-  }
-
-  :drifting(drifting.swim_on(id, swim, vigor, around, raft.stones))
-}
-
-// Ends the search for each larva that's spent, or that has found a spot that's good enough.
-fn Sea.decide_fates(edit self) {
-  var spent = List<Int>(), deciding = List<Int>()
-  for id, larva in @population.larvae {
-    if larva.reserve.energy == 0 {
-      spent.push(id)
-    } else if larva.activity is :exploring(walk) and exploring.is_deciding(id, walk) {
-      deciding.push(id)
-    }
-  }
-
-  for id in spent { @population.lose(id) }
-  for id in deciding { @population.settle(id, @ticks) }
-}

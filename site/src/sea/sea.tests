@@ -8,6 +8,7 @@ fn run_for(edit sea: Sea, seconds: Int) {
 
 test "larvae stay in view, and are lost when their energy runs out" {
   var sea = Sea(1, 1.6)
+  sea.ticks = 43 * tick.per_second                             // The manta has just left.
   for edit stone in sea.raft.stones { stone.landings = -1e6 }  // Nobody can land.
   for id in sea.population.larvae.filter((_, larva) => larva.is_exploring()).keys() {
     sea.population.lose(id)
