@@ -14,13 +14,11 @@ canvas { position: fixed; inset: 0; width: 100%; height: 100%; touch-action: non
 canvas.can-grab { cursor: grab; }
 canvas.holding { cursor: grabbing; }
 
-/* Words float over the sea, and let the pointer through to it. */
-main > header, main > footer { position: fixed; pointer-events: none; user-select: none; text-shadow: 0 1px 6px #021226; }
-main > header { inset: 1.1rem 1.4rem auto; }
-main > header h1 { margin: 0; font-size: 1.7rem; font-weight: 400; font-style: italic; }
-main > header p { margin: 0.1rem 0 0; color: #dcebf2; }
+dialog { background: #081d35; }
+dialog p { margin-block: 0.8rem; color: inherit; }
 
 main > footer {
+  position: fixed;
   inset: auto 0 0;
   display: flex;
   flex-wrap: wrap;
@@ -28,6 +26,8 @@ main > footer {
   align-items: end;
   justify-content: space-between;
   padding: 0 1.4rem 1rem;
+  pointer-events: none;
+  user-select: none;
 }
 
 @media (max-width: 900px) {

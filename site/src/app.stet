@@ -1,30 +1,28 @@
 // The page: the sea fills the window, and a few words and controls float over it.
-import widgets/tooltips
+import widgets/tooltips { Tooltips }
+import ./panels/about { About }
 import ./panels/controls { Controls, ZoomButtons }
+import ./panels/heading { Heading }
 import ./panels/story { Story }
 import ./panels/tally { Tally }
 import ./stage { Stage }
 import ./world
 
 view Page() {
+  var shows_about = false
+
   <main class="dark" on.keydown.escape={world.stop_following()}>
     <Stage/>
-    <header>
-      <h1>"A Place to Stick"</h1>
-      if stage.has_gpu == false {
-        <p role="alert">"This page needs a browser that has WebGPU."</p>
-      } else {
-        <p>"Drag a stone through a cloud of larvae."</p>
-      }
-    </header>
+    <Heading/>
     if world.followed is some(id) {
       <Story id={id} subject={world.subject} on.close={world.stop_following()}/>
     }
     <footer>
       <Tally census={world.census}/>
-      <Controls/>
+      <Controls on.about={@shows_about = true}/>
     </footer>
     <ZoomButtons/>
-    <tooltips.Tooltips/>
+    if @shows_about { <About on.close={@shows_about = false}/> }
+    <Tooltips/>
   </main>
 }

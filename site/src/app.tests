@@ -43,6 +43,7 @@ test "a stone is drawn where it's dragged, and no longer where it was" {
   viewer.point_at(to)
   viewer.play_for(1550ms)
   expect viewer.color_at(to).is_stone() and viewer.color_at(from).is_water()
+  expect viewer.tab.texts(css(".caption")) == ["Tap any larva or barnacle to follow it."]
 }
 
 test "a barnacle is white, around a lid that's gold if it settled early and violet if late" {
@@ -161,6 +162,14 @@ test "the manta is a dark shape that passes under the water" {
   viewer.tab.set_frame_rate(60)
   test_tabs.wait(100ms)
   expect viewer.color_at(wing).g < 45
+}
+
+test "the field guide opens and closes" {
+  tab = open_tab("/")
+  tab.click("About")
+  expect tab.is_visible("One chance to settle")
+  tab.click("Back to the sea")
+  expect not tab.is_visible("One chance to settle")
 }
 
 test "a browser without a GPU is told what it needs" {

@@ -11,6 +11,7 @@ const following_zoom: F32 = 3
 pub var sea = Sea(1, 1.6)
 pub var lens = Camera()
 pub var is_paused = false
+pub var has_dragged = false
 
 // The id of the larva that the viewer is following.
 pub var followed: Int? = none
@@ -69,7 +70,10 @@ pub fn stop_following() {
 
 pub fn grab(at: Vec2) { @sea.raft.grab(at) }
 
-pub fn drag(to: Vec2) { @sea.raft.drag(to) }
+pub fn drag(to: Vec2) {
+  @has_dragged = true
+  @sea.raft.drag(to)
+}
 
 pub fn let_go() { @sea.raft.let_go() }
 

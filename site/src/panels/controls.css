@@ -9,6 +9,6 @@ button:hover:enabled { border-color: var(--primary); }
 
 @media (max-width: 480px) {
   .controls { gap: 0.25rem; }
-  button:not(.icon) { padding-inline: 0.6rem; font-size: 0.78rem; }
+  button:not(.icon) { padding-inline: 0.5rem; font-size: 0.75rem; }
   button:not(.icon) :global(svg) { display: none; }
 }

@@ -4,7 +4,7 @@ import extra/zoomable/buttons
 import ../camera { most_zoom }
 import ../world
 
-pub view Controls() {
+pub view Controls(on.about) {
   live pause_label = if world.is_paused { "Resume" } else { "Pause" }
 
   <div class="controls">
@@ -22,6 +22,9 @@ pub view Controls() {
       on.click={world.toggle_pause()}
     >
       <Icon name={if world.is_paused { icons.play } else { icons.pause }}/>
+    </button>
+    <button class="icon" aria-label="About" data-tip="About" on.click={on.about()}>
+      <Icon name={icons.info}/>
     </button>
   </div>
 }

@@ -13,3 +13,5 @@ pub fn angle(ticks: Int) -> F32 { F32(ticks % length) / F32(length) * tau }
 pub fn sun_height(ticks: Int) -> F32 { cos(angle(ticks)) + 0.3 }
 
 pub fn ticks_since_nightfall(ticks: Int) -> Int { (ticks - nightfall).floor_mod(length) }
+
+pub fn is_hatching_time(ticks: Int) -> Bool { ticks_since_nightfall(ticks) < 28 * tick.per_second }

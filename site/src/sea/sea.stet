@@ -117,7 +117,7 @@ pub fn Sea.step(edit self) {
   searching.move_all(edit @population, edit @raft, @current, edit @dice)
   searching.decide_fates(edit @population, @visitor(), @ticks)
   @grow_shells()
-  @hatch_broods()
+  if day.is_hatching_time(@ticks) { @hatch_broods() }
 
   // Strangers well up by day, and the night belongs to the stones' own young.
   if @ticks % ticks_between_clouds == 0 and day.sun_height(@ticks) > 0 {

@@ -1,0 +1,22 @@
+// A short field guide to what's on the screen.
+import widgets/dialog { Dialog }
+
+pub view About(on.close) {
+  <Dialog aria-label="About" on.close={on.close()}>
+    <h2>"One chance to settle"</h2>
+    <p>
+      "A young barnacle can't feed. It drifts on a fixed store of energy, and has to glue itself "
+      "down for life before that runs out. It fades from gold to violet as it tires, and its "
+      "standards fall as it goes."
+    </p>
+    <p>
+      "On a stone it looks for rough ground, room to grow, a neighbor near enough to breed with, "
+      "and the green footprints of earlier visitors. Its shell keeps the color that it settled with."
+    </p>
+    <p>
+      "Drag a stone to sweep larvae onto it. Tap a larva to watch it decide. Scroll or pinch to look "
+      "closer, and drag the water to look around."
+    </p>
+    <button class="primary" on.click={on.close()}>"Back to the sea"</button>
+  </Dialog>
+}

@@ -1,0 +1,31 @@
+// The title, a line on what's happening or what to try, and the key to the colors.
+import ../sea/day
+import ../sea/sea { Sea }
+import ../stage
+import ../world
+
+pub view Heading() {
+  <header>
+    <h1>"A Place to Stick"</h1>
+    if stage.has_gpu == false {
+      <p role="alert">"This page needs a browser that has WebGPU."</p>
+    } else {
+      <p class="caption">{caption(world.sea, world.has_dragged)}</p>
+      <p class="key">"fresh and fussy" <span></span> "tired and desperate"</p>
+    }
+  </header>
+}
+
+fn caption(sea: Sea, has_dragged: Bool) -> Text {
+  if sea.raft.stones.first_where(stone => stone.is_leaving) is some(leaver) {
+    aboard = sea.population.colonies[leaver.id].barnacles.size.with_noun("barnacle", "barnacles")
+    return "A stone is sailing on with {aboard}. Catch it to keep it."
+  }
+
+  if day.is_hatching_time(sea.ticks) {
+    return "At night, barnacles with a close neighbor release their young."
+  }
+
+  if not has_dragged { return "Drag a stone through a cloud of larvae." }
+  "Tap any larva or barnacle to follow it."
+}

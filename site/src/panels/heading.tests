@@ -1,0 +1,15 @@
+test "the caption suggests dragging first, and then tapping" {
+  expect caption(Sea(1, 1.6), false) == "Drag a stone through a cloud of larvae."
+  expect caption(Sea(1, 1.6), true) == "Tap any larva or barnacle to follow it."
+}
+
+test "the caption announces the hatching, and a stone that's leaving" {
+  var ocean = Sea(1, 1.6)
+  for _ in 0..57 * 60 { ocean.step() }
+  expect caption(ocean, true).starts_with("At night")
+
+  for _ in 0..3 { ocean.raise_stone() }
+  ocean.step()
+  aboard = ocean.population.colonies[0].barnacles.size
+  expect caption(ocean, true).starts_with("A stone is sailing on with {aboard} barnacles.")
+}
