@@ -2,6 +2,7 @@ import shading { Vec2, direction, vec2 }
 import test_tabs { css, open_tab }
 import ./looking { open_sea, twin_sea }
 import ./sea/pumice { from_grains, point_of }
+import ./sea/sea { Sea }
 
 with test_tabs
 
@@ -12,15 +13,21 @@ test "larvae are specks in blue water, gold when fresh and violet when tired" {
       .filter(larva => if is_fresh {
         larva.reserve.energy > 5500
       } else {
-        larva.reserve.energy < 1420
+        larva.reserve.energy < 1600
       })
       .map(larva => twin.pose(larva).0)
-      .first_where(place => place.y.abs() < 20 and twin.raft.stone_at(place) is none)
+      .first_where(place => is_in_plain_sight(place, twin))
     else panic("no such larva is in plain sight")
 
   viewer = close_up_of(at)
   expect if is_fresh { viewer.color_at(at).is_gold() } else { viewer.color_at(at).is_violet() }
   expect [0, 2, 4].any(angle => viewer.color_at(at + direction(F32(angle)) * 1.5).is_water())
+}
+
+// Whether the larva at this place is clear of the page's panels, the stones and other larvae.
+fn is_in_plain_sight(at: Vec2, twin: Sea) -> Bool {
+  near = twin.population.larvae.count((_, larva) => (twin.pose(larva).0 - at).length() < 1.5)
+  at.y.abs() < 20 and twin.raft.stone_at(at) is none and near == 1
 }
 
 // The sea as it opens, paused and seen from close by.

@@ -37,7 +37,7 @@ task play {
     unspent = min(unspent + now - last_frame, 6.25 * tick_ms)
     last_frame = now
     graphics.resize_to_display(canvas)
-    world.reshape(F32(canvas.width) / F32(max(canvas.height, 1)))
+    world.reshape(F32(max(canvas.width, 1)) / F32(max(canvas.height, 1)))
     while unspent >= tick_ms {
       world.step()
       unspent -= tick_ms

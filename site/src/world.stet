@@ -5,10 +5,12 @@ import ./rules/population { Census }
 import ./sea/portrait { Portrait }
 import ./sea/sea { Sea }
 
+const seed = 1
 const following_zoom: F32 = 3
 
 // The GPU keeps nothing from frame to frame, so the sea survives losing it.
-pub var sea = Sea(1, 1.6)
+pub var sea = Sea(seed, 1.6)
+var is_laid_out = false
 pub var lens = Camera()
 pub var is_paused = false
 pub var has_dragged = false
@@ -20,9 +22,10 @@ pub live census: Census = @sea.population.census()
 pub live subject: Portrait? = if @followed is some(id) { portrait.of(id, @sea) } else { none }
 pub live is_holding: Bool = @sea.raft.held() is not none
 
-// The sea is laid out afresh for the window's shape, unless it has already begun.
+// The sea is laid out afresh when the window's shape is first known.
 pub fn reshape(aspect: F32) {
-  if @sea.ticks == 0 { @sea = Sea(1, aspect) } else { @sea.reshape(aspect) }
+  if @is_laid_out { @sea.reshape(aspect) } else { @sea = Sea(seed, aspect) }
+  @is_laid_out = true
 }
 
 pub fn step() {

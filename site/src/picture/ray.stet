@@ -50,7 +50,7 @@ fn tail(at: Vec2, time: F32) -> F32 {
 
 // The pale patches on its shoulders.
 fn markings(at: Vec2) -> F32 {
-  mottling = noise(at * 24) * 0.04
-  shoulder = ((at - vec2(0.2, 0.22)).rotate(vec2(0.95, 0.3)) * vec2(1.7, 1)).length()
-  smoothstep(0.2, 0.08, shoulder + mottling) * 0.5
+  swept_back = at.x + at.y * 0.55 + noise(at * 24) * 0.03
+  smoothstep(0.2, 0.39, swept_back) * smoothstep(0.41, 0.39, swept_back)
+    * smoothstep(0.06, 0.12, at.y) * smoothstep(0.6, 0.15, at.y) * 0.45
 }

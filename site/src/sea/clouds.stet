@@ -12,7 +12,7 @@ pub fn hearts(current: Current) -> List<Vec2> {
     own = F32(cloud)
     across = sin(current.time * (0.021 + own * 0.004) + own * 1.75 + 0.7)
     down = sin(current.time * (0.037 - own * 0.005) + own * 2.6 + 4.0)
-    vec2(across, down) * current.extent * 0.72
+    vec2(across, down) * (current.extent - 21).max(Vec2.zero())
   })
 }
 

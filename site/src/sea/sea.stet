@@ -76,7 +76,7 @@ pub fn Sea.has_room_for_stones(self) -> Bool { @raft.stones.size < voyages.most_
 pub fn Sea.raise_stone(edit self) {
   if not @has_room_for_stones() { return }
   at = voyages.open_water(@raft, @current.extent, edit @dice)
-  @add_stone(at, @dice.between(8.5, 15), 1)
+  @add_stone(at, @dice.between(10.5, 15), 1)
 }
 
 pub fn Sea.release_cloud_in_open_water(edit self) {

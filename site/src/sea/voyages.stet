@@ -1,4 +1,4 @@
-// Stones come and go. When several are covered in barnacles, the oldest sails on, and fresh pumice
+// Stones come and go. When several are covered in barnacles, one sails on, and fresh pumice
 // bobs up from the vent below to take its place.
 import shading { Vec2, vec2 }
 import ../rules/colony { Colony }
@@ -38,13 +38,19 @@ pub fn plan_departures(edit raft: Raft, colonies: [Colony]) {
     if stone.id == held { (stone.ticks_full, stone.is_leaving) = (0, false) }
   }
 
-  if next_to_leave(raft) is some(index) { raft.stones[index].is_leaving = true }
+  id = next_to_leave(raft) else return
+  if edit raft.stone(id) is some(leaver) { leaver.is_leaving = true }
 }
 
-fn next_to_leave(raft: Raft) -> Int? {
-  if raft.stones.count(is_finished) > most_finished { return raft.stones.find_where(is_finished) }
+// Of too many finished stones, it's the one that has lain longest untouched. Of too many stones in
+// all, it's the oldest.
+fn next_to_leave(raft: Raft) -> Size? {
+  if raft.stones.count(is_finished) > most_finished {
+    return raft.stones.max_by(stone => (is_finished(stone), stone.ticks_full))?.id
+  }
+
   if count_staying(raft) <= most_staying { return none }
-  raft.stones.find_where(stone => not stone.is_leaving and stone.id != raft.held())
+  raft.stones.first_where(stone => not stone.is_leaving and stone.id != raft.held())?.id
 }
 
 fn is_finished(stone: Stone) -> Bool { stone.ticks_full > ticks_to_finish and not stone.is_leaving }
@@ -62,7 +68,7 @@ pub fn forget_departed(edit raft: Raft, population: Population, extent: Vec2) {
 pub fn open_water(raft: Raft, extent: Vec2, edit dice: Dice) -> Vec2 {
   var best = Vec2.zero(), widest: F32 = -99
   for _ in 0..24 {
-    place = vec2(dice.between(-0.7, 0.7), dice.between(-0.7, 0.7)) * extent
+    place = vec2(dice.between(-0.7, 0.7), dice.between(-0.55, 0.55)) * extent
     var gap: F32 = 99
     for stone in raft.stones { gap = min(gap, stone.outside(place)) }
     if gap > widest { (best, widest) = (place, gap) }

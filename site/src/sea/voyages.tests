@@ -37,3 +37,9 @@ test "only so many stones can be afloat" {
   for _ in 0..20 { world.raise_stone() }
   expect world.raft.stones.size == 8
 }
+
+test "of three finished stones, the one that has lain longest sails first" {
+  var world = Sea(1, 1.6)
+  for index, seconds in [50, 90, 70] { world.raft.stones[index].ticks_full = seconds * 60 }
+  expect next_to_leave(world.raft) == 1
+}
