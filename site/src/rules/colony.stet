@@ -32,7 +32,7 @@ pub type Colony { pub readonly barnacles: List<Barnacle> = [] }
   }
   claim every method { stays_put(old self, self) }
 
-pub spec fn overlap(a: Barnacle, b: Barnacle) -> Bool {
+spec fn overlap(a: Barnacle, b: Barnacle) -> Bool {
   (across, down, reach) = (a.spot.x - b.spot.x, a.spot.y - b.spot.y, a.radius + b.radius)
   across * across + down * down < reach * reach
 }

@@ -1,6 +1,6 @@
 // Every larva that was ever released, and what has become of it. Other modules decide where larvae
 // go, but can only change a Population through these methods, so its rules hold whatever they do.
-import ./colony { Barnacle, Colony, overlap, stays_put }
+import ./colony { Barnacle, Colony, newborn_radius, stays_put }
 import ./larva { Activity, Larva }
 
 // `larvae` holds those that are drifting or exploring, by id. There's a colony for each stone that
@@ -66,6 +66,10 @@ pub fn Population.release(edit self, larva: Larva) -> ignorable Int {
 
 // Has each larva spend a tick's energy, and then do what `next` says.
 pub fn Population.advance(edit self, next: fn(Int, Larva, [Colony]) -> Activity) {
+  claim every id, was in old @larvae {
+    @larvae.get(id) is some(now) and (now.reserve.energy < was.reserve.energy or now.reserve.energy == 0)
+  }
+
   for id, edit larva in @larvae {
     larva.reserve.spend(larva.effort())
     larva.activity = next(id, larva, @colonies)
@@ -78,15 +82,22 @@ pub fn Population.lose(edit self, id: Int) {
   if @larvae.swap_remove(id) is not none { @lost += 1 }
 }
 
+spec fn has_found_its_place(population: Population, id: Int) -> Bool {
+  population.larvae.get(id) is some(Larva { reserve, activity: :exploring(walk) })
+    and walk.appraisal.score() >= reserve.standard()
+    and population.colonies.get(walk.stone) is some(neighbors)
+    and neighbors.has_room(walk.spot, newborn_radius)
+}
+
 // Attaches a larva where it stands, if the spot meets its standard and has room. Returns whether
 // it did.
 pub fn Population.settle(edit self, id: Int, now: Int) -> ignorable Bool {
   claim @released == old @released and @lost == old @lost
-  claim if not result { identical(self, old self) }
+  claim result == has_found_its_place(old self, id)
+  claim if result { not @larvae.has(id) } else { identical(self, old self) }
   claim if result {
     (old @larvae).get(id) is some(was)
       and was.activity is :exploring(walked)
-      and walked.appraisal.score() >= was.reserve.standard()
       and @colonies[walked.stone].barnacles.last() is some(settled)
       and settled.id == id
       and settled.spot == walked.spot

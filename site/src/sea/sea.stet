@@ -24,7 +24,7 @@ const cloud_size = 420
 const ticks_between_clouds = 14 * tick.per_second
 
 // No more are released while this many are in the water, which keeps a tick quick.
-pub const most_larvae = 3600
+const most_larvae = 3600
 
 // Where the first stones float, as a share of the way to the window's corner, and their radii.
 const first_stones: [(Vec2, F32); _] = [

@@ -101,3 +101,61 @@ test "a stone that's dragged through a cloud picks up larvae, and leaves a wake 
   expect dragged.wake.bubbles.is_empty()
   expect dragged.current.flow(cloud) == dragged.current.drift(cloud)
 }
+
+// One thing that a restless viewer might do, with a pointer that may be well outside the window.
+fn meddle(edit sea: Sea, edit whim: Dice) {
+  match whim.whole(0, 9) {
+    0 => sea.raise_stone()
+    1 => sea.release_cloud_in_open_water()
+    2 => sea.reshape(whim.between(0.3, 2).powi(2))
+    3 => sea.raft.let_go()
+    4 | 5 => sea.raft.grab(sea.raft.stones[whim.whole(0, sea.raft.stones.size - 1)].at)
+    else => sea.raft.drag(whim.scatter(90))
+  }
+}
+
+fn expect_rules_kept(before: Population, after: Population) {
+  for id, was in before.larvae {
+    now = after.larvae.get(id) else continue
+    expect now.reserve.energy < was.reserve.energy
+      and now.reserve.standard() <= was.reserve.standard()
+  }
+
+  for stone, colony in before.colonies {
+    for index, was in colony.barnacles {
+      expect after.colonies[stone].barnacles[index].spot == was.spot
+    }
+  }
+
+  census = after.census()
+  expect census.drifting + census.exploring + census.settled + census.lost == census.released
+}
+
+// The proofs are about one stone at a time. This measures the shells where they lie in the sea.
+fn expect_shells_apart(sea: Sea) {
+  shells = sea.raft.stones.flat_map(
+    stone => sea.population.colonies[stone.id].barnacles.map(
+      barnacle => (stone.to_sea(point_of(barnacle.spot)), from_grains(barnacle.radius))
+    )
+  )
+
+  for index, (at, radius) in shells {
+    expect shells[..index].all(
+      ((other, its_radius)) => (at - other).length() > radius + its_radius - 0.001
+    )
+  }
+}
+
+test "the rules hold however the viewer meddles" {
+  set_time_limit(4m)
+  seed = each(1..=4)
+  var sea = Sea(seed, 1.6), whim = Dice(seed + 100)
+  for _ in 0..300 {
+    before = copy sea.population
+    meddle(edit sea, edit whim)
+    for _ in 0..whim.whole(1, 50) { sea.step() }
+    expect_rules_kept(before, sea.population)
+    expect_shells_apart(sea)
+    expect sea.population.larvae.all((_, larva) => sea.pose(larva).0.is_finite())
+  }
+}
