@@ -67,7 +67,8 @@ pub fn Population.release(edit self, larva: Larva) -> ignorable Int {
 // Has each larva spend a tick's energy, and then do what `next` says.
 pub fn Population.advance(edit self, next: fn(Int, Larva, [Colony]) -> Activity) {
   claim every id, was in old @larvae {
-    @larvae.get(id) is some(now) and (now.reserve.energy < was.reserve.energy or now.reserve.energy == 0)
+    @larvae.get(id) is some(now)
+      and (now.reserve.energy < was.reserve.energy or now.reserve.energy == 0)
   }
 
   for id, edit larva in @larvae {

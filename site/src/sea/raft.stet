@@ -6,6 +6,10 @@ import ./stone { Stone }
 // A finger that just misses a stone still takes hold of it.
 const grab_margin: F32 = 1.5
 
+// Stones keep this much water between them.
+const cushion: F32 = 0.5
+const most_rounds_of_bumps = 30
+
 // `handle` is the point that's held, in the stone's frame, and `target` is where the pointer is.
 data Grip { stone: Size, handle: Vec2, target: Vec2 }
 
@@ -43,24 +47,38 @@ pub fn Raft.step(edit self, current: Current) {
     stone.wash()
   }
 
-  for second in 0..@stones.size {
-    for first in 0..second { @bump(first, second) }
+  // Parting two stones may push one of them into a third.
+  for _ in 0..most_rounds_of_bumps {
+    if not @bump_all() { break }
   }
 }
 
-// Parts two stones if they touch. The smaller one gives way more.
-fn Raft.bump(edit self, first: Int, second: Int) {
+// Returns whether any stones were touching.
+fn Raft.bump_all(edit self) -> Bool {
+  var any_touched = false
+  for second in 0..@stones.size {
+    for first in 0..second {
+      if @bump(first, second) { any_touched = true }
+    }
+  }
+
+  any_touched
+}
+
+// Parts two stones if they touch, and returns whether they did. The smaller one gives way more.
+fn Raft.bump(edit self, first: Int, second: Int) -> Bool {
   a = @stones[first]
   b = @stones[second]
   apart = (b.at - a.at).normalize() else vec2(1, 0)
-  overlap = a.reach(apart) + b.reach(apart * -1) - (b.at - a.at).length()
-  if overlap <= 0 { return }
+  overlap = a.reach(apart) + b.reach(apart * -1) + cushion - (b.at - a.at).length()
+  if overlap < 0.01 { return false }
 
   closing = max((a.velocity - b.velocity).dot(apart), 0)
-  (shift, kick) = (apart * (overlap * 0.5), apart * (closing * 1.3 + 0.3))
+  (shift, kick) = (apart * overlap, apart * (closing * 1.3))
   share = a.pumice.radius / (a.pumice.radius + b.pumice.radius)
   @stones[first].at -= shift * (1 - share)
   @stones[first].velocity -= kick * (1 - share)
   @stones[second].at += shift * share
   @stones[second].velocity += kick * share
+  true
 }

@@ -44,3 +44,24 @@ test "a stone that's left outside the window floats back" {
   run_for(edit raft, 12)
   expect raft.stones[1].at.x.abs() < 72 and raft.stones[1].at.y.abs() < 42
 }
+
+test "stones that are rammed at top speed don't ride over each other" {
+  var raft = two_stones(), luck = Dice(4)
+  for id in 2..5 {
+    raft.stones.push(Stone { id, pumice: Pumice(10, edit luck), at: vec2(F32(id - 1) * 23, 0) })
+  }
+
+  raft.grab(vec2(-40, 0))
+  raft.drag(vec2(900, 0))
+  for _ in 0..120 {
+    raft.step(Current(3))
+    for index, a in raft.stones {
+      for b in raft.stones[..index] {
+        for k in 0..63 {
+          outward = shading.direction(F32(k) / 10)
+          expect b.outside(a.to_sea(outward * a.pumice.rim(outward))) > 0
+        }
+      }
+    }
+  }
+}

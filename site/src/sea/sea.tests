@@ -148,7 +148,7 @@ fn expect_shells_apart(sea: Sea) {
 
 test "the rules hold however the viewer meddles" {
   set_time_limit(4m)
-  seed = each(1..=4)
+  seed = each(1, 2, 3, 4, 18)
   var sea = Sea(seed, 1.6), whim = Dice(seed + 100)
   for _ in 0..300 {
     before = copy sea.population

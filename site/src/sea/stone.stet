@@ -66,7 +66,7 @@ pub fn Stone.pull(edit self, handle: Vec2, toward: Vec2) {
 pub fn Stone.reach(self, toward: Vec2) -> F32 {
   ahead = @from_sea(@at + toward)
   var farthest: F32 = 0
-  for k in -2..=2 {
+  for k in -3..=3 {
     aside = direction(F32(k) * 0.2)
     farthest = max(farthest, @pumice.rim(ahead.rotate(aside)) * aside.x)
   }
