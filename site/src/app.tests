@@ -77,7 +77,7 @@ test "walkers are drawn on their stone, and leave green footprints behind them" 
   viewer.tab.click("Pause")
 
   twin = twin_sea(more_ticks: 120)
-  stone = twin.raft.stones[2]
+  stone = twin.raft.stones[3]  // No button covers this one.
   print = stone.trail.footprints[0]
   (walker, _) = twin.pose(twin.population.larvae.get(print.walker) else panic("it has gone"))
   viewer.zoom_in_on(walker)

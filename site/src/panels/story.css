@@ -5,8 +5,7 @@ aside {
   padding: 0.7rem 1rem 0.9rem;
   border: 1px solid var(--hairline);
   border-radius: 0.8rem;
-  background: var(--glass);
-  backdrop-filter: blur(8px);
+  background: rgb(4 18 36 / 0.92);
   font-variant-numeric: lining-nums tabular-nums;
 }
 
@@ -27,5 +26,5 @@ dt { font-size: 0.75rem; font-weight: 400; color: var(--faint); }
 dd { margin: 0; }
 
 @media (max-width: 700px) {
-  aside { inset: 0.6rem 0.6rem auto; width: auto; background: rgb(4 18 36 / 0.92); }
+  aside { inset: 0.6rem 0.6rem auto; width: auto; background: #041224; }
 }

@@ -1,5 +1,6 @@
 // The moving water, seen from above. Places are measured from the middle of the sea, with y down.
 import shading { Vec2, sin, sqrt, vec2 }
+import ./distance { is_within }
 import ./tick
 
 // The sea takes the window's shape, but always has the same area.
@@ -44,11 +45,10 @@ pub fn Current.stir(edit self, at: Vec2, radius: F32, velocity: Vec2) {
 pub fn Current.flow(self, at: Vec2) -> Vec2 {
   var velocity = @drift(at)
   for eddy in @eddies {
+    if not is_within(eddy.radius, eddy.at, at) { continue }
     offset = (at - eddy.at) / eddy.radius
     inside = 1 - offset.length_squared()
-    if inside > 0 {
-      velocity += offset.perpendicular() * (inside * inside * eddy.spin * eddy.life)
-    }
+    velocity += offset.perpendicular() * (inside * inside * eddy.spin * eddy.life)
   }
 
   velocity

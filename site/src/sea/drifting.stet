@@ -2,6 +2,7 @@
 import shading { Vec2, clamp, direction, random, sin }
 import ../rules/larva { Swim }
 import ./current { Current }
+import ./distance { is_within }
 import ./stone { Stone }
 import ./tick
 
@@ -14,8 +15,11 @@ pub fn swim_on(id: Int, swim: Swim, vigor: F32, around: Surroundings, stones: [S
   var urge = toward_cloud(id, around.hearts[swim.cloud] - swim.at) + whim(id, around.current.time)
   var flow = around.current.flow(swim.at)
   for stone in stones {
-    urge += clear_of(stone, id, swim.at)
-    flow += stone.bow_wave(swim.at)
+    if is_within(stone.pumice.bound() + 5, stone.at, swim.at) {
+      urge += clear_of(stone, id, swim.at)
+    }
+
+    if stone.pushes_water_at(swim.at) { flow += stone.bow_wave(swim.at) }
   }
 
   velocity = urge * (1.8 + vigor * 2.8) + flow
@@ -42,13 +46,13 @@ fn whim(id: Int, time: F32) -> Vec2 {
 
 // A larva skirts a stone that's in its way, and some give it a wider berth than others.
 fn clear_of(stone: Stone, id: Int, at: Vec2) -> Vec2 {
-  if (at - stone.at).length_squared() > (stone.pumice.bound() + 5).powi(2) { return Vec2.zero() }
   berth = F32(id % 11) * 0.5
   (at - stone.at).normalize_or_zero() * clamp((berth - stone.outside(at)) * 0.25, 0, 1.2)
 }
 
 pub fn can_land(swim: Swim, stone: Stone) -> Bool {
   is_ready = swim.shy_for == 0 and swim.depth == 0 and stone.landings >= 1
-  is_near = (stone.at - swim.at).length_squared() < (stone.pumice.bound() + 1).powi(2)
-  is_ready and is_near and stone.outside(swim.at).abs() < 1
+  is_ready
+    and is_within(stone.pumice.bound() + 1, stone.at, swim.at)
+    and stone.outside(swim.at).abs() < 1
 }

@@ -1,6 +1,7 @@
 // A floating stone, which drifts, turns and can be pulled along.
 import shading { Vec2, direction, mix, saturate, vec2 }
 import ./current { Current }
+import ./distance { is_within }
 import ./pumice { Pumice }
 import ./tick
 import ./trail { Trail }
@@ -80,6 +81,11 @@ pub fn Stone.wash(edit self) {
   @landings = min(@landings + per_second * tick.seconds, @pumice.radius)
   if @is_leaving or @depth > 0 { @landings = 0 }
   @trail.step()
+}
+
+// A stone that only drifts goes along with the water.
+pub fn Stone.pushes_water_at(self, at: Vec2) -> Bool {
+  @velocity.length_squared() > 1 and is_within(@pumice.radius * 3, @at, at)
 }
 
 // How the water moves as the stone goes through it: out ahead, back along the sides, and in behind.
