@@ -53,6 +53,47 @@ test "a stone is drawn where it's dragged, and no longer where it was" {
   expect viewer.tab.texts(css(".caption")) == ["Tap any larva or barnacle to follow it."]
 }
 
+test "a stone that's pulled away leaves bubbles and ripples where it was" {
+  set_time_limit(4m)
+  var viewer = open_sea(), twin = twin_sea()
+  (from, to) = (twin.raft.stones[1].at, vec2(-10, -33))
+  viewer.point_at(from)
+  viewer.tab.pointer_down()
+  viewer.point_at(to)
+  viewer.play_for(800ms)
+  viewer.tab.set_gpu_drawing(false)
+  viewer.tab.pointer_up()
+  viewer.tab.click("Pause")
+
+  twin.raft.grab(from)
+  twin.raft.drag(to)
+  for _ in 0..48 { twin.step() }
+
+  // These pixels cross a ripple, whose crest is brighter than the water on either side.
+  ripple = twin.wake.ripples.first_where(one => one.height > 0.8) else panic("there's no ripple")
+  greens =
+    List.filled_by(24, k => viewer.color_at(ripple.at - ripple.radius * 0.7 + F32(k - 12) / 3).g)
+  expect greens[9..14].any(crest => crest > max(greens[6], greens[17]) + 15)
+
+  bubble = twin.wake.bubbles
+      .filter(one => one.at.x < -50 and twin.raft.stone_at(one.at) is none)
+      .max_by(one => one.radius)
+    else panic("there are no bubbles")
+  viewer.zoom_in_on(bubble.at)
+  film = viewer.color_at(bubble.at + vec2(bubble.radius - 0.04, 0))
+  expect film.r > 70 and film.b > 130
+}
+
+test "the wheel zooms in on what's under the pointer" {
+  set_time_limit(4m)
+  (viewer, stone) = (open_sea(), twin_sea().raft.stones[0])
+  expect viewer.color_at(vec2(75, -20)).is_water() and stone.outside(vec2(75, -20) / 8) < 0
+  viewer.tab.set_gpu_drawing(false)
+  for _ in 0..20 { viewer.tab.scroll_by(css("canvas"), 0.0, -200.0) }
+  viewer.play_for(48ms)
+  expect viewer.color_at(vec2(75, -20)).is_stone() and viewer.tab.is_disabled("Zoom in")
+}
+
 test "a barnacle is white, around a lid that's gold if it settled early and violet if late" {
   set_time_limit(4m)
   (twin, is_early) = (twin_sea(), each(true, false))

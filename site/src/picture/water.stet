@@ -76,7 +76,7 @@ pub fn surface(below: Rgb, at: Vec2, ripple: Vec2, light: Light) -> Rgb {
   gilding = light.twilight * smoothstep(-50, 70, at.dot(light.sunward.xy()))
     * (net * net * 2.5 + sheen.powi(3) * 0.16 + 0.008)
   below * (1 + facing * 0.3)
-    + light.shallow * (net + sheen * 0.2)
+    + light.shallow * (net + sheen * 0.2 + saturate(ripple.dot(light.sunward.xy())) * 0.6)
     + light.sky * (sheen * sheen * 0.05)
     + sunset * gilding
 }
