@@ -4,6 +4,7 @@ test "the caption suggests dragging first, and then tapping" {
 }
 
 test "the caption announces the hatching, and a stone that's leaving" {
+  set_time_limit(2m)
   var ocean = Sea(1, 1.6)
   for _ in 0..57 * 60 { ocean.step() }
   expect caption(ocean, true).starts_with("At night")

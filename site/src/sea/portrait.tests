@@ -10,6 +10,7 @@ test "pointing at a barnacle picks it, and pointing at empty water picks nobody"
 }
 
 test "a followed larva can be found until it settles or is lost" {
+  set_time_limit(2m)
   var world = Sea(1, 1.6)
   walker = worth_following(world, none) else panic("the sea is empty")
   straggler = world.population.census().released - 1

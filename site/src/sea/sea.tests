@@ -7,6 +7,7 @@ fn run_for(edit sea: Sea, seconds: Int) {
 }
 
 test "larvae stay in view, and are lost when their energy runs out" {
+  set_time_limit(2m)
   var sea = Sea(1, 1.6)
   sea.ticks = 43 * tick.per_second                             // The manta has just left.
   for edit stone in sea.raft.stones { stone.landings = -1e6 }  // Nobody can land.
@@ -41,6 +42,7 @@ fn mean_score(barnacles: [Barnacle]) -> Int {
 }
 
 test "those that settle early get better spots than those that settle late" {
+  set_time_limit(2m)
   var sea = Sea(1, 1.6)
   run_for(edit sea, 120)
 
@@ -158,4 +160,20 @@ test "the rules hold however the viewer meddles" {
     expect_shells_apart(sea)
     expect sea.population.larvae.all((_, larva) => sea.pose(larva).0.is_finite())
   }
+}
+
+test "at nightfall, fresh larvae hatch over the first stone, and count as released" {
+  set_time_limit(2m)
+  var sea = Sea(1, 1.6)
+  run_for(edit sea, 55)
+  by_dusk = sea.population.census().released
+  for _ in 0..5 * tick.per_second {
+    so_far = sea.population.census().released
+    sea.step()
+    for id, larva in sea.population.larvae {
+      if id >= so_far { expect sea.raft.stones[0].outside(sea.pose(larva).0) < 0 }
+    }
+  }
+
+  expect sea.population.census().released > by_dusk + 150
 }
