@@ -41,6 +41,10 @@ pub fn appraise(senses: Senses) -> Appraisal {
 pub fn Appraisal.has_room(self) -> Bool { @crowding < 100 }
 
 pub fn Appraisal.score(self) -> Score {
+  // The score is the sum of the reasons that the viewer is shown, as far as the scale goes.
+  spec sum = @texture + @company + @footprints - @crowding
+  claim result == if sum < 0 { 0 } else if sum > 100 { 100 } else { sum }
+
   (@texture + @company + @footprints - @crowding).clamp(0, 100)
 }
 

@@ -32,15 +32,20 @@ pub type Colony { pub readonly barnacles: List<Barnacle> = [] }
   }
   claim every method { stays_put(old self, self) }
 
-spec fn overlap(a: Barnacle, b: Barnacle) -> Bool {
-  (across, down, reach) = (a.spot.x - b.spot.x, a.spot.y - b.spot.y, a.radius + b.radius)
+spec fn overlap(a: Barnacle, b: Barnacle) -> Bool { would_overlap(a.spot, a.radius, b) }
+
+// Whether a shell of this radius, on this spot, would overlap another.
+spec fn would_overlap(spot: Spot, radius: Int, other: Barnacle) -> Bool {
+  (across, down, reach) = (spot.x - other.spot.x, spot.y - other.spot.y, radius + other.radius)
   across * across + down * down < reach * reach
 }
 
-// Each barnacle that was there before is still there, on the same spot.
+// Each barnacle that was there before is still there, on the same spot and with the same record of
+// its choice. Only its shell may have changed, and that never shrinks.
 pub spec fn stays_put(before: Colony, after: Colony) -> Bool {
   before.barnacles.size <= after.barnacles.size and every i, was in before.barnacles {
-    after.barnacles[i].id == was.id and after.barnacles[i].spot == was.spot
+    now = after.barnacles[i]
+    now == Barnacle { ..was, radius: now.radius } and now.radius >= was.radius
   }
 }
 
@@ -52,6 +57,8 @@ pub fn Spot.is_within(self, distance: Int, other: Spot) -> Bool {
 pub fn Colony.new() -> Colony { Colony {} }
 
 pub fn Colony.has_room(self, spot: Spot, radius: Radius) -> Bool {
+  claim result == every other in @barnacles { not would_overlap(spot, radius, other) }
+
   not @barnacles.any(other => spot.is_within(radius + other.radius, other.spot))
 }
 
@@ -68,7 +75,14 @@ pub fn Colony.attach(edit self, newcomer: Barnacle) -> Bool {
 // Widens one shell by a grain, unless it would press into a neighbor.
 pub fn Colony.grow(edit self, index: Size) {
   require index < @barnacles.size
+  spec was = old @barnacles[index]
+  spec has_space = was.radius < largest_radius and every i, other in old @barnacles {
+    i == index or not would_overlap(was.spot, was.radius + 1, other)
+  }
+
   claim @barnacles.size == old @barnacles.size
+  claim @barnacles[index].radius == was.radius + if has_space { 1 } else { 0 }
+  claim every i, other in old @barnacles { i == index or @barnacles[i] == other }
 
   (spot, wider) = (@barnacles[index].spot, @barnacles[index].radius + 1)
   if wider > largest_radius { return }

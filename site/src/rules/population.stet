@@ -13,6 +13,10 @@ pub type Population {
 }
   claim @larvae.size + @colonies.sum(head_count) + @lost == @released
   claim every id, _ in @larvae { id < @released }
+  // No barnacle is ever on record as having settled for less than its standard.
+  claim every home in @colonies {
+    every barnacle in home.barnacles { barnacle.appraisal.score() >= barnacle.reserve.standard() }
+  }
   claim every method { nobody_gets_fussier(old self, self) }
   claim every method { nobody_moves_house(old self, self) }
 
@@ -99,9 +103,17 @@ pub fn Population.settle(edit self, id: Int, now: Int) -> ignorable Bool {
   claim if result {
     (old @larvae).get(id) is some(was)
       and was.activity is :exploring(walked)
-      and @colonies[walked.stone].barnacles.last() is some(settled)
-      and settled.id == id
-      and settled.spot == walked.spot
+      and @colonies[walked.stone].barnacles
+        == (old @colonies)[walked.stone].barnacles + [
+          Barnacle {
+            id,
+            spot: walked.spot,
+            reserve: was.reserve,
+            appraisal: walked.appraisal,
+            settled_at: now,
+            radius: newborn_radius,
+          },
+        ]
   }
 
   Larva { reserve, activity } = @larvae.get(id) else return false

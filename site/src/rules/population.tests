@@ -53,3 +53,20 @@ test "the census counts each larva once" {
   expect population.census()
     == Census { drifting: 4, exploring: 3, settled: 1, lost: 2, released: 10 }
 }
+
+test "a barnacle keeps the record of its choice as it grows" {
+  var population = Population()
+  stone = population.add_stone()
+  spot = Spot { x: 30, y: -50 }
+  appraisal = Appraisal { texture: 40, company: 25, footprints: 6, crowding: 3 }
+  id = population.release(Larva {
+    reserve: Reserve(4000, 90),
+    activity: :exploring(Walk { stone, from: Spot { x: 0, y: 0 }, spot, appraisal }),
+  })
+
+  expect population.settle(id, 77)
+  for _ in 0..5 { population.grow(stone, 0) }
+  pass_ticks(edit population, 10)
+  expect population.colonies[stone].barnacles
+    == [Barnacle { id, spot, reserve: Reserve(4000, 90), appraisal, settled_at: 77, radius: 47 }]
+}
