@@ -11,14 +11,31 @@ pub type Population {
   lost: Int = 0,
   released: Int = 0,
 }
-  claim @larvae.size + @colonies.sum(head_count) + @lost == @released
+  claim @larvae.size + @colonies.sum(home => home.barnacles.size) + @lost == @released
+  claim @lost >= 0
   claim every id, _ in @larvae { id < @released }
+  // A larva gets one chance: no barnacle is still a larva, or is attached in two places.
+  claim every home in @colonies {
+    every barnacle in home.barnacles { barnacle.id < @released and not @larvae.has(barnacle.id) }
+  }
+  claim every stone, home in @colonies {
+    every index, barnacle in home.barnacles { is_only_at(@colonies, barnacle.id, stone, index) }
+  }
   // No barnacle is ever on record as having settled for less than its standard.
   claim every home in @colonies {
     every barnacle in home.barnacles { barnacle.appraisal.score() >= barnacle.reserve.standard() }
   }
   claim every method { nobody_gets_fussier(old self, self) }
   claim every method { nobody_moves_house(old self, self) }
+  claim every method { @lost >= old @lost }
+
+spec fn is_only_at(colonies: [Colony], id: Int, stone: Int, index: Int) -> Bool {
+  every other_stone, home in colonies {
+    every other_index, other in home.barnacles {
+      other.id != id or (other_stone == stone and other_index == index)
+    }
+  }
+}
 
 // Each larva is either newly released, or has no more energy and no higher a standard than it had.
 spec fn nobody_gets_fussier(before: Population, after: Population) -> Bool {
@@ -35,7 +52,11 @@ spec fn nobody_moves_house(before: Population, after: Population) -> Bool {
     and every stone, was in before.colonies { stays_put(was, after.colonies[stone]) }
 }
 
-fn head_count(of: Colony) -> Int { of.barnacles.size }
+spec fn others_are_untouched(before: Map<Int, Larva>, after: Map<Int, Larva>, id: Int) -> Bool {
+  every other: Int {
+    other == id or identical(after.get(other), before.get(other))
+  }
+}
 
 pub data Census { drifting: Int, exploring: Int, settled: Int, lost: Int, released: Int }
 
@@ -43,11 +64,14 @@ pub fn Population.new() -> Population { Population {} }
 
 pub fn Population.census(self) -> Census {
   claim result.drifting + result.exploring + result.settled + result.lost == result.released
+  claim result.drifting == @larvae.values().count(larva => larva.activity is :drifting(_))
+  claim result.settled == @colonies.sum(home => home.barnacles.size)
+  claim result.lost == @lost and result.released == @released
 
   Census {
     drifting: @larvae.count((_, larva) => larva.is_drifting()),
     exploring: @larvae.count((_, larva) => larva.is_exploring()),
-    settled: @colonies.sum(head_count),
+    settled: @colonies.sum(home => home.barnacles.size),
     lost: @lost,
     released: @released,
   }
@@ -55,6 +79,10 @@ pub fn Population.census(self) -> Census {
 
 // Returns the new stone's id.
 pub fn Population.add_stone(edit self) -> Size {
+  claim result == old @colonies.size and @colonies.size == result + 1
+  claim @colonies[result].barnacles.is_empty()
+  claim identical(self, Population { ..old self, colonies: @colonies })
+
   @colonies.push(Colony())
   @colonies.size - 1
 }
@@ -62,6 +90,8 @@ pub fn Population.add_stone(edit self) -> Size {
 // Returns the larva's id.
 pub fn Population.release(edit self, larva: Larva) -> ignorable Int {
   claim @released == old @released + 1 and @lost == old @lost and @larvae.has(result)
+  claim not (old @larvae).has(result) and identical(@larvae[result], larva)
+  claim others_are_untouched(old @larvae, @larvae, result) and identical(@colonies, old @colonies)
 
   @larvae[@released] = larva
   @released += 1
@@ -75,6 +105,8 @@ pub fn Population.advance(edit self, next: fn(Int, Larva, [Colony]) -> Activity)
       and (now.reserve.energy < was.reserve.energy or now.reserve.energy == 0)
   }
 
+  claim identical(self, Population { ..old self, larvae: @larvae })
+
   for id, edit larva in @larvae {
     larva.reserve.spend(larva.effort())
     larva.activity = next(id, larva, @colonies)
@@ -83,6 +115,7 @@ pub fn Population.advance(edit self, next: fn(Int, Larva, [Colony]) -> Activity)
 
 pub fn Population.lose(edit self, id: Int) {
   claim not @larvae.has(id) and @released == old @released
+  claim others_are_untouched(old @larvae, @larvae, id) and identical(@colonies, old @colonies)
 
   if @larvae.swap_remove(id) is not none { @lost += 1 }
 }
@@ -100,6 +133,7 @@ pub fn Population.settle(edit self, id: Int, now: Int) -> ignorable Bool {
   claim @released == old @released and @lost == old @lost
   claim result == has_found_its_place(old self, id)
   claim if result { not @larvae.has(id) } else { identical(self, old self) }
+  claim others_are_untouched(old @larvae, @larvae, id)
   claim if result {
     (old @larvae).get(id) is some(was)
       and was.activity is :exploring(walked)
@@ -126,4 +160,8 @@ pub fn Population.settle(edit self, id: Int, now: Int) -> ignorable Bool {
   true
 }
 
-pub fn Population.grow(edit self, stone: Size, index: Size) { @colonies[stone].grow(index) }
+pub fn Population.grow(edit self, stone: Size, index: Size) {
+  claim identical(self, Population { ..old self, colonies: @colonies })
+
+  @colonies[stone].grow(index)
+}

@@ -30,3 +30,9 @@ pub fn Reserve.spend(edit self, amount: Size) {
 
 // How much of a full store is left, from 0.0 to 1.0.
 pub fn Reserve.share_left(self) -> F32 { F32(@energy) / F32(full_energy) }
+
+// Of two larvae with the same temperament, the more tired one is never the harder to please.
+pub proof fn tiredness_never_raises_a_standard(fresher: Reserve, more_tired: Reserve) {
+  require more_tired.fussiness == fresher.fussiness and more_tired.energy <= fresher.energy
+  claim more_tired.standard() <= fresher.standard()
+}
