@@ -3,6 +3,9 @@
 import ./colony { Barnacle, Colony, newborn_radius, stays_put }
 import ./larva { Activity, Larva }
 
+// No more are released while this many are in the water, which keeps a tick quick.
+pub const most_larvae = 3600
+
 // `larvae` holds those that are drifting or exploring, by id. There's a colony for each stone that
 // has ever floated here, and a stone's id is its colony's position.
 pub type Population {
@@ -13,6 +16,7 @@ pub type Population {
 }
   claim @larvae.size + @colonies.sum(home => home.barnacles.size) + @lost == @released
   claim @lost >= 0
+  claim @larvae.size <= most_larvae
   claim every id, _ in @larvae { id < @released }
   // A larva gets one chance: no barnacle is still a larva, or is attached in two places.
   claim every home in @colonies {
@@ -87,8 +91,13 @@ pub fn Population.add_stone(edit self) -> Size {
   @colonies.size - 1
 }
 
+// How many more larvae would fit in the water.
+pub fn Population.room(self) -> Size { most_larvae - @larvae.size }
+
 // Returns the larva's id.
 pub fn Population.release(edit self, larva: Larva) -> ignorable Int {
+  proved require @room() > 0
+  claim @larvae.size == old @larvae.size + 1
   claim @released == old @released + 1 and @lost == old @lost and @larvae.has(result)
   claim not (old @larvae).has(result) and identical(@larvae[result], larva)
   claim others_are_untouched(old @larvae, @larvae, result) and identical(@colonies, old @colonies)

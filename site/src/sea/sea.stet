@@ -23,9 +23,6 @@ const ticks_between_eddies = 24
 const cloud_size = 420
 const ticks_between_clouds = 14 * tick.per_second
 
-// No more are released while this many are in the water, which keeps a tick quick.
-const most_larvae = 3600
-
 // Where the first stones float, as a share of the way to the window's corner, and their radii.
 const first_stones: [(Vec2, F32); _] = [
   (vec2(-0.02, -0.02), 15),
@@ -85,9 +82,12 @@ pub fn Sea.release_cloud_in_open_water(edit self) {
 
 // A cloud wells up from the deep around this place. Its larvae have already used `spent` energy.
 pub fn Sea.release_cloud(edit self, center: Vec2, depth: F32 = 1.0, spent: Size = 0) {
+  claim @population.larvae.size
+    == min(old @population.larvae.size + cloud_size, population.most_larvae)
+
   cloud = clouds.nearest(@current, center)
   turn = @dice.direction()
-  for _ in 0..min(cloud_size, most_larvae - @population.larvae.size) {
+  for _ in 0..min(cloud_size, @population.room()) {
     offset = clouds.place_in_spiral(edit @dice).rotate(turn)
     heading = (offset.perpendicular() * -1).normalize() else turn
     swim = Swim { at: center + offset, heading, cloud, depth: depth * @dice.between(0.8, 2) }
@@ -162,4 +162,4 @@ fn Sea.hatch_broods(edit self) {
   }
 }
 
-pub fn Sea.has_room_for_larvae(self) -> Bool { @population.larvae.size < most_larvae }
+pub fn Sea.has_room_for_larvae(self) -> Bool { @population.room() > 0 }

@@ -37,6 +37,25 @@ test "the water holds only so many larvae" {
   expect sea.population.larvae.size == 3600
 }
 
+test "hatchlings fill the water that's left, and the rest aren't released" {
+  set_time_limit(2m)
+  var sea = Sea(1, 1.6), hatched = 0
+  sea.ticks = 56 * tick.per_second - 1  // Night is about to fall.
+  for _ in 0..5 { sea.release_cloud(Vec2.zero()) }
+  expect sea.population.larvae.size == 3600
+  for id in sea.population.larvae.keys()[..25] { sea.population.lose(id) }
+
+  // With room for them, over 150 would hatch in this time.
+  for _ in 0..5 * tick.per_second {
+    so_far = sea.population.census().released
+    sea.step()
+    hatched += sea.population.census().released - so_far
+    expect sea.population.larvae.size <= 3600
+  }
+
+  expect 25 <= hatched < 150
+}
+
 fn mean_score(barnacles: [Barnacle]) -> Int {
   barnacles.sum(barnacle => barnacle.appraisal.score()) / barnacles.size
 }
