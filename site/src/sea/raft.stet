@@ -1,7 +1,7 @@
 // All of the stones that are afloat, and the viewer's hold on one of them.
 import shading { Vec2, vec2 }
 import ./current { Current }
-import ./stone { Stone }
+import ./stone { Berth, Stone }
 
 // A finger that just misses a stone still takes hold of it.
 const grab_margin: F32 = 1.5
@@ -9,6 +9,9 @@ const grab_margin: F32 = 1.5
 // Stones keep this much water between them.
 const cushion: F32 = 0.5
 const most_rounds_of_bumps = 30
+
+// Stones that press into that water by less than this aren't touching.
+const slack: F32 = 0.01
 
 // `handle` is the point that's held, in the stone's frame, and `target` is where the pointer is.
 data Grip { stone: Size, handle: Vec2, target: Vec2 }
@@ -40,7 +43,29 @@ pub fn Raft.drag(edit self, to: Vec2) {
 
 pub fn Raft.let_go(edit self) { @grip = none }
 
-pub fn Raft.step(edit self, current: Current) {
+// No two stones on the surface touch. One that's still rising may pass under another.
+pub spec fn are_apart(stones: [Stone]) -> Bool {
+  every a in stones {
+    every b in stones {
+      a.id == b.id or a.depth > 0 or b.depth > 0 or are_clear(a.berth(), b.berth())
+    }
+  }
+}
+
+spec fn are_clear(a: Berth, b: Berth) -> Bool { overlap(a, b) < slack or overlap(b, a) < slack }
+
+// They may have moved, but none has come, gone or changed its shape.
+pub spec fn are_the_same(before: [Stone], after: [Stone]) -> Bool {
+  after.size == before.size and every index, was in before {
+    after[index].id == was.id and identical(after[index].pumice, was.pumice)
+  }
+}
+
+pub fn Raft.step(edit self, current: Current, most_rounds: Size = most_rounds_of_bumps) {
+  claim if are_apart(old @stones) { are_apart(@stones) }
+  claim are_the_same(old @stones, @stones)
+
+  berths = @stones.map(stone => stone.berth())
   for edit stone in @stones {
     if @grip is some(grip) and grip.stone == stone.id { stone.pull(grip.handle, grip.target) }
     stone.float(current)
@@ -48,16 +73,38 @@ pub fn Raft.step(edit self, current: Current) {
   }
 
   // Parting two stones may push one of them into a third.
-  for _ in 0..most_rounds_of_bumps {
-    if not @bump_all() { break }
+  for _ in 0..most_rounds {
+    invariant are_the_same(old @stones, @stones)
+
+    if not @bump_all() { return }
+  }
+
+  // The stones are jammed, so they stop where they were last known to be apart.
+  for index, edit stone in @stones {
+    invariant are_the_same(old @stones, @stones)
+    invariant every done in 0..index {
+      @stones[done].depth > 0 or identical(@stones[done].berth(), berths[done])
+    }
+
+    stone.stop_at(berths[index])
   }
 }
 
 // Returns whether any stones were touching.
 fn Raft.bump_all(edit self) -> Bool {
+  claim result or are_apart(@stones)
+  claim are_the_same(old @stones, @stones)
+
   var any_touched = false
   for second in 0..@stones.size {
+    invariant are_the_same(old @stones, @stones)
+    invariant any_touched or every later in 0..second { is_clear_of_first(later, @stones, later) }
+
     for first in 0..second {
+      invariant are_the_same(old @stones, @stones)
+      invariant any_touched or every later in 0..second { is_clear_of_first(later, @stones, later) }
+      invariant any_touched or is_clear_of_first(first, @stones, second)
+
       if @bump(first, second) { any_touched = true }
     }
   }
@@ -65,16 +112,30 @@ fn Raft.bump_all(edit self) -> Bool {
   any_touched
 }
 
+spec fn is_clear_of_first(count: Int, stones: [Stone], index: Int) -> Bool {
+  require 0 <= count <= index < stones.size
+
+  every other in 0..count {
+    overlap(stones[other].berth(), stones[index].berth()) < slack
+  }
+}
+
 // Parts two stones if they touch, and returns whether they did. The smaller one gives way more.
 fn Raft.bump(edit self, first: Int, second: Int) -> Bool {
+  require 0 <= first < second < @stones.size
+  claim result
+    or (identical(self, old self)
+      and overlap(@stones[first].berth(), @stones[second].berth()) < slack)
+  claim are_the_same(old @stones, @stones)
+
   a = @stones[first]
   b = @stones[second]
-  apart = (b.at - a.at).normalize() else vec2(1, 0)
-  overlap = a.reach(apart) + b.reach(apart * -1) + cushion - (b.at - a.at).length()
-  if overlap < 0.01 { return false }
+  too_close_by = overlap(a.berth(), b.berth())
+  if too_close_by < slack { return false }
 
+  apart = bearing(a.at, b.at)
   closing = max((a.velocity - b.velocity).dot(apart), 0)
-  (shift, kick) = (apart * overlap, apart * (closing * 1.3))
+  (shift, kick) = (apart * too_close_by, apart * (closing * 1.3))
   share = a.pumice.radius / (a.pumice.radius + b.pumice.radius)
   @stones[first].at -= shift * (1 - share)
   @stones[first].velocity -= kick * (1 - share)
@@ -82,3 +143,11 @@ fn Raft.bump(edit self, first: Int, second: Int) -> Bool {
   @stones[second].velocity += kick * share
   true
 }
+
+// How far two stones would have to part, along the line between them, to have their cushion.
+fn overlap(a: Berth, b: Berth) -> F32 {
+  apart = bearing(a.at, b.at)
+  a.reach(apart) + b.reach(apart * -1) + cushion - (b.at - a.at).length()
+}
+
+fn bearing(from: Vec2, to: Vec2) -> Vec2 { (to - from).normalize() else vec2(1, 0) }

@@ -26,6 +26,21 @@ pub data Stone {
   is_leaving: Bool = false,
 }
 
+// The room that a stone takes up in the water.
+pub data Berth { pumice: Pumice, at: Vec2, facing: Vec2, depth: F32 }
+
+pub fn Stone.berth(self) -> Berth {
+  Berth { pumice: @pumice, at: @at, facing: @facing, depth: @depth }
+}
+
+// Takes back a move that there was no room for. A stone that's rising rises no further, but stays
+// where it has been pushed to, so that it works its way out from under the others.
+pub fn Stone.stop_at(edit self, was: Berth) {
+  (@depth, @velocity, @spin) = (was.depth, Vec2.zero(), 0)
+  if was.depth > 0 { return }
+  (@at, @facing) = (was.at, was.facing)
+}
+
 pub fn Stone.to_sea(self, on_stone: Vec2) -> Vec2 { @at + on_stone.rotate(@facing) }
 
 pub fn Stone.from_sea(self, at: Vec2) -> Vec2 { (at - @at).rotate(vec2(@facing.x, -@facing.y)) }
@@ -64,8 +79,8 @@ pub fn Stone.pull(edit self, handle: Vec2, toward: Vec2) {
 
 // How far the stone sticks out in the direction of a unit vector. A lobe that's a little to one
 // side may reach farthest.
-pub fn Stone.reach(self, toward: Vec2) -> F32 {
-  ahead = @from_sea(@at + toward)
+pub fn Berth.reach(self, toward: Vec2) -> F32 {
+  ahead = toward.rotate(vec2(@facing.x, -@facing.y))
   var farthest: F32 = 0
   for k in -3..=3 {
     aside = direction(F32(k) * 0.2)

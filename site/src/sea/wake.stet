@@ -51,7 +51,10 @@ pub fn Wake.follow(edit self, stone: Stone, ticks: Int, edit dice: Dice) {
     if not dice.chance(haste) { continue }
     flank = stone.velocity.normalize_or_zero().perpendicular() * F32(side) + dice.scatter(0.3)
     outward = flank.normalize_or_zero()
-    @blow_bubble(stone.at + outward * (stone.reach(outward) + dice.between(-0.5, 1)), edit dice)
+    @blow_bubble(
+      stone.at + outward * (stone.berth().reach(outward) + dice.between(-0.5, 1)),
+      edit dice,
+    )
   }
 }
 
