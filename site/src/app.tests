@@ -65,8 +65,8 @@ test "a stone that's pulled away leaves bubbles and ripples where it was" {
   viewer.tab.pointer_up()
   viewer.tab.click("Pause")
 
-  twin.raft.grab(from)
-  twin.raft.drag(to)
+  twin.grab(from)
+  twin.drag(to)
   for _ in 0..48 { twin.step() }
 
   // These pixels cross a ripple, whose crest is brighter than the water on either side.

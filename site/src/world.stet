@@ -71,14 +71,14 @@ pub fn stop_following() {
 
 // ## Meddling
 
-pub fn grab(at: Vec2) { @sea.raft.grab(at) }
+pub fn grab(at: Vec2) { @sea.grab(at) }
 
 pub fn drag(to: Vec2) {
   @has_dragged = true
-  @sea.raft.drag(to)
+  @sea.drag(to)
 }
 
-pub fn let_go() { @sea.raft.let_go() }
+pub fn let_go() { @sea.let_go() }
 
 pub fn release_cloud() { @sea.release_cloud_in_open_water() }
 

@@ -8,7 +8,7 @@ test "a shell turns with its stone, and so stays over the same patch of it" {
   before = shells(ocean)[0].at - center
   patch = Rock.of(ocean.raft.stones[0]).color_at(center + before, overhead) else panic("no stone")
 
-  ocean.raft.stones[0].facing = vec2(0, 1)
+  sea.turn_stone(edit ocean, 0, vec2(0, 1))
   after = shells(ocean)[0].at - center
   turned = Rock.of(ocean.raft.stones[0]).color_at(center + after, overhead) else panic("no stone")
   expect before.length() > 2 and (after - vec2(-before.y, before.x)).length() < 0.001

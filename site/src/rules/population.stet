@@ -29,9 +29,14 @@ pub type Population {
   claim every home in @colonies {
     every barnacle in home.barnacles { barnacle.appraisal.score() >= barnacle.reserve.standard() }
   }
-  claim every method { nobody_gets_fussier(old self, self) }
-  claim every method { nobody_moves_house(old self, self) }
-  claim every method { @lost >= old @lost }
+  claim every method { carries_on(old self, self) }
+
+// What may happen to a population over any length of time.
+pub spec fn carries_on(before: Population, after: Population) -> Bool {
+  nobody_gets_fussier(before, after)
+    and nobody_moves_house(before, after)
+    and before.lost <= after.lost
+}
 
 spec fn is_only_at(colonies: [Colony], id: Int, stone: Int, index: Int) -> Bool {
   every other_stone, home in colonies {

@@ -1,7 +1,7 @@
 // A patch of open sea, and all that's in it. Nothing here draws.
 import shading { Vec2, vec2 }
 import ../rules/larva { Larva, Swim }
-import ../rules/population { Population }
+import ../rules/population { Population, carries_on }
 import ./breeding
 import ./clouds
 import ./current { Current }
@@ -12,7 +12,7 @@ import ./founders
 import ./growing
 import ./manta { Manta }
 import ./pumice { Pumice }
-import ./raft { Raft }
+import ./raft { Raft, are_apart }
 import ./searching
 import ./stone { Stone }
 import ./tick
@@ -34,10 +34,25 @@ const first_stones: [(Vec2, F32); _] = [
 pub type Sea {
   pub readonly population: Population = Population(),
   pub readonly current: Current,
-  pub raft: Raft = Raft(),
+  pub readonly raft: Raft = Raft(),
   pub readonly wake: Wake = Wake(),
   pub readonly ticks: Int = 0,
   dice: Dice,
+}
+  claim @raft.stones.size <= voyages.most_afloat
+  claim has_own_colonies(@raft.stones, @population.colonies.size)
+  // A population's own claims don't stop its owner from swapping it for another.
+  claim every method { carries_on(old @population, @population) }
+  // Only the first stones are added on the surface, and a test checks that they begin apart.
+  claim every method except [add_stone] {
+    if are_apart(old @raft.stones) { are_apart(@raft.stones) }
+  }
+
+// Each stone's id names a colony, and no two stones share one.
+spec fn has_own_colonies(stones: [Stone], colonies: Int) -> Bool {
+  every i, a in stones {
+    a.id < colonies and every j, b in stones { i == j or a.id != b.id }
+  }
 }
 
 // `aspect` is the window's width over its height.
@@ -57,7 +72,16 @@ pub fn Sea.new(seed: Int, aspect: F32) -> Sea {
 
 pub fn Sea.reshape(edit self, aspect: F32) { @current.reshape(aspect) }
 
+pub fn Sea.grab(edit self, at: Vec2) { @raft.grab(at) }
+
+pub fn Sea.drag(edit self, to: Vec2) { @raft.drag(to) }
+
+pub fn Sea.let_go(edit self) { @raft.let_go() }
+
 fn Sea.add_stone(edit self, at: Vec2, radius: F32, depth: F32) {
+  require @has_room_for_stones()
+  claim if depth > 0 and are_apart(old @raft.stones) { are_apart(@raft.stones) }
+
   @raft.stones.push(Stone {
     id: @population.add_stone(),
     pumice: Pumice(radius, edit @dice),
@@ -71,6 +95,8 @@ pub fn Sea.has_room_for_stones(self) -> Bool { @raft.stones.size < voyages.most_
 
 // A bare stone bobs up in open water.
 pub fn Sea.raise_stone(edit self) {
+  claim @raft.stones.size == min(old @raft.stones.size + 1, voyages.most_afloat)
+
   if not @has_room_for_stones() { return }
   at = voyages.open_water(@raft, @current.extent, edit @dice)
   @add_stone(at, @dice.between(10.5, 15), 1)

@@ -6,6 +6,10 @@ fn run_for(edit sea: Sea, seconds: Int) {
   for _ in 0..seconds * tick.per_second { sea.step() }
 }
 
+pub fn turn_stone(edit sea: Sea, index: Size, facing: Vec2) {
+  sea.raft.stones[index].facing = facing
+}
+
 test "larvae stay in view, and are lost when their energy runs out" {
   set_time_limit(2m)
   var sea = Sea(1, 1.6)
@@ -95,13 +99,13 @@ test "shells grow, the early ones most, and none hangs over the edge" {
 // Pulls a stone along a straight line for two seconds.
 fn sweep(edit sea: Sea, stone: Size, to: Vec2) {
   from = sea.raft.stones[stone].at
-  sea.raft.grab(from)
+  sea.grab(from)
   for k in 1..=120 {
-    sea.raft.drag(from.mix(to, F32(k) / 120))
+    sea.drag(from.mix(to, F32(k) / 120))
     sea.step()
   }
 
-  sea.raft.let_go()
+  sea.let_go()
 }
 
 fn visitors(sea: Sea, stone: Size) -> Int {
@@ -129,9 +133,9 @@ fn meddle(edit sea: Sea, edit whim: Dice) {
     0 => sea.raise_stone()
     1 => sea.release_cloud_in_open_water()
     2 => sea.reshape(whim.between(0.3, 2).powi(2))
-    3 => sea.raft.let_go()
-    4 | 5 => sea.raft.grab(sea.raft.stones[whim.whole(0, sea.raft.stones.size - 1)].at)
-    else => sea.raft.drag(whim.scatter(90))
+    3 => sea.let_go()
+    4 | 5 => sea.grab(sea.raft.stones[whim.whole(0, sea.raft.stones.size - 1)].at)
+    else => sea.drag(whim.scatter(90))
   }
 }
 

@@ -1,15 +1,19 @@
 // One tick of every larva's search, and the ways that a search can end.
 import ../rules/larva { Activity, Larva, Swim }
-import ../rules/population { Population }
+import ../rules/population { Population, carries_on }
 import ./clouds
 import ./current { Current }
 import ./dice { Dice }
 import ./drifting { Surroundings }
 import ./exploring
 import ./manta { Manta }
-import ./raft { Raft }
+import ./raft { Raft, are_apart, are_the_same }
 
 pub fn move_all(edit population: Population, edit raft: Raft, current: Current, edit dice: Dice) {
+  claim carries_on(old population, population)
+  claim are_the_same(old raft.stones, raft.stones)
+  claim if are_apart(old raft.stones) { are_apart(raft.stones) }
+
   hearts = clouds.hearts(current)
   around = Surroundings { current, hearts }
   population.advance((id, larva, colonies) => match larva.activity {
@@ -40,6 +44,8 @@ fn try_landing(swim: Swim, edit raft: Raft, edit dice: Dice) -> Activity? {
 // Ends the search for each larva that's spent or eaten, or that has found a spot that's good
 // enough.
 pub fn decide_fates(edit population: Population, hunter: Manta?, now: Int) {
+  claim carries_on(old population, population)
+
   var doomed = List<Int>(), deciding = List<Int>()
   for id, larva in population.larvae {
     if larva.reserve.energy == 0 or is_eaten(larva, hunter) {

@@ -28,7 +28,7 @@ test "the oldest stone makes way for a seventh, unless the viewer takes hold of 
   leaver = run_until_one_leaves(edit world)
   expect leaver.id == 0 and world.ticks == 1
 
-  world.raft.grab(leaver.at)
+  world.grab(leaver.at)
   expect run_until_one_leaves(edit world).id == 1
 }
 
@@ -39,7 +39,7 @@ test "only so many stones can be afloat" {
 }
 
 test "of three finished stones, the one that has lain longest sails first" {
-  var world = Sea(1, 1.6)
-  for index, seconds in [50, 90, 70] { world.raft.stones[index].ticks_full = seconds * 60 }
-  expect next_to_leave(world.raft) == 1
+  var afloat = Sea(1, 1.6).raft
+  for index, seconds in [50, 90, 70] { afloat.stones[index].ticks_full = seconds * 60 }
+  expect next_to_leave(afloat) == 1
 }
