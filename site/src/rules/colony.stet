@@ -96,6 +96,10 @@ pub fn Colony.grow(edit self, index: Size) {
 // How many barnacles a shell of this size could breed with. One on the very spot isn't counted,
 // since that's the shell itself.
 pub fn Colony.count_mates(self, spot: Spot, radius: Radius) -> Size {
+  claim result == @barnacles.count(
+    other => other.spot != spot and would_overlap(spot, radius + mating_reach, other)
+  )
+
   @barnacles.count(
     other => spot.is_within(radius + other.radius + mating_reach, other.spot) and other.spot != spot
   )

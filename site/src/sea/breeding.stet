@@ -21,6 +21,19 @@ pub fn hatchlings(
   cloud: Size,
   edit dice: Dice,
 ) -> List<Swim> {
+  claim result.size
+    == colony.barnacles.sum(
+      parent => if is_due(parent, stone, ticks)
+          and colony.count_mates(parent.spot, parent.radius) > 0 {
+        parent.radius / 22
+      } else {
+        0
+      }
+    )
+
+  // A barnacle that's alone on its stone never breeds.
+  claim if colony.barnacles.size <= 1 { result.is_empty() }
+
   var brood = List<Swim>()
   for parent in colony.barnacles {
     if not is_due(parent, stone, ticks) or colony.count_mates(parent.spot, parent.radius) == 0 {

@@ -33,6 +33,9 @@ pub fn walk_on(
   colony: Colony,
   edit dice: Dice,
 ) -> Activity {
+  claim if result is :exploring(next) { next.stone == walk.stone or next.stone == stone.id }
+  claim identical(stone, Stone { ..old stone, trail: stone.trail })
+
   if not has_arrived(walk) { return :exploring(Walk { ..walk, ticks: walk.ticks + 1 }) }
 
   // The first stride begins in the water, which keeps no footprints.

@@ -17,6 +17,11 @@ const fussiness = 45
 // Each visitor is more tired than the last. They choose by the usual rule, and those that turn
 // their spot down are still walking when the page opens.
 pub fn visit(edit population: Population, stone: Stone, visitors: Size, edit dice: Dice) {
+  claim population.colonies.size == old population.colonies.size
+  claim every id, larva in population.larvae {
+    larva.is_on(stone.id) or identical((old population.larvae).get(id), some(larva))
+  }
+
   favorite = dice.direction() * (stone.pumice.radius * 0.35)
   for k in 0..visitors {
     point = favorite + dice.scatter(F32(visitors).sqrt() * 0.4)

@@ -41,6 +41,7 @@ pub type Sea {
 }
   claim @raft.stones.size <= voyages.most_afloat
   claim has_own_colonies(@raft.stones, @population.colonies.size)
+  claim searching.walkers_are_afloat(@population, @raft.stones)
   // A population's own claims don't stop its owner from swapping it for another.
   claim every method { carries_on(old @population, @population) }
   // Only the first stones are added on the surface, and a test checks that they begin apart.

@@ -1,4 +1,5 @@
 // One tick of every larva's search, and the ways that a search can end.
+import ../rules/colony { Colony }
 import ../rules/larva { Activity, Larva, Swim }
 import ../rules/population { Population, carries_on }
 import ./clouds
@@ -8,15 +9,48 @@ import ./drifting { Surroundings }
 import ./exploring
 import ./manta { Manta }
 import ./raft { Raft, are_apart, are_the_same }
+import ./stone { Stone }
+
+// No larva is walking on a stone that has gone.
+pub spec fn walkers_are_afloat(population: Population, stones: [Stone]) -> Bool {
+  every _, larva in population.larvae { has_footing(larva.activity, stones) }
+}
+
+spec fn has_footing(activity: Activity, stones: [Stone]) -> Bool {
+  if activity is :exploring(walk) {
+    any stone in stones { stone.id == walk.stone }
+  } else {
+    true
+  }
+}
 
 pub fn move_all(edit population: Population, edit raft: Raft, current: Current, edit dice: Dice) {
   claim carries_on(old population, population)
+  claim walkers_are_afloat(population, raft.stones)
   claim are_the_same(old raft.stones, raft.stones)
   claim if are_apart(old raft.stones) { are_apart(raft.stones) }
 
   hearts = clouds.hearts(current)
   around = Surroundings { current, hearts }
-  population.advance((id, larva, colonies) => match larva.activity {
+  population.advance(
+    (id, larva, colonies) => move_one(id, larva, colonies, edit raft, around, edit dice)
+  )
+  prove walkers_are_afloat(population, old raft.stones)
+}
+
+fn move_one(
+  id: Int,
+  larva: Larva,
+  colonies: [Colony],
+  edit raft: Raft,
+  around: Surroundings,
+  edit dice: Dice,
+) -> Activity {
+  claim are_the_same(old raft.stones, raft.stones)
+  claim if are_apart(old raft.stones) { are_apart(raft.stones) }
+  claim has_footing(result, old raft.stones)
+
+  match larva.activity {
     :drifting(swim) => {
       landing = try_landing(swim, edit raft, edit dice)
       landing
@@ -26,10 +60,14 @@ pub fn move_all(edit population: Population, edit raft: Raft, current: Current, 
       edit stone = raft.stone(walk.stone) else panic("a larva is on a stone that has gone")
       exploring.walk_on(id, walk, edit stone, colonies[walk.stone], edit dice)
     }
-  })
+  }
 }
 
 fn try_landing(swim: Swim, edit raft: Raft, edit dice: Dice) -> Activity? {
+  claim are_the_same(old raft.stones, raft.stones)
+  claim if are_apart(old raft.stones) { are_apart(raft.stones) }
+  claim if result is some(activity) { has_footing(activity, old raft.stones) }
+
   for edit stone in raft.stones {
     // Without an element of luck, the oldest larvae would get every foothold.
     if drifting.can_land(swim, stone) and dice.chance(stone.landings.powi(2) * 0.004) {
@@ -46,8 +84,25 @@ fn try_landing(swim: Swim, edit raft: Raft, edit dice: Dice) -> Activity? {
 pub fn decide_fates(edit population: Population, hunter: Manta?, now: Int) {
   claim carries_on(old population, population)
 
+  // Only the spent and the eaten are lost, and none of those is left in the water.
+  claim before Population.lose(_, id) {
+    (old population.larvae).get(id) is some(larva) and is_doomed(larva, hunter)
+  }
+
+  claim every id, larva in population.larvae {
+    identical((old population.larvae).get(id), some(larva)) and not is_doomed(larva, hunter)
+  }
+
   var doomed = List<Int>(), deciding = List<Int>()
   for id, larva in population.larvae {
+    invariant every seen, one in population.larvae {
+      _rest.has(seen) or not is_doomed(one, hunter) or doomed.has(seen)
+    }
+
+    invariant every listed in doomed {
+      population.larvae.get(listed) is some(one) and is_doomed(one, hunter)
+    }
+
     if larva.reserve.energy == 0 or is_eaten(larva, hunter) {
       doomed.push(id)
     } else if larva.activity is :exploring(walk) and exploring.is_deciding(id, walk) {
@@ -55,8 +110,20 @@ pub fn decide_fates(edit population: Population, hunter: Manta?, now: Int) {
     }
   }
 
-  for id in doomed { population.lose(id) }
+  for done, id in doomed {
+    invariant every other, larva in population.larvae {
+      if is_doomed(larva, hunter) { doomed[done..].has(other) }
+    }
+
+    population.lose(id)
+  }
+
   for id in deciding { population.settle(id, now) }
+}
+
+spec fn is_doomed(larva: Larva, hunter: Manta?) -> Bool {
+  larva.reserve.energy == 0
+    or (larva.activity is :drifting(swim) and hunter is some(ray) and ray.swallows(swim.at))
 }
 
 // A larva is safe while it's on a stone.

@@ -5,7 +5,8 @@ import ../rules/colony { Colony }
 import ../rules/population { Population }
 import ./dice { Dice }
 import ./pumice { from_grains }
-import ./raft { Raft }
+import ./raft { Raft, are_apart, are_the_same }
+import ./searching { walkers_are_afloat }
 import ./stone { Stone }
 import ./tick
 
@@ -32,6 +33,9 @@ pub fn count_staying(raft: Raft) -> Int { raft.stones.count(stone => not stone.i
 
 // Taking hold of a stone makes it stay, even if it had set off.
 pub fn plan_departures(edit raft: Raft, colonies: [Colony]) {
+  claim are_the_same(old raft.stones, raft.stones)
+  claim if are_apart(old raft.stones) { are_apart(raft.stones) }
+
   held = raft.held()
   for edit stone in raft.stones {
     if cover(stone, colonies[stone.id]) >= full_cover { stone.ticks_full += 1 }
@@ -57,11 +61,25 @@ fn is_finished(stone: Stone) -> Bool { stone.ticks_full > ticks_to_finish and no
 
 // A stone's colony stays in the population, so its barnacles still count as settled.
 pub fn forget_departed(edit raft: Raft, population: Population, extent: Vec2) {
-  raft.stones.retain(stone => {
-    beyond = stone.at.abs() - extent
-    is_gone = stone.is_leaving and max(beyond.x, beyond.y) > stone.pumice.bound() + 8
-    not is_gone or population.larvae.any((_, larva) => larva.is_on(stone.id))
-  })
+  claim if walkers_are_afloat(population, old raft.stones) {
+    walkers_are_afloat(population, raft.stones)
+  }
+
+  for index in reverse 0..raft.stones.size {
+    invariant if walkers_are_afloat(population, old raft.stones) {
+      walkers_are_afloat(population, raft.stones)
+    }
+
+    (id, is_gone) = (raft.stones[index].id, has_sailed_off(raft.stones[index], extent))
+    if is_gone and not population.larvae.any((_, larva) => larva.is_on(id)) {
+      raft.stones.remove(index)
+    }
+  }
+}
+
+fn has_sailed_off(stone: Stone, extent: Vec2) -> Bool {
+  beyond = stone.at.abs() - extent
+  stone.is_leaving and max(beyond.x, beyond.y) > stone.pumice.bound() + 8
 }
 
 // The most open of a few places that are tried at random.
