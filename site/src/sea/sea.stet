@@ -88,7 +88,7 @@ fn Sea.add_stone(edit self, at: Vec2, radius: F32, depth: F32) {
     pumice: Pumice(radius, edit @dice),
     at,
     depth,
-    landings: radius,
+    landings: if depth > 0 { 0 } else { radius },
   })
 }
 

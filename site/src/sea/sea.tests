@@ -200,3 +200,18 @@ test "at nightfall, fresh larvae hatch over the first stone, and count as releas
 
   expect sea.population.census().released > by_dusk + 150
 }
+
+test "nobody lands on a stone that's still deep under water" {
+  var sea = Sea(1, 1.6)
+  sea.add_stone(vec2(-40, 35), 12, 1)
+  rising = copy sea.raft.stones[4]
+  for k in 0..60 {
+    outward = direction(F32(k) * 0.1)
+    swim = Swim { at: rising.to_sea(outward * rising.pumice.rim(outward)), heading: outward }
+    sea.population.release(clouds.new_larva(swim, edit sea.dice))
+  }
+
+  // A step moves the larvae straight after it has raised a stone.
+  searching.move_all(edit sea.population, edit sea.raft, sea.current, edit sea.dice)
+  expect visitors(sea, 4) == 0
+}
