@@ -1,6 +1,9 @@
 import shading { direction }
 import ../rules/colony { Barnacle }
-import ./pumice { from_grains, point_of }
+import ../rules/larva { Walk }
+import ../rules/reserve { Reserve }
+import ./distance { is_within }
+import ./pumice { from_grains, point_of, spot_at }
 
 fn run_for(edit sea: Sea, seconds: Int) {
   for _ in 0..seconds * tick.per_second { sea.step() }
@@ -79,18 +82,24 @@ test "those that settle early get better spots than those that settle late" {
   expect mean_score(early) > mean_score(late) + 15
 }
 
-test "shells grow, the early ones most, and none hangs over the edge" {
-  set_time_limit(2m)
-  var sea = Sea(each(1, 2, 3), 1.6)
-  run_for(edit sea, 90)
+fn expect_shells_inside_edges(sea: Sea) {
   for stone in sea.raft.stones {
     for barnacle in sea.population.colonies[stone.id].barnacles {
-      expect barnacle.radius <= 80 or barnacle.reserve.energy > 1200
       for k in 0..32 {
         rim = point_of(barnacle.spot) + direction(F32(k) * 0.2) * from_grains(barnacle.radius)
         expect stone.pumice.outside(rim) <= 0
       }
     }
+  }
+}
+
+test "shells grow, the early ones most, and none hangs over the edge" {
+  set_time_limit(2m)
+  var sea = Sea(each(1, 2, 3), 1.6)
+  run_for(edit sea, 90)
+  expect_shells_inside_edges(sea)
+  for home in sea.population.colonies {
+    expect home.barnacles.all(barnacle => barnacle.radius <= 80 or barnacle.reserve.energy > 1200)
   }
 
   expect sea.population.colonies[2].barnacles.any(barnacle => barnacle.radius > 100)
@@ -148,7 +157,8 @@ fn expect_rules_kept(before: Population, after: Population) {
 
   for stone, colony in before.colonies {
     for index, was in colony.barnacles {
-      expect after.colonies[stone].barnacles[index].spot == was.spot
+      now = after.colonies[stone].barnacles[index]
+      expect Barnacle { ..now, radius: was.radius } == was
     }
   }
 
@@ -156,7 +166,8 @@ fn expect_rules_kept(before: Population, after: Population) {
   expect census.drifting + census.exploring + census.settled + census.lost == census.released
 }
 
-// The proofs are about one stone at a time. This measures the shells where they lie in the sea.
+// The proofs keep stones apart by an estimate of their edges. This measures the shells themselves,
+// where they lie in the sea.
 fn expect_shells_apart(sea: Sea) {
   shells = sea.raft.stones.flat_map(
     stone => sea.population.colonies[stone.id].barnacles.map(
@@ -171,6 +182,36 @@ fn expect_shells_apart(sea: Sea) {
   }
 }
 
+// A stone's shells that could be near enough to touch those of another stone.
+fn shells_facing(other: Stone, stone: Stone, sea: Sea) -> List<(Vec2, F32)> {
+  (center, near) = (stone.from_sea(other.at), other.pumice.bound() + 2)
+  sea.population.colonies[stone.id].barnacles
+    .filter(barnacle => is_within(near, center, point_of(barnacle.spot)))
+    .map(barnacle => (stone.to_sea(point_of(barnacle.spot)), from_grains(barnacle.radius)))
+}
+
+// This is quick enough for every tick. It returns how many pairs of shells it had to measure.
+fn expect_no_clash_between_stones(sea: Sea) -> ignorable Int {
+  var measured = 0
+  for index, a in sea.raft.stones {
+    // A stone that's rising may pass under the others, so it has to be bare.
+    if a.depth > 0 {
+      expect sea.population.colonies[a.id].barnacles.is_empty() and visitors(sea, a.id) == 0
+    }
+
+    for b in sea.raft.stones[..index] {
+      if not is_within(a.pumice.bound() + b.pumice.bound(), a.at, b.at) { continue }
+      theirs = shells_facing(a, b, sea)
+      for (at, radius) in shells_facing(b, a, sea) {
+        expect theirs.all(((other, its_radius)) => not is_within(radius + its_radius, at, other))
+        measured += theirs.size
+      }
+    }
+  }
+
+  measured
+}
+
 test "the rules hold however the viewer meddles" {
   set_time_limit(4m)
   seed = each(1, 2, 3, 4, 18)
@@ -178,10 +219,68 @@ test "the rules hold however the viewer meddles" {
   for _ in 0..300 {
     before = copy sea.population
     meddle(edit sea, edit whim)
-    for _ in 0..whim.whole(1, 50) { sea.step() }
+    for _ in 0..whim.whole(1, 50) {
+      sea.step()
+      expect_no_clash_between_stones(sea)
+    }
+
     expect_rules_kept(before, sea.population)
     expect_shells_apart(sea)
     expect sea.population.larvae.all((_, larva) => sea.pose(larva).0.is_finite())
+  }
+
+  expect_shells_inside_edges(sea)
+}
+
+test "shells never meet while stones that are covered to their edges are ground together" {
+  set_time_limit(4m)
+  var sea = Sea(each(1, 2), 1.6), whim = Dice(7), measured = 0
+  for _ in 0..2 { sea.raise_stone() }
+  run_for(edit sea, 3)
+  for stone in copy sea.raft.stones { cover_edge(edit sea, stone) }
+  expect_shells_inside_edges(sea)
+
+  // A stone is held by its edge, so that it spins, and is swung through the middle of another. A
+  // narrow window presses them all together too.
+  for _ in 0..30 {
+    held = copy sea.raft.stones[whim.whole(0, sea.raft.stones.size - 1)]
+    sea.reshape([F32(0.1), 1.6, 10][whim.whole(0, 2)])
+    sea.grab(held.at + whim.direction() * held.pumice.radius * 0.75)
+    sea.drag(held.at.mix(sea.raft.stones[whim.whole(0, sea.raft.stones.size - 1)].at, 4))
+    for _ in 0..60 {
+      sea.step()
+      measured += expect_no_clash_between_stones(sea)
+    }
+  }
+
+  expect measured > 50_000
+}
+
+// Larvae that would take anything try each spot, from the stone's edge inward.
+fn cover_edge(edit sea: Sea, stone: Stone) {
+  for inland in 0..12 {
+    for k in 0..126 {
+      outward = direction(F32(k) * 0.05)
+      spot = spot_at(outward * (stone.pumice.rim(outward) - F32(inland) * 0.1))
+      appraisal = exploring.judge(0, spot, stone, sea.population.colonies[stone.id])
+      if not appraisal.has_room() { continue }
+      id = sea.population.release(Larva {
+        reserve: Reserve(6000, 0),
+        activity: :exploring(Walk { stone: stone.id, from: spot, spot, appraisal }),
+      })
+
+      expect sea.population.settle(id, sea.ticks)
+    }
+  }
+}
+
+// The proof that stones stay apart has to start from somewhere.
+test "the first stones begin apart, whatever the window's shape" {
+  sea = Sea(1, each(0.05, 0.2, 0.35, 0.46, 0.75, 1, 1.6, 2.4, 4, 20))
+  for index, a in sea.raft.stones {
+    for b in sea.raft.stones[..index] {
+      expect (a.at - b.at).length() > a.pumice.bound() + b.pumice.bound() + 0.5
+    }
   }
 }
 
