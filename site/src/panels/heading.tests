@@ -14,3 +14,13 @@ test "the caption announces the hatching, and a stone that's leaving" {
   aboard = ocean.population.colonies[0].barnacles.size
   expect caption(ocean, true).starts_with("A stone is sailing on with {aboard} barnacles.")
 }
+
+test "the caption counts the barnacles of a second stone that leaves" {
+  set_time_limit(2m)
+  var ocean = sea.after_a_departure()
+  ocean.raise_stone()
+  ocean.step()
+  aboard = ocean.population.colonies[1].barnacles.size
+  expect aboard != ocean.population.colonies[0].barnacles.size
+  expect caption(ocean, true).starts_with("A stone is sailing on with {aboard} barnacles.")
+}

@@ -18,6 +18,18 @@ const crater: F32 = 0.4
 pub data Shell { at: Vec2, facing: Vec2, radius: F32, vigor: F32, age: F32, phase: F32 }
 
 pub fn shells(sea: Sea) -> List<Shell> {
+  // There's a shell for each barnacle that's afloat, at its spot on its own stone, and no others.
+  claim result.size
+    == sea.raft.stones.sum(stone => sea.population.colonies[stone.id].barnacles.size)
+  claim every stone in sea.raft.stones {
+    every barnacle in sea.population.colonies[stone.id].barnacles {
+      any shell in result {
+        identical(shell.at, stone.to_sea(point_of(barnacle.spot)))
+          and identical(shell.radius, from_grains(barnacle.radius))
+      }
+    }
+  }
+
   sea.raft.stones.flat_map(
     stone => sea.population.colonies[stone.id].barnacles.map(barnacle => Shell {
       at: stone.to_sea(point_of(barnacle.spot)),

@@ -14,3 +14,22 @@ test "a shell turns with its stone, and so stays over the same patch of it" {
   expect before.length() > 2 and (after - vec2(-before.y, before.x)).length() < 0.001
   expect abs(turned.r - patch.r) < 0.001
 }
+
+test "after a stone has sailed on, every shell is still drawn on its own stone, at its own size" {
+  set_time_limit(2m)
+  ocean = sea.after_a_departure()
+  drawn = shells(ocean)
+  expect drawn.size == ocean.population.colonies[1..].sum(home => home.barnacles.size)
+  expect ocean.population.colonies[1].barnacles.size > 10
+
+  for id in 1..=6 {
+    stone = ocean.raft.stone(id) else panic("only the first stone has gone")
+    for barnacle in ocean.population.colonies[id].barnacles {
+      grains = vec2(F32(barnacle.spot.x), F32(barnacle.spot.y))
+      shell = drawn.first_where(one => (stone.from_sea(one.at) * 100 - grains).length() < 0.1)
+        else panic("a barnacle isn't drawn")
+      expect abs(shell.radius * 100 - F32(barnacle.radius)) < 0.1
+      expect abs(shell.vigor * 6000 - F32(barnacle.reserve.energy)) < 0.1
+    }
+  }
+}

@@ -21,3 +21,16 @@ test "a followed larva can be found until it settles or is lost" {
   for _ in 0..60 * 60 { world.step() }
   expect of(walker, world)?.stage is some(:settled(_, _)) and of(straggler, world) is none
 }
+
+test "after a stone has sailed on, its barnacles are out of sight, and the rest can be picked" {
+  set_time_limit(2m)
+  world = sea.after_a_departure()
+  sailor = world.population.colonies[0].barnacles[0]
+  expect of(sailor.id, world) is some(Portrait { stage: :settled(_, _), outline: none, .. })
+
+  stone = world.raft.stone(1) else panic("only the first stone has gone")
+  founder = world.population.colonies[1].barnacles[0]
+  at = stone.to_sea(point_of(founder.spot))
+  expect nearest(world, at, 1) == founder.id
+  expect of(founder.id, world)?.outline?.at == at
+}

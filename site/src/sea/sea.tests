@@ -13,6 +13,15 @@ pub fn turn_stone(edit sea: Sea, index: Size, facing: Vec2) {
   sea.raft.stones[index].facing = facing
 }
 
+// Once the first stone has sailed on, no stone's position in the raft is its id.
+pub fn after_a_departure() -> Sea {
+  var sea = Sea(1, 1.6)
+  for _ in 0..3 { sea.raise_stone() }
+  while sea.raft.stone(0) is not none { sea.step() }
+  expect sea.raft.stones.map(stone => stone.id) == [1, 2, 3, 4, 5, 6]
+  sea
+}
+
 test "larvae stay in view, and are lost when their energy runs out" {
   set_time_limit(2m)
   var sea = Sea(1, 1.6)
@@ -313,4 +322,44 @@ test "nobody lands on a stone that's still deep under water" {
   // A step moves the larvae straight after it has raised a stone.
   searching.move_all(edit sea.population, edit sea.raft, sea.current, edit sea.dice)
   expect visitors(sea, 4) == 0
+}
+
+test "after a stone has sailed on, each of the others still has its own colony" {
+  set_time_limit(2m)
+  var sea = after_a_departure(), hatched = 0
+  gone = copy sea.population.colonies[0]
+  while sea.ticks < 84 * tick.per_second {
+    so_far = sea.population.census().released
+    sea.step()
+
+    // A walker never thinks that there's room on top of a shell that was there when it looked.
+    for _, larva in sea.population.larvae {
+      :exploring(walk) = larva.activity else continue
+      if walk.ticks == 0 or walk.ticks % 24 != 0 or not walk.appraisal.has_room() { continue }
+      expect sea.population.colonies[walk.stone].barnacles.all(
+        one => one.settled_at == sea.ticks or not walk.spot.is_within(one.radius, one.spot)
+      )
+    }
+
+    if not day.is_hatching_time(sea.ticks) { continue }
+    for id in so_far..sea.population.census().released {
+      expect is_over_a_parent(sea.pose(sea.population.larvae[id]).0, sea)
+      hatched += 1
+    }
+  }
+
+  expect hatched > 50 and sea.population.colonies[0] == gone
+  expect_shells_inside_edges(sea)
+  for stone in sea.raft.stones {
+    expect sea.population.colonies[stone.id].barnacles.any(barnacle => barnacle.radius > 55)
+  }
+}
+
+fn is_over_a_parent(at: Vec2, sea: Sea) -> Bool {
+  stone = sea.raft.stone_at(at) else return false
+  home = sea.population.colonies[stone.id]
+  home.barnacles.any(
+    parent => is_within(0.5, at, stone.to_sea(point_of(parent.spot)))
+      and home.count_mates(parent.spot, parent.radius) > 0
+  )
 }

@@ -43,3 +43,25 @@ test "of three finished stones, the one that has lain longest sails first" {
   for index, seconds in [50, 90, 70] { afloat.stones[index].ticks_full = seconds * 60 }
   expect next_to_leave(afloat) == 1
 }
+
+test "a stone is full by its own colony, wherever it is in the raft" {
+  world = Sea(1, 1.6)
+  var afloat = copy world.raft
+
+  // The founders of the first stone would fill one that's this small.
+  afloat.stones[0].pumice.radius = 8
+  afloat.stones.reverse()
+  plan_departures(edit afloat, world.population.colonies)
+  expect afloat.stones.map(stone => (stone.id, stone.ticks_full))
+    == [(3, 0), (2, 0), (1, 0), (0, 1)]
+}
+
+test "after a stone has sailed on, the one that's grabbed is the one that moves" {
+  set_time_limit(2m)
+  var world = sea.after_a_departure()
+  (from, to) = (world.raft.stones[1].at, vec2(0, 120))
+  world.grab(from)
+  world.drag(to)
+  for _ in 0..4 * tick.per_second { world.step() }
+  expect world.raft.held() == 2 and world.raft.stones[1].at.y > 80
+}
