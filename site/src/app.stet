@@ -5,8 +5,12 @@ import ./panels/controls { Controls, ZoomButtons }
 import ./panels/heading { Heading }
 import ./panels/story { Story }
 import ./panels/tally { Tally }
+import ./sea/sea
 import ./stage { Stage }
 import ./world
+
+// A new sea would wipe out every barnacle and count, so only these may make one.
+claim never uses sea.Sea.new except [world.first_sea, world.reshape]
 
 view Page() {
   var shows_about = false

@@ -1,6 +1,7 @@
 import shading { Vec2, direction, vec2 }
 import test_tabs { css, open_tab }
 import ./looking { open_sea, twin_sea }
+import ./rules/population { Census }
 import ./sea/pumice { from_grains, point_of }
 import ./sea/sea { Sea }
 
@@ -185,6 +186,60 @@ test "the tally shows the census, and counts the larvae that the viewer releases
   ]
   expect tab.texts(css(".tally dt")) == ["Drifting", "Exploring", "Settled", "Lost", "Released"]
   expect tab.texts(css(".tally dd")) == counts.map(count => count.with_commas())
+}
+
+fn tally_of(sea: Sea) -> List<Text> {
+  Census { drifting, exploring, settled, lost, released } = sea.population.census()
+  [drifting, exploring, settled, lost, released].map(count => count.with_commas())
+}
+
+test "the sea and its counts outlast a pause, a resized window and a lost GPU" {
+  set_time_limit(4m)
+  var viewer = open_sea(), twin = twin_sea()
+  viewer.tab.set_gpu_drawing(false)
+  viewer.tab.click("More larvae")
+  twin.release_cloud_in_open_water()
+  test_tabs.wait(800ms)
+  for _ in 0..48 { twin.step() }
+  viewer.tab.click("Pause")
+
+  for (width, height) in [(300, 480), (640, 240), (480, 480)] {
+    viewer.resize(width, height)
+    test_tabs.wait(200ms)
+    expect viewer.tab.texts(css(".tally dd")) == tally_of(twin)
+  }
+
+  viewer.tab.lose_gpu(missing_for: 1s)
+  test_tabs.wait(2100ms)
+  viewer.play_for(48ms)
+  expect viewer.tab.texts(css(".tally dd")) == tally_of(twin)
+
+  // The sea has taken the window's new shape, and the stones are where they were.
+  for stone in twin.raft.stones[1..] {
+    expect viewer.color_at(stone.at + stone.at.normalize_or_zero() * 4).is_stone()
+  }
+
+  viewer.tab.set_gpu_drawing(false)
+  viewer.tab.click("Resume")
+  test_tabs.wait(1s)
+  expect viewer.tab.texts(css(".tally dd")) != tally_of(twin)
+}
+
+test "larvae that are released before the GPU is ready are still there once it is" {
+  set_time_limit(4m)
+  tab = test_tabs.open_blank_tab()
+  tab.add_gpu()
+  tab.resize(480, 300)
+  tab.lose_gpu(missing_for: 1s)
+  tab.set_gpu_drawing(false)
+  tab.visit("/")
+  tab.click("More larvae")
+  released = tab.texts(css(".tally dd"))[4]
+  expect tab.is_visible("This page needs a browser that has WebGPU.")
+
+  test_tabs.wait(2200ms)
+  expect not tab.is_visible("This page needs a browser that has WebGPU.")
+  expect tab.texts(css(".tally dd"))[4] == released
 }
 
 test "a new stone comes up in open water" {

@@ -3,10 +3,8 @@ import shading { Camera2d, Vec2, vec2 }
 import test_tabs { BrowserTab, css, open_blank_tab, wait }
 import ./sea/sea { Sea }
 
-const window_size = vec2(480, 300)
-
-// `window` is the part of the sea that the tab should be showing.
-pub data Viewer { tab: BrowserTab, window: Camera2d }
+// `window` is the part of the sea that the tab should be showing, and `pixels` is the tab's size.
+pub data Viewer { tab: BrowserTab, window: Camera2d, pixels: Vec2 = vec2(480, 300) }
 
 pub fn open_sea() -> Viewer {
   tab = open_blank_tab()
@@ -33,8 +31,16 @@ pub fn Viewer.play_for(self, time: Duration) {
   wait(48ms)
 }
 
+// The sea takes the window's shape, and keeps its area.
+pub fn Viewer.resize(edit self, width: Int, height: Int) {
+  @tab.resize(width, height)
+  @pixels = vec2(F32(width), F32(height))
+  size = @pixels * (16_000 / (@pixels.x * @pixels.y)).sqrt()
+  @window = Camera2d { top_left: size / -2, size }
+}
+
 fn Viewer.pixel_of(self, at: Vec2) -> (F64, F64) {
-  pixel = (at - @window.top_left) / @window.size * window_size
+  pixel = (at - @window.top_left) / @window.size * @pixels
   (F64(pixel.x), F64(pixel.y))
 }
 

@@ -9,7 +9,7 @@ const seed = 1
 const following_zoom: F32 = 3
 
 // The GPU keeps nothing from frame to frame, so the sea survives losing it.
-pub var sea = Sea(seed, 1.6)
+pub var sea = first_sea()
 var is_laid_out = false
 pub var lens = Camera()
 pub var is_paused = false
@@ -22,8 +22,15 @@ pub live census: Census = @sea.population.census()
 pub live subject: Portrait? = if @followed is some(id) { portrait.of(id, @sea) } else { none }
 pub live is_holding: Bool = @sea.raft.held() is not none
 
-// The sea is laid out afresh when the window's shape is first known.
+// This stands in until the window's shape is known.
+fn first_sea() -> Sea { Sea(seed, 1.6) }
+
+// The sea is laid out afresh when the window's shape is first known, unless the viewer has already
+// added to it. The buttons work while the page waits for a GPU.
 pub fn reshape(aspect: F32) {
+  claim @is_laid_out
+  claim if old @is_laid_out { identical(@sea.population, old @sea.population) }
+
   if @is_laid_out { @sea.reshape(aspect) } else { @sea = Sea(seed, aspect) }
   @is_laid_out = true
 }
@@ -80,6 +87,16 @@ pub fn drag(to: Vec2) {
 
 pub fn let_go() { @sea.let_go() }
 
-pub fn release_cloud() { @sea.release_cloud_in_open_water() }
+pub fn release_cloud() {
+  claim @is_laid_out
 
-pub fn raise_stone() { @sea.raise_stone() }
+  @is_laid_out = true
+  @sea.release_cloud_in_open_water()
+}
+
+pub fn raise_stone() {
+  claim @is_laid_out
+
+  @is_laid_out = true
+  @sea.raise_stone()
+}
