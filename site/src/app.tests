@@ -1,7 +1,6 @@
 import shading { Vec2, direction, vec2 }
 import test_tabs { css, open_tab }
-import ./looking { open_sea, twin_sea }
-import ./rules/population { Census }
+import ./looking { open_sea, tally_of, twin_sea }
 import ./sea/pumice { from_grains, point_of }
 import ./sea/sea { Sea }
 
@@ -186,11 +185,6 @@ test "the tally shows the census, and counts the larvae that the viewer releases
   ]
   expect tab.texts(css(".tally dt")) == ["Drifting", "Exploring", "Settled", "Lost", "Released"]
   expect tab.texts(css(".tally dd")) == counts.map(count => count.with_commas())
-}
-
-fn tally_of(sea: Sea) -> List<Text> {
-  Census { drifting, exploring, settled, lost, released } = sea.population.census()
-  [drifting, exploring, settled, lost, released].map(count => count.with_commas())
 }
 
 test "the sea and its counts outlast a pause, a resized window and a lost GPU" {

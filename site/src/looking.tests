@@ -1,6 +1,7 @@
 // Helpers for tests that look at the page's picture.
 import shading { Camera2d, Vec2, vec2 }
 import test_tabs { BrowserTab, css, open_blank_tab, wait }
+import ./rules/population { Census }
 import ./sea/sea { Sea }
 
 // `window` is the part of the sea that the tab should be showing, and `pixels` is the tab's size.
@@ -23,6 +24,12 @@ pub fn twin_sea(more_ticks: Int = 0) -> Sea {
   twin
 }
 
+// The figures that the page should show for this sea.
+pub fn tally_of(sea: Sea) -> List<Text> {
+  Census { drifting, exploring, settled, lost, released } = sea.population.census()
+  [drifting, exploring, settled, lost, released].map(count => count.with_commas())
+}
+
 // Drawing is slow in a test, so this draws only the last frames.
 pub fn Viewer.play_for(self, time: Duration) {
   @tab.set_gpu_drawing(false)
@@ -42,6 +49,11 @@ pub fn Viewer.resize(edit self, width: Int, height: Int) {
 fn Viewer.pixel_of(self, at: Vec2) -> (F64, F64) {
   pixel = (at - @window.top_left) / @window.size * @pixels
   (F64(pixel.x), F64(pixel.y))
+}
+
+pub fn Viewer.shows(self, at: Vec2) -> Bool {
+  (x, y) = @pixel_of(at)
+  0.0 <= x < F64(@pixels.x) and 0.0 <= y < F64(@pixels.y)
 }
 
 pub fn Viewer.point_at(self, at: Vec2) {
