@@ -261,6 +261,26 @@ test "the manta is a dark shape that passes under the water" {
   expect viewer.color_at(wing).g < 45
 }
 
+test "the buttons for larvae and stones go dead once the water is full" {
+  tab = open_tab("/")
+  for (button, presses) in [("More larvae", 5), ("New stone", 4)] {
+    for _ in 0..presses { tab.click(button) }
+    expect tab.is_disabled(button)
+  }
+
+  figures =
+    tab.texts(css(".tally dd")).map(text => text.replace(",", "").to_int() else panic("{text}"))
+  expect figures[0] + figures[1] == 3600 and figures[..4].sum() == figures[4]
+}
+
+test "Escape stops following a larva, and zooms back out" {
+  tab = open_tab("/")
+  tab.click("Follow a larva")
+  expect tab.count(css(".story")) == 1 and not tab.is_disabled("Zoom out")
+  tab.press("escape")
+  expect tab.count(css(".story")) == 0 and tab.is_disabled("Zoom out")
+}
+
 test "the field guide opens and closes" {
   tab = open_tab("/")
   tab.click("About")

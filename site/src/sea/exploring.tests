@@ -52,3 +52,43 @@ test "a walker stays on the stone, leaves footprints, and swims off in the end" 
   expect doing is :drifting(swim) and swim.shy_for > 0
   expect rock.trail.footprints.size > 20
 }
+
+test "a larva finds pitted pumice better than glass" {
+  rock = bare_stone()
+  spots = List
+    .filled_by(121, k => Spot { x: (k % 11 - 5) * 100, y: (k / 11 - 5) * 100 })
+    .sorted_by(spot => (rock.pumice.roughness(point_of(spot)) * 1000).to_int_clamped(0, 1000))
+  textures = spots.map(spot => judge(1, spot, rock, Colony()).texture)
+  expect textures == textures.sorted() and textures[0] < 10 and textures[120] == 45
+}
+
+test "a walker mostly follows the feeler that finds the better spot" {
+  var rock = bare_stone(), luck = Dice(2), turns_toward = 0
+
+  // A shell crowds the way ahead on one side.
+  side = each(-1, 1)
+  var neighbors = Colony()
+  expect neighbors.attach(Barnacle {
+    id: 0,
+    spot: Spot { x: 85, y: side * 100 },
+    reserve: Reserve(1, 1),
+    appraisal: Appraisal {},
+  })
+
+  walk = Walk { stone: 0, from: Spot { x: -85, y: 0 }, spot: middle, ticks: stride_ticks - 1 }
+  for _ in 0..1000 {
+    :exploring(next) = walk_on(1, walk, edit rock, neighbors, edit luck) else panic("it swam off")
+    if next.spot.y * side > 0 { turns_toward += 1 }
+  }
+
+  // Chance has a say too, and by itself would give about 500.
+  expect turns_toward < 350
+}
+
+test "a walker considers staying only after a look around, at the end of a stride, and given room" {
+  arrived = Walk { stone: 0, from: middle, spot: middle, ticks: 10 * stride_ticks - 1 }
+  expect is_deciding(0, arrived)
+  expect not is_deciding(0, Walk { ..arrived, ticks: arrived.ticks + 1 })
+  expect not is_deciding(0, Walk { ..arrived, ticks: 8 * stride_ticks - 1 })
+  expect not is_deciding(0, Walk { ..arrived, appraisal: Appraisal { crowding: 100 } })
+}

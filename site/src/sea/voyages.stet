@@ -35,9 +35,14 @@ pub fn count_staying(raft: Raft) -> Int { raft.stones.count(stone => not stone.i
 pub fn plan_departures(edit raft: Raft, colonies: [Colony]) {
   claim are_the_same(old raft.stones, raft.stones)
   claim if are_apart(old raft.stones) { are_apart(raft.stones) }
+  claim every stone in raft.stones { stone.id != raft.held() or not stone.is_leaving }
 
   held = raft.held()
-  for edit stone in raft.stones {
+  for index, edit stone in raft.stones {
+    invariant every done in raft.stones[..index] {
+      done.id != held or (done.ticks_full == 0 and not done.is_leaving)
+    }
+
     if cover(stone, colonies[stone.id]) >= full_cover { stone.ticks_full += 1 }
     if stone.id == held { (stone.ticks_full, stone.is_leaving) = (0, false) }
   }
@@ -49,6 +54,10 @@ pub fn plan_departures(edit raft: Raft, colonies: [Colony]) {
 // Of too many finished stones, it's the one that has lain longest untouched. Of too many stones in
 // all, it's the oldest.
 fn next_to_leave(raft: Raft) -> Size? {
+  claim if result is some(id) {
+    any stone in raft.stones { stone.id == id and (is_finished(stone) or id != raft.held()) }
+  }
+
   if raft.stones.count(is_finished) > most_finished {
     return raft.stones.max_by(stone => (is_finished(stone), stone.ticks_full))?.id
   }
@@ -61,6 +70,8 @@ fn is_finished(stone: Stone) -> Bool { stone.ticks_full > ticks_to_finish and no
 
 // A stone's colony stays in the population, so its barnacles still count as settled.
 pub fn forget_departed(edit raft: Raft, population: Population, extent: Vec2) {
+  // A stone that's staying never vanishes, however far it's dragged.
+  claim count_staying(raft) == count_staying(old raft)
   claim if walkers_are_afloat(population, old raft.stones) {
     walkers_are_afloat(population, raft.stones)
   }

@@ -65,3 +65,15 @@ test "after a stone has sailed on, the one that's grabbed is the one that moves"
   for _ in 0..4 * tick.per_second { world.step() }
   expect world.raft.held() == 2 and world.raft.stones[1].at.y > 80
 }
+
+test "a stone that's leaving stays afloat until it's out of sight, and its last walker has left" {
+  world = Sea(1, 1.6)
+  expect world.population.larvae.any((_, larva) => larva.is_on(0))
+  expect not world.population.larvae.any((_, larva) => larva.is_on(2) or larva.is_on(3))
+
+  var afloat = copy world.raft
+  for edit stone in afloat.stones { (stone.at, stone.is_leaving) = (vec2(500, 0), stone.id != 1) }
+  afloat.stones[3].at = vec2(80 + afloat.stones[3].pumice.radius, 0)
+  forget_departed(edit afloat, world.population, vec2(80, 50))
+  expect afloat.stones.map(stone => stone.id) == [0, 1, 3]
+}
