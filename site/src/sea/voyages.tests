@@ -77,3 +77,15 @@ test "a stone that's leaving stays afloat until it's out of sight, and its last 
   forget_departed(edit afloat, world.population, vec2(80, 50))
   expect afloat.stones.map(stone => stone.id) == [0, 1, 3]
 }
+
+test "catching a second stone doesn't send the first one off again" {
+  var world = Sea(1, 1.6)
+  for _ in 0..3 { world.raise_stone() }
+  for _ in 0..2 {
+    world.grab(run_until_one_leaves(edit world).at)
+    world.step()
+    world.let_go()
+  }
+
+  expect run_until_one_leaves(edit world).id == 2
+}
