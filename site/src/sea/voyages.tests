@@ -89,3 +89,31 @@ test "catching a second stone doesn't send the first one off again" {
 
   expect run_until_one_leaves(edit world).id == 2
 }
+
+// The viewer takes hold of one stone after another, whether or not it's leaving.
+test "of too many stones, those that the viewer has left alone longest go" (picks: List<u8>) {
+  var luck = Dice(1), afloat = Raft(), turns = List<Size>()
+  for id in 0..each(7, 8) {
+    afloat.stones.push(Stone {
+      id,
+      pumice: pumice.Pumice(10, edit luck),
+      at: vec2(F32(id) * 30, 0),
+    })
+
+    turns.push(id)
+  }
+
+  bare = List.filled(turns.size, Colony())
+  for pick in picks {
+    stone = copy afloat.stones[pick % afloat.stones.size]
+    turns.retain(id => id != stone.id)
+    turns.push(stone.id)
+    afloat.grab(stone.at)
+    plan_departures(edit afloat, bare)
+    afloat.let_go()
+    for _ in 0..2 { plan_departures(edit afloat, bare) }
+
+    leaving = afloat.stones.filter(one => one.is_leaving).map(one => one.id)
+    expect leaving == turns[..turns.size - 6].sorted()
+  }
+}
