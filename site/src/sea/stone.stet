@@ -23,6 +23,7 @@ pub data Stone {
   landings: F32 = 0.0,
   depth: F32 = 0.0,
   ticks_full: Int = 0,
+  ticks_untouched: Int = 0,
   is_leaving: Bool = false,
 }
 

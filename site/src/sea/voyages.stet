@@ -44,15 +44,18 @@ pub fn plan_departures(edit raft: Raft, colonies: [Colony]) {
     }
 
     if cover(stone, colonies[stone.id]) >= full_cover { stone.ticks_full += 1 }
-    if stone.id == held { (stone.ticks_full, stone.is_leaving) = (0, false) }
+    stone.ticks_untouched += 1
+    if stone.id == held {
+      (stone.ticks_full, stone.ticks_untouched, stone.is_leaving) = (0, 0, false)
+    }
   }
 
   id = next_to_leave(raft) else return
   if edit raft.stone(id) is some(leaver) { leaver.is_leaving = true }
 }
 
-// Of too many finished stones, it's the one that has lain longest untouched. Of too many stones in
-// all, it's the oldest.
+// Of too many finished stones, or of too many stones in all, it's the one that has lain longest
+// untouched.
 fn next_to_leave(raft: Raft) -> Size? {
   claim if result is some(id) {
     any stone in raft.stones { stone.id == id and (is_finished(stone) or id != raft.held()) }
@@ -63,7 +66,8 @@ fn next_to_leave(raft: Raft) -> Size? {
   }
 
   if count_staying(raft) <= most_staying { return none }
-  raft.stones.first_where(stone => not stone.is_leaving and stone.id != raft.held())?.id
+  free_to_go = raft.stones.filter(stone => not stone.is_leaving and stone.id != raft.held())
+  free_to_go.max_by(stone => stone.ticks_untouched)?.id
 }
 
 fn is_finished(stone: Stone) -> Bool { stone.ticks_full > ticks_to_finish and not stone.is_leaving }
