@@ -117,3 +117,12 @@ test "of too many stones, those that the viewer has left alone longest go" (pick
     expect leaving == turns[..turns.size - 6].sorted()
   }
 }
+
+// No tick passes while the page is paused, and a quick tap can fall between two.
+test "a stone that's caught and let go between two ticks stays" {
+  var world = Sea(1, 1.6)
+  for _ in 0..3 { world.raise_stone() }
+  world.grab(run_until_one_leaves(edit world).at)
+  world.let_go()
+  expect run_until_one_leaves(edit world).id == 1
+}
