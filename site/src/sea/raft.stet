@@ -32,6 +32,11 @@ pub fn Raft.stone(self, id: Size) -> edit Stone? {
 // The id of the stone that the viewer is holding.
 pub fn Raft.held(self) -> Size? { @grip?.stone }
 
+// From the moment that the viewer takes hold of a stone, it isn't leaving.
+pub spec fn held_stone_stays(raft: Raft) -> Bool {
+  every stone in raft.stones { stone.id != raft.held() or not stone.is_leaving }
+}
+
 pub fn Raft.grab(edit self, at: Vec2) {
   @grip =
     @stone_at(at).map(stone => Grip { stone: stone.id, handle: stone.from_sea(at), target: at })

@@ -12,7 +12,7 @@ import ./founders
 import ./growing
 import ./manta { Manta }
 import ./pumice { Pumice }
-import ./raft { Raft, are_apart }
+import ./raft { Raft, are_apart, held_stone_stays }
 import ./searching
 import ./stone { Stone }
 import ./tick
@@ -42,6 +42,7 @@ pub type Sea {
   claim @raft.stones.size <= voyages.most_afloat
   claim has_own_colonies(@raft.stones, @population.colonies.size)
   claim searching.walkers_are_afloat(@population, @raft.stones)
+  claim held_stone_stays(@raft)
   // A population's own claims don't stop its owner from swapping it for another.
   claim every method { carries_on(old @population, @population) }
   // Only the first stones are added on the surface, and a test checks that they begin apart.
