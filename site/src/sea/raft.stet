@@ -40,6 +40,11 @@ pub spec fn held_stone_stays(raft: Raft) -> Bool {
 pub fn Raft.grab(edit self, at: Vec2) {
   @grip =
     @stone_at(at).map(stone => Grip { stone: stone.id, handle: stone.from_sea(at), target: at })
+
+  // This can't wait for the next tick, since the viewer may have let go by then.
+  for edit stone in @stones {
+    if @grip is some(grip) and grip.stone == stone.id { stone.keep() }
+  }
 }
 
 pub fn Raft.drag(edit self, to: Vec2) {

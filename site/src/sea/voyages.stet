@@ -5,7 +5,7 @@ import ../rules/colony { Colony }
 import ../rules/population { Population }
 import ./dice { Dice }
 import ./pumice { from_grains }
-import ./raft { Raft, are_apart, are_the_same }
+import ./raft { Raft, are_apart, are_the_same, held_stone_stays }
 import ./searching { walkers_are_afloat }
 import ./stone { Stone }
 import ./tick
@@ -31,11 +31,10 @@ fn cover(stone: Stone, colony: Colony) -> F32 {
 
 pub fn count_staying(raft: Raft) -> Int { raft.stones.count(stone => not stone.is_leaving) }
 
-// Taking hold of a stone makes it stay, even if it had set off.
 pub fn plan_departures(edit raft: Raft, colonies: [Colony]) {
   claim are_the_same(old raft.stones, raft.stones)
   claim if are_apart(old raft.stones) { are_apart(raft.stones) }
-  claim every stone in raft.stones { stone.id != raft.held() or not stone.is_leaving }
+  claim held_stone_stays(raft) and raft.held() == old raft.held()
 
   held = raft.held()
   for index, edit stone in raft.stones {
@@ -45,9 +44,7 @@ pub fn plan_departures(edit raft: Raft, colonies: [Colony]) {
 
     if cover(stone, colonies[stone.id]) >= full_cover { stone.ticks_full += 1 }
     stone.ticks_untouched += 1
-    if stone.id == held {
-      (stone.ticks_full, stone.ticks_untouched, stone.is_leaving) = (0, 0, false)
-    }
+    if stone.id == held { stone.keep() }
   }
 
   id = next_to_leave(raft) else return
