@@ -1,3 +1,5 @@
+import shading
+
 test "the caption suggests dragging first, and then tapping" {
   expect caption(Sea(1, 1.6), false) == "Drag a stone through a cloud of larvae."
   expect caption(Sea(1, 1.6), true) == "Tap any larva or barnacle to follow it."
@@ -37,4 +39,33 @@ test "the caption doesn't offer a stone that has sailed out of sight" {
 
   expect ocean.raft.stones[0].is_leaving
   expect caption(ocean, true) == "Tap any larva or barnacle to follow it."
+}
+
+// How many barnacles are on each leaving stone whose edge comes this far into the window.
+fn leavers_in_by(margin: F32, ocean: Sea) -> List<Int> {
+  around = List.filled_by(63, k => shading.direction(F32(k) / 10))
+  ocean.raft.stones
+    .filter(
+      stone => stone.is_leaving and around.any(outward => {
+        inside = ocean.current.extent - stone.to_sea(outward * stone.pumice.rim(outward)).abs()
+        min(inside.x, inside.y) > margin
+      })
+    )
+    .map(stone => ocean.population.colonies[stone.id].barnacles.size)
+}
+
+test "the caption offers a leaving stone for just as long as there's one to catch" {
+  set_time_limit(3m)
+  var ocean = Sea(1, each(0.46, 1.6))
+  for _ in 0..4 { ocean.raise_stone() }
+  while ocean.raft.stones.size > 6 {
+    ocean.step()
+    words = caption(ocean, true)
+    if words.ends_with("Catch it to keep it.") {
+      expect leavers_in_by(0, ocean).any(aboard => words.contains(" {aboard} barnacles"))
+    } else {
+      // A sliver at the window's edge needn't be offered.
+      expect leavers_in_by(4, ocean).is_empty()
+    }
+  }
 }
