@@ -17,7 +17,7 @@ pub view Heading() {
 }
 
 fn caption(sea: Sea, has_dragged: Bool) -> Text {
-  if sea.raft.stones.first_where(stone => stone.is_leaving) is some(leaver) {
+  if sea.raft.stones.first_where(stone => stone.can_be_caught(sea.current.extent)) is some(leaver) {
     aboard = sea.population.colonies[leaver.id].barnacles.size.with_noun("barnacle", "barnacles")
     return "A stone is sailing on with {aboard}. Catch it to keep it."
   }
