@@ -34,3 +34,18 @@ test "after a stone has sailed on, its barnacles are out of sight, and the rest 
   expect nearest(world, at, 1) == founder.id
   expect of(founder.id, world)?.outline?.at == at
 }
+
+test "a tap on a barnacle doesn't pick a larva that's hidden under its stone" {
+  var world = Sea(1, 1.6)
+  founder = copy world.population.colonies[0].barnacles[0]
+  on_shell = point_of(founder.spot) + vec2(from_grains(founder.radius) - 0.3, 0)
+  at = world.raft.stones[0].to_sea(on_shell)
+  _ = sea.add_drifter(edit world, at)
+  expect nearest(world, at, 1) == founder.id
+}
+
+test "a tap on empty water doesn't pick a larva that's too deep to see" {
+  var world = Sea(1, 1.6)
+  _ = sea.add_drifter(edit world, vec2(79, -49), depth: 1.5)
+  expect nearest(world, vec2(79, -49), 1) is none
+}

@@ -27,6 +27,13 @@ test "open water gives nothing to hold" {
   expect raft.held() is none
 }
 
+test "a press takes the stone that's on top, and not one that's rising out of sight" {
+  var raft = two_stones(), luck = Dice(4)
+  raft.stones.push(Stone { id: 2, pumice: Pumice(15, edit luck), at: vec2(14, 0), depth: 1 })
+  expect raft.stone_at(vec2(7, 0))?.id == 1
+  expect raft.stone_at(vec2(20, 0)) is none
+}
+
 test "a dragged stone shoves another out of its way" {
   var raft = two_stones()
   raft.grab(vec2(-40, 0))

@@ -13,6 +13,10 @@ pub fn turn_stone(edit sea: Sea, index: Size, facing: Vec2) {
   sea.raft.stones[index].facing = facing
 }
 
+pub fn add_drifter(edit sea: Sea, at: Vec2, depth: F32 = 0.0) -> Int {
+  sea.population.release(clouds.new_larva(Swim { at, heading: vec2(1, 0), depth }, edit sea.dice))
+}
+
 // Once the first stone has sailed on, no stone's position in the raft is its id.
 pub fn after_a_departure() -> Sea {
   var sea = Sea(1, 1.6)
