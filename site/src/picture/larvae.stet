@@ -35,7 +35,7 @@ pub fn layers(sea: Sea) -> Layers {
     var is_below = false
     if larva.activity is :drifting(swim) {
       figure.opacity *= saturate(1 - swim.depth)
-      is_below = swim.shy_for == 0
+      is_below = swim.passes_under_stones()
     }
 
     if is_below { figures.below.push(figure) } else { figures.above.push(figure) }

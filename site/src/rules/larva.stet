@@ -22,6 +22,9 @@ pub data Walk {
   ticks: Size = 0,
 }
 
+// One that has just hatched, or just left a stone, still swims above them.
+pub fn Swim.passes_under_stones(self) -> Bool { @shy_for == 0 }
+
 pub fn Larva.is_drifting(self) -> Bool { @activity is :drifting(_) }
 
 pub fn Larva.is_exploring(self) -> Bool { @activity is :exploring(_) }

@@ -49,10 +49,15 @@ fn outline_of(barnacle: Barnacle, stone: Size, sea: Sea) -> Outline? {
   Outline { at: afloat.to_sea(point_of(barnacle.spot)), radius: from_grains(barnacle.radius) }
 }
 
-// The id of the larva or barnacle that's nearest to a place, if any is within reach of it.
+// The id of the larva or barnacle that's nearest to a place, if any is in sight and within
+// reach of it.
 pub fn nearest(sea: Sea, to: Vec2, reach: F32) -> Int? {
-  var gaps =
-    sea.population.larvae.map((id, larva) => (id, (sea.pose(larva).0 - to).length() - larva_radius))
+  var gaps = List<(Int, F32)>()
+  for id, larva in sea.population.larvae {
+    if is_hidden(larva, sea) { continue }
+    gaps.push((id, (sea.pose(larva).0 - to).length() - larva_radius))
+  }
+
   for stone in sea.raft.stones {
     for barnacle in sea.population.colonies[stone.id].barnacles {
       distance = (point_of(barnacle.spot) - stone.from_sea(to)).length()
@@ -62,6 +67,12 @@ pub fn nearest(sea: Sea, to: Vec2, reach: F32) -> Int? {
 
   (id, gap) = try gaps.min_by(candidate => candidate.1)
   if gap < reach { id } else { none }
+}
+
+fn is_hidden(larva: Larva, sea: Sea) -> Bool {
+  :drifting(swim) = larva.activity else return false
+  swim.depth >= 1
+    or (swim.passes_under_stones() and sea.raft.stones.any(stone => stone.covers(swim.at)))
 }
 
 // A larva that has its choice ahead of it: the freshest one that's on a stone, or else the freshest

@@ -20,9 +20,11 @@ pub type Raft { pub stones: List<Stone> = [], grip: Grip? = none }
 
 pub fn Raft.new() -> Raft { Raft {} }
 
+// A stone on the surface comes before one that's rising under it, and one that hasn't begun to rise
+// is out of sight.
 pub fn Raft.stone_at(self, at: Vec2) -> read Stone? {
-  nearest = try @stones.min_by(stone => stone.outside(at))
-  if nearest.outside(at) < grab_margin { nearest } else { none }
+  nearest = try @stones.min_by(stone => (not stone.covers(at), stone.depth == 1, stone.outside(at)))
+  if nearest.depth < 1 and nearest.outside(at) < grab_margin { nearest } else { none }
 }
 
 pub fn Raft.stone(self, id: Size) -> edit Stone? {
