@@ -1,5 +1,7 @@
 import shading { Vec2 }
 import ../sea/portrait { Outline, Stage }
+import ../sea/pumice { point_of }
+import ../sea/sea { Sea }
 
 fn about(stage: Stage, energy: reserve.Energy) -> Text {
   on(Portrait {
@@ -19,6 +21,20 @@ test "a walker names what's wrong with a spot" {
   expect about(:exploring(Appraisal { crowding: 100 }), 1) == "There's no room here."
   expect about(:exploring(Appraisal { texture: 45, crowding: 40 }), 5000) == "Too cramped here."
   expect about(:exploring(Appraisal { company: 35 }), 5000) == "Too smooth to grip."
+}
+
+test "a larva that has just landed on rough pumice doesn't call it smooth" {
+  var ocean = Sea(1, 1.6), landed = 0
+  for _ in 0..10 { ocean.step() }
+  for id, larva in ocean.population.larvae {
+    :exploring(walk) = larva.activity else continue
+    ground = ocean.raft.stones[walk.stone].pumice
+    if walk.ticks > 10 or ground.roughness(point_of(walk.spot)) < 0.9 { continue }
+    expect on(portrait.of(id, ocean)) != "Too smooth to grip."
+    landed += 1
+  }
+
+  expect landed > 0
 }
 
 test "each ending has its words" {
