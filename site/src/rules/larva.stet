@@ -18,7 +18,7 @@ pub data Walk {
   stone: Size,
   from: Spot,
   spot: Spot,
-  appraisal: Appraisal = Appraisal {},
+  appraisal: Appraisal,
   ticks: Size = 0,
 }
 

@@ -46,6 +46,7 @@ test "a walker stays on the stone, leaves footprints, and swims off in the end" 
   for _ in 0..25 * tick.per_second {
     :exploring(walk) = doing else break
     expect rock.outside(place(walk, rock)) < 0.02
+    expect walk.appraisal == judge(seed, walk.spot, rock, Colony())
     doing = walk_on(seed, walk, edit rock, Colony(), edit luck)
   }
 
@@ -75,7 +76,7 @@ test "a walker mostly follows the feeler that finds the better spot" {
     appraisal: Appraisal {},
   })
 
-  walk = Walk { stone: 0, from: Spot { x: -85, y: 0 }, spot: middle, ticks: stride_ticks - 1 }
+  walk = Walk { stone: 0, from: Spot { x: -85, y: 0 }, spot: middle, appraisal: Appraisal {}, ticks: stride_ticks - 1 }
   for _ in 0..1000 {
     :exploring(next) = walk_on(1, walk, edit rock, neighbors, edit luck) else panic("it swam off")
     if next.spot.y * side > 0 { turns_toward += 1 }
@@ -86,7 +87,7 @@ test "a walker mostly follows the feeler that finds the better spot" {
 }
 
 test "a walker considers staying only after a look around, at the end of a stride, and given room" {
-  arrived = Walk { stone: 0, from: middle, spot: middle, ticks: 10 * stride_ticks - 1 }
+  arrived = Walk { stone: 0, from: middle, spot: middle, appraisal: Appraisal {}, ticks: 10 * stride_ticks - 1 }
   expect is_deciding(0, arrived)
   expect not is_deciding(0, Walk { ..arrived, ticks: arrived.ticks + 1 })
   expect not is_deciding(0, Walk { ..arrived, ticks: 8 * stride_ticks - 1 })
