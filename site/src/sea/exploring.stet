@@ -19,11 +19,11 @@ const shy_ticks = 7 * tick.per_second
 const ample_room: F32 = 1.5
 
 // The larva climbs aboard with its first stride.
-pub fn land(at: Vec2, stone: Stone) -> Walk {
+pub fn land(id: Int, at: Vec2, stone: Stone, colony: Colony) -> Walk {
   from = stone.from_sea(at)
   outward = from.normalize_or_zero()
-  aboard = outward * (stone.pumice.rim(outward) - stride_length)
-  Walk { stone: stone.id, from: spot_at(from), spot: spot_at(aboard) }
+  spot = spot_at(outward * (stone.pumice.rim(outward) - stride_length))
+  Walk { stone: stone.id, from: spot_at(from), spot, appraisal: judge(id, spot, stone, colony) }
 }
 
 pub fn walk_on(

@@ -42,7 +42,8 @@ test "a larva wants a neighbor within reach, but not underfoot" {
 test "a walker stays on the stone, leaves footprints, and swims off in the end" (seed: u8) {
   var rock = bare_stone(seed), luck = Dice(seed)
   outward = luck.direction()
-  var doing = Activity.exploring(land(rock.to_sea(outward * rock.pumice.rim(outward)), rock))
+  edge = rock.to_sea(outward * rock.pumice.rim(outward))
+  var doing = Activity.exploring(land(seed, edge, rock, Colony()))
   for _ in 0..25 * tick.per_second {
     :exploring(walk) = doing else break
     expect rock.outside(place(walk, rock)) < 0.02
@@ -76,7 +77,14 @@ test "a walker mostly follows the feeler that finds the better spot" {
     appraisal: Appraisal {},
   })
 
-  walk = Walk { stone: 0, from: Spot { x: -85, y: 0 }, spot: middle, appraisal: Appraisal {}, ticks: stride_ticks - 1 }
+  walk = Walk {
+    stone: 0,
+    from: Spot { x: -85, y: 0 },
+    spot: middle,
+    appraisal: Appraisal {},
+    ticks: stride_ticks - 1,
+  }
+
   for _ in 0..1000 {
     :exploring(next) = walk_on(1, walk, edit rock, neighbors, edit luck) else panic("it swam off")
     if next.spot.y * side > 0 { turns_toward += 1 }
@@ -87,7 +95,14 @@ test "a walker mostly follows the feeler that finds the better spot" {
 }
 
 test "a walker considers staying only after a look around, at the end of a stride, and given room" {
-  arrived = Walk { stone: 0, from: middle, spot: middle, appraisal: Appraisal {}, ticks: 10 * stride_ticks - 1 }
+  arrived = Walk {
+    stone: 0,
+    from: middle,
+    spot: middle,
+    appraisal: Appraisal {},
+    ticks: 10 * stride_ticks - 1,
+  }
+
   expect is_deciding(0, arrived)
   expect not is_deciding(0, Walk { ..arrived, ticks: arrived.ticks + 1 })
   expect not is_deciding(0, Walk { ..arrived, ticks: 8 * stride_ticks - 1 })

@@ -52,7 +52,7 @@ fn move_one(
 
   match larva.activity {
     :drifting(swim) => {
-      landing = try_landing(swim, edit raft, edit dice)
+      landing = try_landing(id, swim, colonies, edit raft, edit dice)
       landing
         else :drifting(drifting.swim_on(id, swim, larva.reserve.share_left(), around, raft.stones))
     }
@@ -63,7 +63,7 @@ fn move_one(
   }
 }
 
-fn try_landing(swim: Swim, edit raft: Raft, edit dice: Dice) -> Activity? {
+fn try_landing(id: Int, swim: Swim, colonies: [Colony], edit raft: Raft, edit dice: Dice) -> Activity? {
   claim are_the_same(old raft.stones, raft.stones)
   claim if are_apart(old raft.stones) { are_apart(raft.stones) }
   claim if result is some(activity) { has_footing(activity, old raft.stones) }
@@ -72,7 +72,7 @@ fn try_landing(swim: Swim, edit raft: Raft, edit dice: Dice) -> Activity? {
     // Without an element of luck, the oldest larvae would get every foothold.
     if drifting.can_land(swim, stone) and dice.chance(stone.landings.powi(2) * 0.004) {
       stone.landings -= 1
-      return :exploring(exploring.land(swim.at, stone))
+      return :exploring(exploring.land(id, swim.at, stone, colonies[stone.id]))
     }
   }
 
