@@ -1,6 +1,8 @@
 import shading { Vec2, direction, vec2 }
 import test_tabs { css, open_tab }
 import ./looking { open_sea, tally_of, twin_sea }
+import ./picture/light { Light }
+import ./picture/stones { Rock }
 import ./sea/pumice { from_grains, point_of }
 import ./sea/sea { Sea }
 
@@ -245,6 +247,34 @@ test "a new stone comes up in open water" {
   viewer.tab.click("New stone")
   viewer.play_for(3s)
   expect viewer.color_at(at).is_stone()
+}
+
+test "a stone that's rising is drawn under one that's afloat" {
+  set_time_limit(4m)
+  var viewer = open_sea(), twin = twin_sea()
+  viewer.tab.set_gpu_drawing(false)
+  for _ in 0..4 {
+    viewer.tab.click("New stone")
+    twin.raise_stone()
+  }
+
+  test_tabs.wait(1600ms)
+  for _ in 0..96 { twin.step() }
+  viewer.tab.click("Pause")
+
+  // These places are on the first stone, and within the outline that a rising one is drawn with.
+  afloat = twin.raft.stones[0]
+  shared = List
+    .filled_by(126, k => direction(F32(k) / 20))
+    .map(outward => afloat.to_sea(outward * (afloat.pumice.rim(outward) - 0.1)))
+    .filter(
+      at => twin.raft.stones[4..].any(
+        rising => Rock.of(rising).color_at(at, Light(0, 0.01)) is not none
+      )
+    )
+  expect shared.size >= 5
+  viewer.zoom_in_on(shared[0])
+  for at in shared { expect viewer.color_at(at).is_stone() }
 }
 
 test "the manta is a dark shape that passes under the water" {
