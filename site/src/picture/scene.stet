@@ -18,7 +18,7 @@ import ./water
 pub fn draw(sea: Sea, view: Camera2d, followed: Outline?, canvas: HTMLCanvasElement) {
   var frame = Frame.new(canvas)
   light = Light(sea.ticks, view.size.y / F32(frame.height))
-  rocks = gpu.Buffer.of(sea.raft.stones.map(Rock.of))
+  rocks = gpu.Buffer.of(sea.raft.stones.map(Rock.of).sorted_by(rock => -rock.depth))
   figures = larvae.layers(sea)
   below = frame.render_to_texture(frame.width, frame.height, transparent, (edit pass) => {
     pass.camera = view
