@@ -27,3 +27,31 @@ test "on a phone that's on its side, the card doesn't cover the larva that it's 
   set_time_limit(2m)
   expect following_a_walker(667, 375).bounding_box(css(".story")).x > 667.0 / 2.0
 }
+
+fn is_inside(part: BoundingBox, width: Int, height: Int) -> Bool {
+  0.0 <= part.x <= F64(width) - part.width and 0.0 <= part.y <= F64(height) - part.height
+}
+
+// These are phones, upright and on their sides, and both sides of each size where the styles
+// change.
+const sizes: [(Int, Int); _] = [
+  (320, 568), (360, 640), (390, 844), (480, 800), (481, 800), (568, 320), (667, 375), (844, 390),
+  (640, 480), (640, 481), (700, 500), (701, 500), (900, 600), (901, 600), (1440, 900),
+]
+
+test "each panel fits the window, and is clear of the others and of the followed larva" {
+  set_time_limit(4m)
+  (width, height) = each(sizes)
+  tab = following_a_walker(width, height)
+  larva = BoundingBox { x: F64(width / 2 - 8), y: F64(height / 2 - 8), width: 16.0, height: 16.0 }
+  parts = tab.bounding_boxes(css(".story, .tally, .controls button, .zoom button")) + [larva]
+  expect parts.size == 11
+  for index, part in parts {
+    expect is_inside(part, width, height)
+    for other in parts[..index] { expect are_apart(part, other) }
+  }
+
+  expect tab.bounding_boxes(css(".tally dd")).all(count => is_inside(count, width, height))
+  tab.click("About")
+  expect is_inside(tab.bounding_box(css("dialog h2")), width, height)
+}

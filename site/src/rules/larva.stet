@@ -14,13 +14,7 @@ pub data Swim { at: Vec2, heading: Vec2, cloud: Size = 0, shy_for: Size = 0, dep
 
 // A larva walks in strides. It's on its way from `from` to `spot`, which is the place that it has
 // appraised, and it has been on the stone for `ticks`.
-pub data Walk {
-  stone: Size,
-  from: Spot,
-  spot: Spot,
-  appraisal: Appraisal,
-  ticks: Size = 0,
-}
+pub data Walk { stone: Size, from: Spot, spot: Spot, appraisal: Appraisal, ticks: Size = 0 }
 
 // One that has just hatched, or just left a stone, still swims above them.
 pub fn Swim.passes_under_stones(self) -> Bool { @shy_for == 0 }

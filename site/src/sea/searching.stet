@@ -63,7 +63,13 @@ fn move_one(
   }
 }
 
-fn try_landing(id: Int, swim: Swim, colonies: [Colony], edit raft: Raft, edit dice: Dice) -> Activity? {
+fn try_landing(
+  id: Int,
+  swim: Swim,
+  colonies: [Colony],
+  edit raft: Raft,
+  edit dice: Dice,
+) -> Activity? {
   claim are_the_same(old raft.stones, raft.stones)
   claim if are_apart(old raft.stones) { are_apart(raft.stones) }
   claim if result is some(activity) { has_footing(activity, old raft.stones) }
