@@ -33,3 +33,7 @@ main > footer {
 @media (max-width: 900px) {
   main > footer { justify-content: center; padding-inline: 0.4rem; }
 }
+
+@media (max-height: 480px) {
+  main > footer { row-gap: 0.3rem; padding-bottom: 0.4rem; }
+}

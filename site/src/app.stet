@@ -24,8 +24,8 @@ view Page() {
     <footer>
       <Tally census={world.census}/>
       <Controls on.about={@shows_about = true}/>
+      <ZoomButtons/>
     </footer>
-    <ZoomButtons/>
     if @shows_about { <About on.close={@shows_about = false}/> }
     <Tooltips/>
   </main>

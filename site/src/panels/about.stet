@@ -3,7 +3,8 @@ import widgets/dialog { Dialog }
 
 pub view About(on.close) {
   <Dialog aria-label="About" on.close={on.close()}>
-    <h2>"One chance to settle"</h2>
+    // With the focus on the button, a low window would open at the guide's end.
+    <h2 tabindex="-1" autofocus>"One chance to settle"</h2>
     <p>
       "A young barnacle can't feed. It drifts on a fixed store of energy, and has to glue itself "
       "down for life before that runs out. It fades from gold to violet as it tires, and its "

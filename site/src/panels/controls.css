@@ -1,10 +1,13 @@
 .controls { display: flex; flex-wrap: wrap; justify-content: center; gap: 0.4rem; pointer-events: auto; }
 button, .zoom :global(button) { border: 1px solid var(--hairline); border-radius: 2rem; color: inherit; background: var(--glass); }
 button:hover:enabled { border-color: var(--primary); }
-.zoom { position: fixed; inset: auto 0.9rem 3rem auto; width: 8rem; }
 
-@media (max-width: 900px) {
-  .zoom { bottom: 7rem; }
+/* The zoom buttons stand on the footer, however many rows that has. */
+.zoom { position: absolute; inset: auto 0.9rem 100% auto; width: 8rem; pointer-events: auto; }
+
+/* In a low window, the followed larva's card needs the right side. */
+@media (max-height: 480px) {
+  .zoom { inset: auto auto 100% 0; }
 }
 
 @media (max-width: 480px) {

@@ -28,3 +28,8 @@ dd { margin: 0; }
 @media (max-width: 700px) {
   aside { inset: 0.6rem 0.6rem auto; width: auto; background: #041224; }
 }
+
+/* A card across a low window would hide the larva, which is in the middle. */
+@media (max-height: 480px) {
+  aside { inset: 0.4rem 0.4rem auto auto; width: min(19rem, 50vw - 1.5rem); padding: 0.3rem 0.7rem 0.4rem; }
+}
