@@ -2,6 +2,7 @@
 import shading { Vec2, vec2 }
 import test_tabs { css, wait }
 import ./looking { Viewer, open_sea, twin_sea }
+import ./sea/pumice { point_of }
 
 with test_tabs
 
@@ -39,4 +40,50 @@ test "the keys drag a stone, and let go of it" {
   move_sight(viewer, from - to)
   viewer.play_for(1s)
   expect viewer.color_at(to).is_stone() and viewer.color_at(from + 4).is_water()
+}
+
+test "the keys catch a stone that's leaving, and it's let go when the focus moves on" {
+  set_time_limit(4m)
+  tab = with_sea_focused().tab
+  for _ in 0..3 { tab.click("New stone") }
+  wait(100ms)
+  aboard = twin_sea().population.colonies.map(home => home.barnacles.size)
+  expect tab.has_text(css(".caption"), "sailing on with {aboard[0]} barnacles")
+
+  // The first stone is in the middle.
+  tab.press_in(css("canvas"), "space")
+  wait(100ms)
+  expect tab.has_text(css(".caption"), "sailing on with {aboard[1]} barnacles")
+  expect tab.count(css("canvas.holding")) == 1
+  tab.press("tab")
+  expect tab.count(css("canvas.holding")) == 0
+}
+
+test "the keys follow the very barnacle that they're aimed at" {
+  set_time_limit(4m)
+  var viewer = with_sea_focused()
+  viewer.tab.click("Pause")
+  viewer.tab.focus(css("canvas"))
+  for _ in 0..2 { viewer.tab.press("+") }
+  viewer.window = shading.Camera2d { top_left: vec2(-20, -12.5), size: vec2(40, 25) }
+
+  twin = twin_sea()
+  barnacle = twin.population.colonies[0].barnacles[each(0, 20, 40)]
+  move_sight(viewer, twin.raft.stones[0].to_sea(point_of(barnacle.spot)))
+  viewer.tab.press("enter")
+  expect viewer.tab.texts(css(".story h2")) == ["Barnacle no. {barnacle.id + 1}"]
+}
+
+test "the keys look around, when the sight is pushed against the window's edge" {
+  set_time_limit(4m)
+  var viewer = with_sea_focused()
+  viewer.tab.click("Pause")
+  viewer.tab.press_in(css("canvas"), "+")
+  viewer.window = shading.Camera2d { top_left: vec2(-80, -25), size: vec2(80, 50) }
+  move_sight(viewer, vec2(-90, 0))
+  viewer.play_for(48ms)
+  stone = twin_sea().raft.stones[1]
+  expect viewer.color_at(stone.at + vec2(4, 6)).is_stone()
+  expect viewer.color_at(stone.at + vec2(-25, 10)).is_water()
+  expect viewer.tab.bounding_box(css(".sight")).x < 24.0
 }
