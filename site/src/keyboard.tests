@@ -87,3 +87,16 @@ test "the keys look around, when the sight is pushed against the window's edge" 
   expect viewer.color_at(stone.at + vec2(-25, 10)).is_water()
   expect viewer.tab.bounding_box(css(".sight")).x < 24.0
 }
+
+test "someone who clicks the sea and presses Escape isn't shown the sight" {
+  set_time_limit(4m)
+  viewer = open_sea()
+  viewer.tab.set_gpu_drawing(false)
+  viewer.point_at(Vec2.zero())
+  viewer.tab.pointer_down()
+  viewer.tab.pointer_up()
+  expect viewer.tab.count(css(".story")) == 1
+  viewer.tab.press("escape")
+  expect viewer.tab.count(css(".story")) == 0 and not viewer.tab.is_visible(css(".sight"))
+  expect with_sea_focused().tab.is_visible(css(".sight"))
+}

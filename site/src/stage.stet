@@ -2,6 +2,7 @@
 import browser
 import gpu
 import graphics
+import ./keyboard
 import ./picture/scene
 import ./pointer
 import ./sea/tick
@@ -49,7 +50,8 @@ task play {
 
 pub view Stage() {
   <canvas
-    role="img"
+    role="application"
+    tabindex="0"
     aria-label="Pumice stones afloat among clouds of barnacle larvae"
     class.can-grab={pointer.is_over_stone}
     class.holding={world.is_holding}
@@ -59,5 +61,14 @@ pub view Stage() {
     on.pointerup={pointer.lift(event)}
     on.pointercancel={pointer.cancel(event)}
     on.wheel={pointer.turn_wheel(event)}
+    // A click doesn't take the focus, or the next key would bring out the sight.
+    on.mousedown={event.prevent_default()}
+    on.keydown={keyboard.press(event)}
+    on.blur={world.let_go()}
   ></canvas>
+  <div
+    class="sight"
+    style.left="{keyboard.sight.x * 100}%"
+    style.top="{keyboard.sight.y * 100}%"
+  ></div>
 }

@@ -18,6 +18,10 @@ pub view About(on.close) {
       "Drag a stone to sweep larvae onto it. Tap a larva to watch it decide. Scroll or pinch to look "
       "closer, and drag the water to look around."
     </p>
+    <p>
+      "With a keyboard, Tab to the sea and aim with the arrows. Space takes hold of a stone or lets it "
+      "go, Enter follows a larva or a barnacle, and + and − zoom."
+    </p>
     <button class="primary" on.click={on.close()}>"Back to the sea"</button>
   </Dialog>
 }
