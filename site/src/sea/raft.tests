@@ -119,13 +119,7 @@ test "a stone that comes up right under another works its way out, even from a j
 test "a stone never sticks out past its reach by half of the cushion" (seed: u16) {
   var luck = Dice(seed)
   for _ in 0..20 {
-    // This is as large and as lumpy as a stone can be.
-    shape = Pumice {
-      ..Pumice(15, edit luck),
-      two_lobes: luck.direction() * 0.14,
-      three_lobes: luck.direction() * 0.075,
-    }
-
+    shape = pumice.lumpiest(pumice.largest_radius, edit luck)
     lump = Stone { id: 0, pumice: shape, at: luck.scatter(50), facing: luck.direction() }
     toward = luck.direction()
     allowed = lump.berth().reach(toward) + (cushion - slack) / 2
