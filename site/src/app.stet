@@ -5,12 +5,17 @@ import ./panels/controls { Controls, ZoomButtons }
 import ./panels/heading { Heading }
 import ./panels/story { Story }
 import ./panels/tally { Tally }
+import ./rules/population
 import ./sea/sea
+import ./sea/searching
 import ./stage { Stage }
 import ./world
 
 // A new sea would wipe out every barnacle and count, so only these may make one.
 claim never uses sea.Sea.new except [world.first_sea, world.reshape]
+
+// The claims about who may be lost are on the one function that may lose anyone.
+claim never uses population.Population.lose except [searching.decide_fates]
 
 view Page() {
   var shows_about = false

@@ -1,3 +1,4 @@
+import random
 import shading { Vec2, direction, vec2 }
 import test_tabs { css, open_tab }
 import ./looking { open_sea, tally_of, twin_sea }
@@ -301,6 +302,26 @@ test "the buttons for larvae and stones go dead once the water is full" {
   figures =
     tab.texts(css(".tally dd")).map(text => text.replace(",", "").to_int() else panic("{text}"))
   expect figures[0] + figures[1] == 3600 and figures[..4].sum() == figures[4]
+}
+
+// The claim about who may make a sea doesn't say when they're called.
+test "no run of buttons and keys takes back what the viewer has added" {
+  set_time_limit(4m)
+  var luck = random.new(1)
+  tab = open_tab("/")
+  tab.click("More larvae")
+  counts = tab.texts(css(".tally dd"))
+  buttons = [
+    "Follow a larva", "Stop following", "Pause", "Resume", "Zoom in", "Zoom out", "Show all",
+  ]
+  keys = ["escape", "space", "enter", "left", "down", "+", "0"]
+  for _ in 0..200 {
+    button = buttons[luck.below(buttons.size)]
+    if tab.is_visible(button) and not tab.is_disabled(button) { tab.click(button) }
+    expect tab.texts(css(".tally dd")) == counts
+    tab.press_in(css("canvas"), keys[luck.below(keys.size)])
+    expect tab.texts(css(".tally dd")) == counts
+  }
 }
 
 test "Escape stops following a larva, and zooms back out" {

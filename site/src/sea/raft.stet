@@ -68,9 +68,12 @@ spec fn are_clear(a: Berth, b: Berth) -> Bool { overlap(a, b) < slack or overlap
 
 // They may have moved, but none has come, gone or changed its shape.
 pub spec fn are_the_same(before: [Stone], after: [Stone]) -> Bool {
-  after.size == before.size and every index, was in before {
-    after[index].id == was.id and identical(after[index].pumice, was.pumice)
-  }
+  after.size == before.size and every index, was in before { is_the_same(was, after[index]) }
+}
+
+// It hasn't sunk either, which would let it pass under the others.
+pub spec fn is_the_same(was: Stone, now: Stone) -> Bool {
+  now.id == was.id and identical(now.pumice, was.pumice) and if now.depth > 0 { was.depth > 0 }
 }
 
 pub fn Raft.step(edit self, current: Current, most_rounds: Size = most_rounds_of_bumps) {

@@ -12,7 +12,7 @@ import ./founders
 import ./growing
 import ./manta { Manta }
 import ./pumice { Pumice }
-import ./raft { Raft, are_apart, held_stone_stays }
+import ./raft { Raft, are_apart, held_stone_stays, is_the_same }
 import ./searching
 import ./stone { Stone }
 import ./tick
@@ -45,6 +45,13 @@ pub type Sea {
   claim held_stone_stays(@raft)
   // A population's own claims don't stop its owner from swapping it for another.
   claim every method { carries_on(old @population, @population) }
+  // A spot is only fixed if its stone is. Each stone is either new, or one that was already here.
+  claim every method {
+    every now in @raft.stones {
+      now.id >= old @population.colonies.size
+        or any was in old @raft.stones { is_the_same(was, now) }
+    }
+  }
   // Only the first stones are added on the surface, and a test checks that they begin apart.
   claim every method except [add_stone] {
     if are_apart(old @raft.stones) { are_apart(@raft.stones) }

@@ -73,6 +73,10 @@ fn is_finished(stone: Stone) -> Bool { stone.ticks_full > ticks_to_finish and no
 pub fn forget_departed(edit raft: Raft, population: Population, extent: Vec2) {
   // A stone that's staying never vanishes, however far it's dragged.
   claim count_staying(raft) == count_staying(old raft)
+  claim every now in raft.stones {
+    any was in old raft.stones { identical(now, was) }
+  }
+
   claim if are_apart(old raft.stones) { are_apart(raft.stones) }
   claim if walkers_are_afloat(population, old raft.stones) {
     walkers_are_afloat(population, raft.stones)
