@@ -1,6 +1,5 @@
 // Draws the manta ray. It's measured in half spans, with its head toward +x, and is the same on
 // both sides.
-import graphics { Fragment }
 import shading { Quad, Rgba, Vec2, abs, noise, rgb, saturate, sin, smoothstep, vec2 }
 import ../sea/manta { Manta, half_span }
 import ./light { Light }
@@ -12,8 +11,9 @@ pub fn quad(ray: Manta) -> Quad {
   Quad { center: ray.at, across, down: across.perpendicular() }
 }
 
-pub fn color_at(pixel: Fragment, light: Light) -> Rgba {
-  at = (pixel.uv * 2 - 1) * tail_end
+// `uv` runs from (0, 0) to (1, 1) across the quad.
+pub fn color_at(uv: Vec2, light: Light) -> Rgba {
+  at = (uv * 2 - 1) * tail_end
 
   // A wing looks shorter as it curls, and each beat travels from its front to its back.
   beat = sin(light.time * 1.5 + at.x * 2.5 - abs(at.y) * 1.2)

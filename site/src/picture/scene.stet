@@ -54,7 +54,7 @@ fn draw_depths(edit pass: RenderPass, sea: Sea, rocks: gpu.Buffer<Rock>, light: 
       gpu.Buffer.of([manta]),
       :alpha,
       ray.quad,
-      (pixel, _) => ray.color_at(pixel, light),
+      (pixel, _) => ray.color_at(pixel.uv, light),
     )
   }
 
