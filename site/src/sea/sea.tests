@@ -51,6 +51,25 @@ test "larvae stay in view, and are lost when their energy runs out" {
   expect sea.population.larvae.all((id, _) => id >= first)
 }
 
+test "the manta feeds as it crosses the sea, on larvae that are just ahead of its middle" {
+  set_time_limit(2m)
+  var sea = Sea(1, 1.6), eaten = 0
+  sea.ticks = 14 * tick.per_second  // It's about to arrive.
+  for _ in 0..22 * tick.per_second {
+    before = copy sea.population.larvae
+    sea.step()
+    for id, larva in before {
+      :drifting(swim) = larva.activity else continue
+      if larva.reserve.energy == 1 or sea.population.larvae.has(id) { continue }
+      ray = sea.visitor() else panic("a larva was lost with energy to spare")
+      expect is_within(3.5, swim.at, ray.at + ray.heading * 8.8)
+      eaten += 1
+    }
+  }
+
+  expect eaten > 0
+}
+
 test "the water holds only so many larvae" {
   var sea = Sea(1, 1.6)
   for _ in 0..20 { sea.release_cloud(Vec2.zero()) }
