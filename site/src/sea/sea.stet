@@ -151,8 +151,10 @@ pub fn Sea.step(edit self) {
   @move_stones()
   searching.move_all(edit @population, edit @raft, @current, edit @dice)
   searching.decide_fates(edit @population, @visitor(), @ticks)
+  prove carries_on(old @population, @population)
   @grow_shells()
   if day.is_hatching_time(@ticks) { @hatch_broods() }
+  prove carries_on(old @population, @population)
 
   // Strangers well up by day, and the night belongs to the stones' own young.
   if @ticks % ticks_between_clouds == 0 and day.sun_height(@ticks) > 0 {
