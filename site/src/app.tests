@@ -304,6 +304,21 @@ test "the buttons for larvae and stones go dead once the water is full" {
   expect figures[0] + figures[1] == 3600 and figures[..4].sum() == figures[4]
 }
 
+test "with six stones staying, there's no new one to be had, and none sets off" {
+  set_time_limit(4m)
+  tab = open_sea().tab
+  tab.set_gpu_drawing(false)
+  for _ in 0..2 { tab.click("New stone") }
+  expect tab.is_disabled("New stone")
+
+  tab.set_frame_rate(10)
+  for _ in 0..30 {
+    test_tabs.wait(1s)
+    expect tab.texts(css(".caption")) == ["Drag a stone through a cloud of larvae."]
+    expect tab.is_disabled("New stone")
+  }
+}
+
 // The claim about who may make a sea doesn't say when they're called.
 test "no run of buttons and keys takes back what the viewer has added" {
   set_time_limit(4m)

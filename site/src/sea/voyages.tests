@@ -126,3 +126,15 @@ test "a stone that's caught and let go between two ticks stays" {
   world.let_go()
   expect run_until_one_leaves(edit world).id == 1
 }
+
+test "a new stone never sends off the founders' stone" {
+  set_time_limit(2m)
+  var world = Sea(1, 1.6)
+  for _ in 0..3 { world.raise_stone() }
+  for _ in 0..30 * tick.per_second {
+    world.step()
+    expect not world.raft.stones.any(stone => stone.is_leaving)
+  }
+
+  expect world.raft.stones.size == 6
+}
