@@ -52,6 +52,10 @@ pub type Sea {
         or any was in old @raft.stones { is_the_same(was, now) }
     }
   }
+  // A stone that isn't full of barnacles never sails on.
+  claim every method {
+    voyages.only_full_stones_set_off(old @raft.stones, @raft.stones, old @population.colonies)
+  }
   // Only the first stones are added on the surface, and a test checks that they begin apart.
   claim every method except [add_stone] {
     if are_apart(old @raft.stones) { are_apart(@raft.stones) }

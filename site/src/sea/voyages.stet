@@ -4,7 +4,7 @@ import shading { Vec2, vec2 }
 import ../rules/colony { Colony }
 import ../rules/population { Population }
 import ./dice { Dice }
-import ./pumice { from_grains }
+import ./pumice { Pumice, from_grains }
 import ./raft { Raft, are_apart, are_the_same, held_stone_stays }
 import ./searching { walkers_are_afloat }
 import ./stone { Stone }
@@ -23,10 +23,19 @@ const ticks_to_finish = 40 * tick.per_second
 // This many finished stones stay to be looked at.
 const most_finished = 2
 
-fn cover(stone: Stone, colony: Colony) -> F32 {
+fn is_full(pumice: Pumice, colony: Colony) -> Bool {
   var area: F32 = 0
   for barnacle in colony.barnacles { area += from_grains(barnacle.radius).powi(2) }
-  area / stone.pumice.radius.powi(2)
+  area / pumice.radius.powi(2) >= full_cover
+}
+
+// Each stone that's leaving either was already, or is full.
+pub spec fn only_full_stones_set_off(before: [Stone], after: [Stone], colonies: [Colony]) -> Bool {
+  every now in after {
+    not now.is_leaving
+      or (now.id < colonies.size and is_full(now.pumice, colonies[now.id]))
+      or any was in before { was.id == now.id and was.is_leaving }
+  }
 }
 
 pub fn count_staying(raft: Raft) -> Int { raft.stones.count(stone => not stone.is_leaving) }
@@ -34,6 +43,7 @@ pub fn count_staying(raft: Raft) -> Int { raft.stones.count(stone => not stone.i
 pub fn plan_departures(edit raft: Raft, colonies: [Colony]) {
   claim are_the_same(old raft.stones, raft.stones)
   claim if are_apart(old raft.stones) { are_apart(raft.stones) }
+  claim only_full_stones_set_off(old raft.stones, raft.stones, colonies)
   claim held_stone_stays(raft) and raft.held() == old raft.held()
 
   held = raft.held()
@@ -42,7 +52,7 @@ pub fn plan_departures(edit raft: Raft, colonies: [Colony]) {
       done.id != held or (done.ticks_full == 0 and not done.is_leaving)
     }
 
-    if cover(stone, colonies[stone.id]) >= full_cover { stone.ticks_full += 1 }
+    if is_full(stone.pumice, colonies[stone.id]) { stone.ticks_full += 1 }
     stone.ticks_untouched += 1
     if stone.id == held { stone.keep() }
   }
