@@ -254,12 +254,18 @@ test "a stone that's rising is drawn under one that's afloat" {
   set_time_limit(4m)
   var viewer = open_sea(), twin = twin_sea()
   viewer.tab.set_gpu_drawing(false)
-  for _ in 0..4 {
-    viewer.tab.click("New stone")
-    twin.raise_stone()
-  }
+  viewer.tab.click("New stone")
+  twin.raise_stone()
 
+  // The first stone is pulled over the one that's coming up.
+  (from, to) = (twin.raft.stones[0].at, twin.raft.stones[4].at)
+  viewer.point_at(from)
+  viewer.tab.pointer_down()
+  viewer.point_at(to)
+  twin.grab(from)
+  twin.drag(to)
   test_tabs.wait(1600ms)
+  viewer.tab.pointer_up()
   for _ in 0..96 { twin.step() }
   viewer.tab.click("Pause")
 
@@ -273,9 +279,10 @@ test "a stone that's rising is drawn under one that's afloat" {
         rising => Rock.of(rising).color_at(at, Light(0, 0.01)) is not none
       )
     )
-  expect shared.size >= 5
   viewer.zoom_in_on(shared[0])
-  for at in shared { expect viewer.color_at(at).is_stone() }
+  in_view = shared.filter(at => viewer.shows(at))
+  expect in_view.size >= 5
+  for at in in_view { expect viewer.color_at(at).is_stone() }
 }
 
 test "the manta is a dark shape that passes under the water" {
@@ -294,7 +301,7 @@ test "the manta is a dark shape that passes under the water" {
 
 test "the buttons for larvae and stones go dead once the water is full" {
   tab = open_tab("/")
-  for (button, presses) in [("More larvae", 5), ("New stone", 4)] {
+  for (button, presses) in [("More larvae", 5), ("New stone", 2)] {
     for _ in 0..presses { tab.click(button) }
     expect tab.is_disabled(button)
   }

@@ -43,17 +43,16 @@ test "the keys drag a stone, and let go of it" {
 }
 
 test "the keys catch a stone that's leaving, and it's let go when the focus moves on" {
-  set_time_limit(4m)
-  tab = with_sea_focused().tab
-  for _ in 0..3 { tab.click("New stone") }
-  wait(100ms)
-  aboard = twin_sea().population.colonies.map(home => home.barnacles.size)
-  expect tab.has_text(css(".caption"), "sailing on with {aboard[0]} barnacles")
+  set_time_limit(8m)
+  (viewer, twin) = looking.as_a_stone_sets_off()
+  (tab, aboard) = (viewer.tab, twin.population.colonies[0].barnacles.size)
+  expect tab.has_text(css(".caption"), "sailing on with {aboard} barnacles")
 
-  // The first stone is in the middle.
-  tab.press_in(css("canvas"), "space")
+  tab.focus(css("canvas"))
+  move_sight(viewer, twin.raft.stones[0].at)
+  tab.press("space")
   wait(100ms)
-  expect tab.has_text(css(".caption"), "sailing on with {aboard[1]} barnacles")
+  expect not tab.has_text(css(".caption"), "sailing on")
   expect tab.count(css("canvas.holding")) == 1
   tab.press("tab")
   expect tab.count(css("canvas.holding")) == 0

@@ -24,6 +24,21 @@ pub fn twin_sea(more_ticks: Int = 0) -> Sea {
   twin
 }
 
+// The page and its twin, within a second of when the first stone to be finished sets off. It's the
+// founders' stone, which is near the middle.
+pub fn as_a_stone_sets_off() -> (Viewer, Sea) {
+  var viewer = open_sea(), twin = twin_sea()
+  viewer.tab.set_gpu_drawing(false)
+  viewer.tab.set_frame_rate(10)
+  while not twin.raft.stones[0].is_leaving {
+    wait(1s)
+    for _ in 0..60 { twin.step() }
+  }
+
+  viewer.tab.set_frame_rate(60)
+  (viewer, twin)
+}
+
 // The figures that the page should show for this sea.
 pub fn tally_of(sea: Sea) -> List<Text> {
   Census { drifting, exploring, settled, lost, released } = sea.population.census()

@@ -11,7 +11,7 @@ test "the caption announces the hatching, and a stone that's leaving" {
   for _ in 0..57 * 60 { ocean.step() }
   expect caption(ocean, true).starts_with("At night")
 
-  for _ in 0..3 { ocean.raise_stone() }
+  for index in 0..3 { sea.fill(edit ocean, index, 90 - index * 10) }
   ocean.step()
   aboard = ocean.population.colonies[0].barnacles.size
   expect caption(ocean, true).starts_with("A stone is sailing on with {aboard} barnacles.")
@@ -20,7 +20,7 @@ test "the caption announces the hatching, and a stone that's leaving" {
 test "the caption counts the barnacles of a second stone that leaves" {
   set_time_limit(2m)
   var ocean = sea.after_a_departure()
-  ocean.raise_stone()
+  for index in 0..3 { sea.fill(edit ocean, index, 90 - index * 10) }
   ocean.step()
   aboard = ocean.population.colonies[1].barnacles.size
   expect aboard != ocean.population.colonies[0].barnacles.size
@@ -29,8 +29,7 @@ test "the caption counts the barnacles of a second stone that leaves" {
 
 test "the caption doesn't offer a stone that has sailed out of sight" {
   set_time_limit(2m)
-  var ocean = Sea(1, 1.6)
-  for _ in 0..3 { ocean.raise_stone() }
+  var ocean = sea.with_three_finished()
 
   // No part of the first stone is 19 from its center, and the sea's corner is at (80, 50).
   while ocean.raft.stones[0].at.x.abs() < 99 and ocean.raft.stones[0].at.y.abs() < 69 {
@@ -57,7 +56,7 @@ fn leavers_in_by(margin: F32, ocean: Sea) -> List<Int> {
 test "the caption offers a leaving stone for just as long as there's one to catch" {
   set_time_limit(3m)
   var ocean = Sea(1, each(0.46, 1.6))
-  for _ in 0..4 { ocean.raise_stone() }
+  sea.crowd(edit ocean)
   while ocean.raft.stones.size > 6 {
     ocean.step()
     words = caption(ocean, true)

@@ -10,7 +10,8 @@ fn busy_sea(ticks_of_rising: Int) -> Sea {
   ocean.drag(vec2(45, -5))
   for _ in 0..60 { ocean.step() }
   ocean.release_cloud_in_open_water()
-  for _ in 0..4 { ocean.raise_stone() }
+  ocean.let_go()
+  sea.crowd(edit ocean)
   for _ in 0..ticks_of_rising { ocean.step() }
   ocean
 }

@@ -17,7 +17,7 @@ pub fn lumpiest(radius: F32, edit luck: Dice) -> Pumice {
 test "no stone in a sea is larger, smaller or lumpier than the tests of its edge allow for" {
   set_time_limit(2m)
   var luck = Dice(1), ocean = Sea(each(1..=20), 1.6)
-  for _ in 0..4 { ocean.raise_stone() }
+  sea.crowd(edit ocean)
   limit = lumpiest(largest_radius, edit luck)
   for stone in ocean.raft.stones {
     shape = stone.pumice

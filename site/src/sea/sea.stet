@@ -92,7 +92,7 @@ pub fn Sea.drag(edit self, to: Vec2) { @raft.drag(to) }
 pub fn Sea.let_go(edit self) { @raft.let_go() }
 
 fn Sea.add_stone(edit self, at: Vec2, radius: F32, depth: F32) {
-  require @has_room_for_stones()
+  require @raft.stones.size < voyages.most_afloat
   claim if depth > 0 and are_apart(old @raft.stones) { are_apart(@raft.stones) }
 
   @raft.stones.push(Stone {
@@ -104,11 +104,14 @@ fn Sea.add_stone(edit self, at: Vec2, radius: F32, depth: F32) {
   })
 }
 
-pub fn Sea.has_room_for_stones(self) -> Bool { @raft.stones.size < voyages.most_afloat }
+pub fn Sea.has_room_for_stones(self) -> Bool {
+  voyages.count_staying(@raft) < voyages.enough_staying and @raft.stones.size < voyages.most_afloat
+}
 
 // A bare stone bobs up in open water.
 pub fn Sea.raise_stone(edit self) {
-  claim @raft.stones.size == min(old @raft.stones.size + 1, voyages.most_afloat)
+  spec is_crowded = voyages.count_staying(old @raft) >= 6 or old @raft.stones.size == 8
+  claim @raft.stones.size == old @raft.stones.size + if is_crowded { 0 } else { 1 }
 
   if not @has_room_for_stones() { return }
   at = voyages.open_water(@raft, @current.extent, edit @dice)

@@ -17,9 +17,51 @@ pub fn add_drifter(edit sea: Sea, at: Vec2, depth: F32 = 0.0) -> Int {
   sea.population.release(clouds.new_larva(Swim { at, heading: vec2(1, 0), depth }, edit sea.dice))
 }
 
+// Fills a stone with barnacles, as if it had been full for this long.
+pub fn fill(edit sea: Sea, index: Size, seconds: Int) {
+  stone = copy sea.raft.stones[index]
+  for k in 0..19 * 19 {
+    settle_at(edit sea, stone, vec2(F32(k % 19 - 9), F32(k / 19 - 9)) * 2.1)
+  }
+
+  for _ in 0..60 { growing.grow_all(edit sea.population, stone) }
+  sea.raft.stones[index].ticks_full = seconds * tick.per_second
+}
+
+// A larva that would take anything settles here, if there's room.
+fn settle_at(edit sea: Sea, stone: Stone, point: Vec2) {
+  spot = spot_at(point)
+  appraisal = exploring.judge(0, spot, stone, sea.population.colonies[stone.id])
+  if not appraisal.has_room() { return }
+  id = sea.population.release(Larva {
+    reserve: Reserve(6000, 0),
+    activity: :exploring(Walk { stone: stone.id, from: spot, spot, appraisal }),
+  })
+
+  expect sea.population.settle(id, sea.ticks)
+}
+
+// The first three stones are finished, so the first of them is about to set off.
+pub fn with_three_finished(aspect: F32 = 1.6) -> Sea {
+  var sea = Sea(1, aspect)
+  for index in 0..3 { fill(edit sea, index, 90 - index * 10) }
+  sea
+}
+
+// A shortcut for tests that aren't about why a stone leaves.
+pub fn send_off(edit sea: Sea, index: Size) { sea.raft.stones[index].is_leaving = true }
+
+// Four more stones begin to rise. There's only room for them once two others are leaving.
+pub fn crowd(edit sea: Sea) {
+  for index in 0..2 { send_off(edit sea, index) }
+  for _ in 0..4 { sea.raise_stone() }
+  expect sea.raft.stones.size == 8
+}
+
 // Once the first stone has sailed on, no stone's position in the raft is its id.
 pub fn after_a_departure() -> Sea {
   var sea = Sea(1, 1.6)
+  send_off(edit sea, 0)
   for _ in 0..3 { sea.raise_stone() }
   while sea.raft.stone(0) is not none { sea.step() }
   expect sea.raft.stones.map(stone => stone.id) == [1, 2, 3, 4, 5, 6]
@@ -171,7 +213,14 @@ test "a stone that's dragged through a cloud picks up larvae, and leaves a wake 
 // One thing that a restless viewer might do, with a pointer that may be well outside the window.
 fn meddle(edit sea: Sea, edit whim: Dice) {
   match whim.whole(0, 9) {
-    0 => sea.raise_stone()
+    0 => {
+      // Few stones finish in so short a run, so one is helped on its way.
+      free =
+        sea.raft.stones.find_where(stone => not stone.is_leaving and stone.id != sea.raft.held())
+      if voyages.count_staying(sea.raft) >= 6 and free is some(index) { send_off(edit sea, index) }
+
+      sea.raise_stone()
+    }
     1 => sea.release_cloud_in_open_water()
     2 => sea.reshape(whim.between(0.3, 2).powi(2))
     3 => sea.let_go()
@@ -293,15 +342,7 @@ fn cover_edge(edit sea: Sea, stone: Stone) {
   for inland in 0..12 {
     for k in 0..126 {
       outward = direction(F32(k) * 0.05)
-      spot = spot_at(outward * (stone.pumice.rim(outward) - F32(inland) * 0.1))
-      appraisal = exploring.judge(0, spot, stone, sea.population.colonies[stone.id])
-      if not appraisal.has_room() { continue }
-      id = sea.population.release(Larva {
-        reserve: Reserve(6000, 0),
-        activity: :exploring(Walk { stone: stone.id, from: spot, spot, appraisal }),
-      })
-
-      expect sea.population.settle(id, sea.ticks)
+      settle_at(edit sea, stone, outward * (stone.pumice.rim(outward) - F32(inland) * 0.1))
     }
   }
 }

@@ -23,7 +23,6 @@ pub data Stone {
   landings: F32 = 0.0,
   depth: F32 = 0.0,
   ticks_full: Int = 0,
-  ticks_untouched: Int = 0,
   is_leaving: Bool = false,
 }
 
@@ -43,7 +42,7 @@ pub fn Stone.stop_at(edit self, was: Berth) {
 }
 
 // The viewer has hold of the stone, so it stays, and its wait to leave starts afresh.
-pub fn Stone.keep(edit self) { (@is_leaving, @ticks_full, @ticks_untouched) = (false, 0, 0) }
+pub fn Stone.keep(edit self) { (@is_leaving, @ticks_full) = (false, 0) }
 
 pub fn Stone.to_sea(self, on_stone: Vec2) -> Vec2 { @at + on_stone.rotate(@facing) }
 

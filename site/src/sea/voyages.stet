@@ -11,8 +11,10 @@ import ./stone { Stone }
 import ./tick
 
 pub const fewest_staying = 4
-const most_staying = 6
 pub const most_afloat = 8
+
+// No stone is raised while this many are staying, though more stay if the viewer catches them.
+pub const enough_staying = 6
 
 // A stone is full once shells cover this share of it. Round shells can't cover much more.
 const full_cover: F32 = 0.45
@@ -52,29 +54,24 @@ pub fn plan_departures(edit raft: Raft, colonies: [Colony]) {
       done.id != held or (done.ticks_full == 0 and not done.is_leaving)
     }
 
-    if is_full(stone.pumice, colonies[stone.id]) { stone.ticks_full += 1 }
-    stone.ticks_untouched += 1
+    stone.ticks_full = if is_full(stone.pumice, colonies[stone.id]) {
+      stone.ticks_full + 1
+    } else {
+      0
+    }
+
     if stone.id == held { stone.keep() }
   }
 
-  id = next_to_leave(raft) else return
-  if edit raft.stone(id) is some(leaver) { leaver.is_leaving = true }
+  index = next_to_leave(raft) else return
+  raft.stones[index].is_leaving = true
 }
 
-// Of too many finished stones, or of too many stones in all, it's the one that has lain longest
-// untouched.
+// Of too many finished stones, it's the one that was finished first. This gives its position.
 fn next_to_leave(raft: Raft) -> Size? {
-  claim if result is some(id) {
-    any stone in raft.stones { stone.id == id and (is_finished(stone) or id != raft.held()) }
-  }
-
-  if raft.stones.count(is_finished) > most_finished {
-    return raft.stones.max_by(stone => (is_finished(stone), stone.ticks_full))?.id
-  }
-
-  if count_staying(raft) <= most_staying { return none }
-  free_to_go = raft.stones.filter(stone => not stone.is_leaving and stone.id != raft.held())
-  free_to_go.max_by(stone => stone.ticks_untouched)?.id
+  if raft.stones.count(is_finished) <= most_finished { return none }
+  longest = try raft.stones.filter(is_finished).map(stone => stone.ticks_full).max()
+  raft.stones.find_where(stone => is_finished(stone) and stone.ticks_full == longest)
 }
 
 fn is_finished(stone: Stone) -> Bool { stone.ticks_full > ticks_to_finish and not stone.is_leaving }

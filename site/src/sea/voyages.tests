@@ -1,3 +1,6 @@
+import ../rules/appraisal { Appraisal }
+import ../rules/colony { Barnacle, Spot }
+import ../rules/reserve { Reserve }
 import ./sea { Sea }
 
 fn run_until_one_leaves(edit world: Sea) -> Stone {
@@ -22,9 +25,9 @@ test "a full stone sails on with its barnacles, and a bare one takes its place" 
   expect count_staying(world.raft) == 4 and world.raft.stone(4)?.depth == some(0)
 }
 
-test "the oldest stone makes way for a seventh, unless the viewer takes hold of it" {
-  var world = Sea(1, 1.6)
-  for _ in 0..3 { world.raise_stone() }
+test "the stone that was finished first sails on, unless the viewer takes hold of it" {
+  var world = sea.with_three_finished()
+  sea.fill(edit world, 3, 50)
   leaver = run_until_one_leaves(edit world)
   expect leaver.id == 0 and world.ticks == 1
 
@@ -32,10 +35,50 @@ test "the oldest stone makes way for a seventh, unless the viewer takes hold of 
   expect run_until_one_leaves(edit world).id == 1
 }
 
-test "only so many stones can be afloat" {
+test "no stone is raised while six are staying, or eight are afloat" {
+  (leaving, afloat) = each((0, 6), (1, 7), (2, 8), (3, 8))
   var world = Sea(1, 1.6)
+  for index in 0..leaving { sea.send_off(edit world, index) }
   for _ in 0..20 { world.raise_stone() }
-  expect world.raft.stones.size == 8
+  expect world.raft.stones.size == afloat and not world.has_room_for_stones()
+}
+
+test "a stone that sets off makes room for a new one, and can still be caught" {
+  set_time_limit(2m)
+  var world = Sea(1, 1.6)
+  for index, seconds in [90, 80, 36] { sea.fill(edit world, index, seconds) }
+  for _ in 0..2 { world.raise_stone() }
+  expect not world.has_room_for_stones()
+
+  leaver = run_until_one_leaves(edit world)
+  expect leaver.id == 0 and world.ticks == 4 * 60 + 1 and world.has_room_for_stones()
+  world.raise_stone()
+  world.grab(leaver.at)
+  world.let_go()
+  expect count_staying(world.raft) == 7 and not world.has_room_for_stones()
+
+  // The one that was caught takes forty seconds to be finished again.
+  expect run_until_one_leaves(edit world).id == 1 and world.ticks == 44 * 60 + 2
+}
+
+// Its radius is 1.0.
+fn one_shell() -> Colony {
+  var home = Colony()
+  expect home.attach(Barnacle {
+    id: 0,
+    spot: Spot { x: 0, y: 0 },
+    reserve: Reserve(0, 0),
+    appraisal: Appraisal {},
+    radius: 100,
+  })
+
+  home
+}
+
+test "a stone is full once shells cover 45 percent of it" {
+  var luck = Dice(1)
+  expect is_full(Pumice(1.49, edit luck), one_shell())
+  expect not is_full(Pumice(1.5, edit luck), one_shell())
 }
 
 test "of three finished stones, the one that has lain longest sails first" {
@@ -79,8 +122,9 @@ test "a stone that's leaving stays afloat until it's out of sight, and its last 
 }
 
 test "catching a second stone doesn't send the first one off again" {
-  var world = Sea(1, 1.6)
-  for _ in 0..3 { world.raise_stone() }
+  set_time_limit(2m)
+  var world = sea.with_three_finished()
+  sea.fill(edit world, 3, 50)
   for _ in 0..2 {
     world.grab(run_until_one_leaves(edit world).at)
     world.step()
@@ -90,38 +134,44 @@ test "catching a second stone doesn't send the first one off again" {
   expect run_until_one_leaves(edit world).id == 2
 }
 
-// The viewer takes hold of one stone after another, whether or not it's leaving.
-test "of too many stones, those that the viewer has left alone longest go" (picks: List<u8>) {
-  var luck = Dice(1), afloat = Raft(), turns = List<Size>()
-  for id in 0..each(7, 8) {
+// The viewer takes hold of one stone after another, whether or not it's leaving. All but the last
+// two are full.
+test "of too many finished stones, those that the viewer has left alone longest go" (
+  picks: List<u8>,
+) {
+  set_time_limit(2m)
+  var luck = Dice(1), afloat = Raft(), colonies = List<Colony>(), turns = List<Size>()
+  count = each(7, 8)
+  for id in 0..count {
     afloat.stones.push(Stone {
       id,
-      pumice: pumice.Pumice(10, edit luck),
+      pumice: Pumice(1, edit luck),
       at: vec2(F32(id) * 30, 0),
+      ticks_full: count - id,
     })
 
-    turns.push(id)
+    colonies.push(if id < count - 2 { one_shell() } else { Colony() })
+    if id < count - 2 { turns.push(id) }
   }
 
-  bare = List.filled(turns.size, Colony())
   for pick in picks {
-    stone = copy afloat.stones[pick % afloat.stones.size]
-    turns.retain(id => id != stone.id)
-    turns.push(stone.id)
+    stone = copy afloat.stones[pick % count]
+    if turns.find(stone.id) is some(turn) { turns.push(turns.remove(turn)) }
     afloat.grab(stone.at)
-    plan_departures(edit afloat, bare)
+    plan_departures(edit afloat, colonies)
     afloat.let_go()
-    for _ in 0..2 { plan_departures(edit afloat, bare) }
+    expect not afloat.stones[stone.id].is_leaving
+    for _ in 0..41 * tick.per_second { plan_departures(edit afloat, colonies) }
 
     leaving = afloat.stones.filter(one => one.is_leaving).map(one => one.id)
-    expect leaving == turns[..turns.size - 6].sorted()
+    expect leaving == turns[..turns.size - 2].sorted()
   }
 }
 
 // No tick passes while the page is paused, and a quick tap can fall between two.
 test "a stone that's caught and let go between two ticks stays" {
-  var world = Sea(1, 1.6)
-  for _ in 0..3 { world.raise_stone() }
+  set_time_limit(2m)
+  var world = sea.with_three_finished()
   world.grab(run_until_one_leaves(edit world).at)
   world.let_go()
   expect run_until_one_leaves(edit world).id == 1
