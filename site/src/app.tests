@@ -153,6 +153,18 @@ test "a tap on a barnacle tells its story, until the viewer stops following it" 
   expect tab.count(css(".story")) == 0
 }
 
+test "the card doesn't praise an early settler for a poor spot" {
+  set_time_limit(4m)
+  viewer = open_sea(1200, 750)
+  viewer.tab.set_gpu_drawing(false)
+  viewer.tab.reload()  // The press has to come before the first tick.
+  viewer.tab.click("Follow a larva")
+  test_tabs.wait(8s)
+  expect viewer.tab.texts(css(".story h2")) == ["Barnacle no. 3"]
+  expect viewer.tab.texts(css(".story b"))[2] == "41"
+  expect viewer.tab.texts(css(".story p"))[0].starts_with("It chose early, and was easily pleased.")
+}
+
 test "a followed larva is brought to the middle of the window, with a ring around it" {
   set_time_limit(4m)
   var viewer = open_sea()

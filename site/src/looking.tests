@@ -5,15 +5,22 @@ import ./rules/population { Census }
 import ./sea/sea { Sea }
 
 // `window` is the part of the sea that the tab should be showing, and `pixels` is the tab's size.
-pub data Viewer { tab: BrowserTab, window: Camera2d, pixels: Vec2 = vec2(480, 300) }
+pub data Viewer { tab: BrowserTab, window: Camera2d, pixels: Vec2 }
 
-pub fn open_sea() -> Viewer {
+pub fn open_sea(width: Int = 480, height: Int = 300) -> Viewer {
   tab = open_blank_tab()
   tab.add_gpu()
-  tab.resize(480, 300)
+  tab.resize(width, height)
   tab.visit("/")
   wait(50ms)
-  Viewer { tab, window: Camera2d { top_left: vec2(-80, -50), size: vec2(160, 100) } }
+  pixels = vec2(F32(width), F32(height))
+  Viewer { tab, window: whole_sea(pixels), pixels }
+}
+
+// The sea takes the window's shape, and keeps its area.
+fn whole_sea(pixels: Vec2) -> Camera2d {
+  size = pixels * (16_000 / (pixels.x * pixels.y)).sqrt()
+  Camera2d { top_left: size / -2, size }
 }
 
 // The page always begins with the same sea, so a twin of it says where to look for things. Three
@@ -53,12 +60,10 @@ pub fn Viewer.play_for(self, time: Duration) {
   wait(48ms)
 }
 
-// The sea takes the window's shape, and keeps its area.
 pub fn Viewer.resize(edit self, width: Int, height: Int) {
   @tab.resize(width, height)
   @pixels = vec2(F32(width), F32(height))
-  size = @pixels * (16_000 / (@pixels.x * @pixels.y)).sqrt()
-  @window = Camera2d { top_left: size / -2, size }
+  @window = whole_sea(@pixels)
 }
 
 fn Viewer.pixel_of(self, at: Vec2) -> (F64, F64) {
