@@ -44,3 +44,25 @@ test "each ending has its words" {
     == "It left it late, and took what it could get. It has no mate in reach."
   expect on(none) == "Lost. It never found its place."
 }
+
+test "an early settler is praised from a score of 50" {
+  expect about(:settled(Appraisal { texture: 24, company: 25 }, mates: 1), 5000)
+    == "It chose early, and was easily pleased. It has 1 mate in reach."
+  expect about(:settled(Appraisal { texture: 25, company: 25 }, mates: 1), 5000)
+    == "It chose early, and chose well. It has 1 mate in reach."
+}
+
+test "a settler's words go by when it chose, and an early one's by its spot too" (
+  spot: Appraisal,
+  energy: reserve.Energy,
+  mates: u8,
+  outline: Outline?,
+) {
+  words = on(Portrait { stage: :settled(spot, mates), reserve: Reserve(energy, 100), outline })
+  is_early = energy > 3420
+  expect words.starts_with("It chose early, and chose well. ") == (is_early and spot.score() >= 50)
+  expect words.starts_with("It chose early, and was easily pleased. ")
+    == (is_early and spot.score() < 50)
+  expect words.starts_with("It looked a while, and made a fair choice. ") == (1680 < energy <= 3420)
+  expect words.starts_with("It left it late, and took what it could get. ") == (energy <= 1680)
+}
