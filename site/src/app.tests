@@ -141,7 +141,7 @@ test "a tap on a barnacle tells its story, until the viewer stops following it" 
   tab.pointer_down()
   tab.pointer_up()
   expect tab.texts(css(".story h2")) == ["Barnacle no. {founder.id + 1}"]
-  expect tab.has_text(css(".story p"), "It chose early, and chose well.")
+  expect tab.has_text(css(".story p"), "It chose early, and was easily pleased.")
 
   // The first to settle had nothing to go on but the texture.
   texture = founder.appraisal.texture

@@ -3,6 +3,9 @@ import ../rules/appraisal { Appraisal }
 import ../rules/reserve { Reserve }
 import ../sea/portrait { Portrait }
 
+// An early settler is only praised for a spot that scored this much.
+const good_score = 50
+
 // These go with the colors that a larva is drawn in: gold, coral and violet.
 table Mood  | while_drifting: Str                               | once_settled: Str {
   fresh     | "Fresh, and holding out for somewhere excellent." | "It chose early, and chose well."
@@ -20,11 +23,19 @@ pub fn on(subject: Portrait?) -> Text {
   match stage {
     :drifting => mood(reserve).while_drifting
     :exploring(spot) => opinion(spot, reserve)
-    :settled(_, _) if outline is none => "{mood(reserve).once_settled} Its stone has sailed on."
-    :settled(_, 0) => "{mood(reserve).once_settled} It has no mate in reach."
-    :settled(_, mates) =>
-      "{mood(reserve).once_settled} It has {mates.with_noun("mate", "mates")} in reach."
+    :settled(spot, _) if outline is none => "{choice(spot, reserve)} Its stone has sailed on."
+    :settled(spot, 0) => "{choice(spot, reserve)} It has no mate in reach."
+    :settled(spot, mates) =>
+      "{choice(spot, reserve)} It has {mates.with_noun("mate", "mates")} in reach."
   }
+}
+
+fn choice(spot: Appraisal, reserve: Reserve) -> Text {
+  if mood(reserve) == :fresh and spot.score() < good_score {
+    return "It chose early, and was easily pleased."
+  }
+
+  mood(reserve).once_settled
 }
 
 fn opinion(spot: Appraisal, reserve: Reserve) -> Text {

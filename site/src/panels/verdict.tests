@@ -38,7 +38,7 @@ test "a larva that has just landed on rough pumice doesn't call it smooth" {
 }
 
 test "each ending has its words" {
-  expect about(:settled(Appraisal {}, mates: 1), 5000)
+  expect about(:settled(Appraisal { texture: 45, company: 25 }, mates: 1), 5000)
     == "It chose early, and chose well. It has 1 mate in reach."
   expect about(:settled(Appraisal {}, mates: 0), 500)
     == "It left it late, and took what it could get. It has no mate in reach."
