@@ -427,3 +427,13 @@ fn is_over_a_parent(at: Vec2, sea: Sea) -> Bool {
       and home.count_mates(parent.spot, parent.radius) > 0
   )
 }
+
+// The window can be resized while the page is paused.
+test "the manta stays where it is until the next tick, whatever shape the sea takes" {
+  var sea = Sea(1, 1.6)
+  sea.ticks = 21 * tick.per_second
+  sea.step()
+  ray = sea.visitor() else panic("the manta is away")
+  sea.reshape(4)
+  expect sea.visitor() == ray
+}

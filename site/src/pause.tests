@@ -1,0 +1,60 @@
+// What the page does while it's paused.
+import shading { vec2 }
+import test_tabs { css, wait }
+import ./looking { open_sea, tally_of, twin_sea }
+
+with test_tabs
+
+const paused = "Paused. Resume to move the stones."
+
+test "a paused page says why a stone doesn't move" {
+  set_time_limit(4m)
+  viewer = open_sea()
+  viewer.tab.set_gpu_drawing(false)
+  viewer.tab.click("Pause")
+  expect viewer.tab.texts(css(".caption")) == [paused]
+
+  (from, to) = (twin_sea().raft.stones[1].at, vec2(-25, 5))
+  viewer.point_at(from)
+  viewer.tab.pointer_down()
+  viewer.point_at(to)
+  wait(1s)
+  viewer.tab.pointer_up()
+  viewer.play_for(1s)
+  expect viewer.color_at(from).is_stone() and not viewer.color_at(to).is_stone()
+  expect viewer.tab.texts(css(".caption")) == [paused]
+}
+
+test "asking for a stone or for larvae resumes the sea" {
+  set_time_limit(4m)
+  var twin = twin_sea()
+  (viewer, released) = (open_sea(), twin.population.census().released)
+  viewer.tab.click("Pause")
+  viewer.tab.click("New stone")
+  twin.raise_stone()
+  expect viewer.tab.is_visible("Pause") and not viewer.tab.is_visible("Resume")
+  viewer.play_for(3s)
+  expect viewer.color_at(twin.raft.stones[4].at).is_stone()
+
+  viewer.tab.set_gpu_drawing(false)
+  viewer.tab.click("Pause")
+  viewer.tab.click("More larvae")
+  counts = viewer.tab.texts(css(".tally dd"))
+  expect viewer.tab.is_visible("Pause") and counts[4] == (released + 420).with_commas()
+  wait(1s)
+  expect viewer.tab.texts(css(".tally dd")) != counts
+}
+
+test "a paused page still warns of a leaving stone, which can still be caught" {
+  set_time_limit(8m)
+  (viewer, twin) = looking.as_a_stone_sets_off()
+  viewer.tab.click("Pause")
+  expect viewer.tab.has_text(css(".caption"), "Catch it to keep it.")
+
+  viewer.point_at(twin.raft.stones[0].at)
+  viewer.tab.pointer_down()
+  viewer.tab.pointer_up()
+  wait(1s)
+  expect viewer.tab.is_visible("Resume") and viewer.tab.texts(css(".caption")) == [paused]
+  expect viewer.tab.texts(css(".tally dd")) == tally_of(twin)
+}
