@@ -58,3 +58,17 @@ test "a paused page still warns of a leaving stone, which can still be caught" {
   expect viewer.tab.is_visible("Resume") and viewer.tab.texts(css(".caption")) == [paused]
   expect viewer.tab.texts(css(".tally dd")) == tally_of(twin)
 }
+
+test "a page that's paused before the GPU is ready stays paused" {
+  set_time_limit(4m)
+  tab = test_tabs.open_blank_tab()
+  tab.add_gpu()
+  tab.lose_gpu(missing_for: 1s)
+  tab.set_gpu_drawing(false)
+  tab.visit("/")
+  tab.click("Pause")
+  counts = tab.texts(css(".tally dd"))
+  wait(3s)
+  expect tab.count(css(".caption")) == 1 and tab.is_visible("Resume")
+  expect tab.texts(css(".tally dd")) == counts
+}

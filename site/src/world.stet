@@ -12,7 +12,6 @@ const following_zoom: F32 = 3
 pub var sea = first_sea()
 var is_laid_out = false
 pub var lens = Camera()
-pub var is_paused = false
 pub var has_dragged = false
 
 // The id of the larva that the viewer is following.
@@ -31,19 +30,22 @@ pub fn reshape(aspect: F32) {
   claim @is_laid_out
   claim if old @is_laid_out { identical(@sea.population, old @sea.population) }
 
-  if @is_laid_out { @sea.reshape(aspect) } else { @sea = Sea(seed, aspect) }
+  if @is_laid_out { return @sea.reshape(aspect) }
+  var fresh = Sea(seed, aspect)
+  if @sea.is_paused { fresh.toggle_pause() }
+  @sea = fresh
   @is_laid_out = true
 }
 
 pub fn step() {
-  if not @is_paused { @sea.step() }
+  @sea.step()
 
   // If the camera chased a stone that's being dragged, the stone would run away with it.
   focus = if @is_holding { none } else { @subject?.outline?.at }
   @lens.glide(focus, @sea.current.extent)
 }
 
-pub fn toggle_pause() { @is_paused = not @is_paused }
+pub fn toggle_pause() { @sea.toggle_pause() }
 
 // ## Looking
 

@@ -5,7 +5,7 @@ import ../camera { most_zoom }
 import ../world
 
 pub view Controls(on.about) {
-  live pause_label = if world.is_paused { "Resume" } else { "Pause" }
+  live pause_label = if world.sea.is_paused { "Resume" } else { "Pause" }
 
   <div class="controls">
     <button on.click={world.follow_another()}><Icon name={icons.eye}/>"Follow a larva"</button>
@@ -21,7 +21,7 @@ pub view Controls(on.about) {
       data-tip={@pause_label}
       on.click={world.toggle_pause()}
     >
-      <Icon name={if world.is_paused { icons.play } else { icons.pause }}/>
+      <Icon name={if world.sea.is_paused { icons.play } else { icons.pause }}/>
     </button>
     <button class="icon" aria-label="About" data-tip="About" on.click={on.about()}>
       <Icon name={icons.info}/>

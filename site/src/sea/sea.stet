@@ -37,6 +37,7 @@ pub type Sea {
   pub readonly raft: Raft = Raft(),
   pub readonly wake: Wake = Wake(),
   pub readonly ticks: Int = 0,
+  pub readonly is_paused: Bool = false,
   dice: Dice,
 }
   claim @raft.stones.size <= voyages.most_afloat
@@ -60,6 +61,22 @@ pub type Sea {
   claim every method except [add_stone] {
     if are_apart(old @raft.stones) { are_apart(@raft.stones) }
   }
+  // While it's paused, nothing moves and no count changes. The exceptions are private, so they can
+  // only be reached through the other methods.
+  claim every method except [add_stone, move_water, move_stones, grow_shells, hatch_broods] {
+    if @is_paused { lies_still(old self, self) }
+  }
+
+spec fn lies_still(before: Sea, after: Sea) -> Bool {
+  identical(after.population, before.population)
+    and after.ticks == before.ticks
+    and identical(after.wake, before.wake)
+    and identical(after.visitor(), before.visitor())
+    and after.raft.stones.size == before.raft.stones.size
+    and every index, was in before.raft.stones {
+      identical(after.raft.stones[index].berth(), was.berth())
+    }
+}
 
 // Each stone's id names a colony, and no two stones share one.
 spec fn has_own_colonies(stones: [Stone], colonies: Int) -> Bool {
@@ -84,6 +101,8 @@ pub fn Sea.new(seed: Int, aspect: F32) -> Sea {
 }
 
 pub fn Sea.reshape(edit self, aspect: F32) { @current.reshape(aspect) }
+
+pub fn Sea.toggle_pause(edit self) { @is_paused = not @is_paused }
 
 pub fn Sea.grab(edit self, at: Vec2) { @raft.grab(at) }
 
@@ -153,6 +172,7 @@ pub fn Sea.pose(self, larva: Larva) -> (Vec2, Vec2) {
 }
 
 pub fn Sea.step(edit self) {
+  if @is_paused { return }
   @ticks += 1
   @move_water()
   @move_stones()
