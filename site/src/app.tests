@@ -300,7 +300,7 @@ test "a stone that's rising is drawn under one that's afloat" {
 test "the manta is a dark shape that passes under the water" {
   set_time_limit(4m)
   (viewer, twin) = (open_sea(), twin_sea(more_ticks: 21 * 60))
-  ray = twin.visitor() else panic("the manta is away")
+  ray = twin.visitor else panic("the manta is away")
   wing = ray.at + ray.heading.perpendicular() * 9
   expect viewer.color_at(wing).g > 50
 

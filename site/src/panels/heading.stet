@@ -22,6 +22,7 @@ fn caption(sea: Sea, has_dragged: Bool) -> Text {
     return "A stone is sailing on with {aboard}. Catch it to keep it."
   }
 
+  if sea.is_paused { return "Paused. Resume to move the stones." }
   if day.is_hatching_time(sea.ticks) {
     return "At night, barnacles with a close neighbor release their young."
   }

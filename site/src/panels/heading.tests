@@ -68,3 +68,13 @@ test "the caption offers a leaving stone for just as long as there's one to catc
     }
   }
 }
+
+test "a pause comes before the hatching and the hints, but not before a stone that's leaving" {
+  set_time_limit(2m)
+  var ocean = Sea(1, 1.6)
+  for _ in 0..57 * 60 { ocean.step() }
+  ocean.toggle_pause()
+  expect caption(ocean, each(true, false)) == "Paused. Resume to move the stones."
+  sea.send_off(edit ocean, 0)
+  expect caption(ocean, true).ends_with("Catch it to keep it.")
+}

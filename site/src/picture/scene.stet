@@ -49,7 +49,7 @@ pub fn draw(sea: Sea, view: Camera2d, followed: Outline?, canvas: HTMLCanvasElem
 
 fn draw_depths(edit pass: RenderPass, sea: Sea, rocks: gpu.Buffer<Rock>, light: Light) {
   pass.fill(pixel => water.depths(pixel.position_2d(), light))
-  if sea.visitor() is some(manta) {
+  if sea.visitor is some(manta) {
     pass.draw_quads(
       gpu.Buffer.of([manta]),
       :alpha,

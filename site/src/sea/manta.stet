@@ -1,5 +1,5 @@
-// A manta ray, which glides through now and then with its mouth open. It has no state, since the
-// time alone says where it is.
+// A manta ray, which glides through now and then with its mouth open. The time and the size of the
+// sea say where it is.
 import shading { Vec2, direction, sin, vec2 }
 import ./tick
 

@@ -36,6 +36,7 @@ pub type Sea {
   pub readonly current: Current,
   pub readonly raft: Raft = Raft(),
   pub readonly wake: Wake = Wake(),
+  pub readonly visitor: Manta? = none,
   pub readonly ticks: Int = 0,
   pub readonly is_paused: Bool = false,
   dice: Dice,
@@ -61,6 +62,8 @@ pub type Sea {
   claim every method except [add_stone] {
     if are_apart(old @raft.stones) { are_apart(@raft.stones) }
   }
+  // Only the viewer pauses it.
+  claim every method except [toggle_pause] { old @is_paused or not @is_paused }
   // While it's paused, nothing moves and no count changes. The exceptions are private, so they can
   // only be reached through the other methods.
   claim every method except [add_stone, move_water, move_stones, grow_shells, hatch_broods] {
@@ -71,7 +74,7 @@ spec fn lies_still(before: Sea, after: Sea) -> Bool {
   identical(after.population, before.population)
     and after.ticks == before.ticks
     and identical(after.wake, before.wake)
-    and identical(after.visitor(), before.visitor())
+    and identical(after.visitor, before.visitor)
     and after.raft.stones.size == before.raft.stones.size
     and every index, was in before.raft.stones {
       identical(after.raft.stones[index].berth(), was.berth())
@@ -127,12 +130,13 @@ pub fn Sea.has_room_for_stones(self) -> Bool {
   voyages.count_staying(@raft) < voyages.enough_staying and @raft.stones.size < voyages.most_afloat
 }
 
-// A bare stone bobs up in open water.
+// A bare stone bobs up in open water. It only rises as time passes, so this ends a pause.
 pub fn Sea.raise_stone(edit self) {
   spec is_crowded = voyages.count_staying(old @raft) >= 6 or old @raft.stones.size == 8
   claim @raft.stones.size == old @raft.stones.size + if is_crowded { 0 } else { 1 }
 
   if not @has_room_for_stones() { return }
+  @is_paused = false
   at = voyages.open_water(@raft, @current.extent, edit @dice)
   @add_stone(at, @dice.between(10.5, 15), 1)
 }
@@ -142,10 +146,12 @@ pub fn Sea.release_cloud_in_open_water(edit self) {
 }
 
 // A cloud wells up from the deep around this place. Its larvae have already used `spent` energy.
+// Like a new stone, it ends a pause.
 pub fn Sea.release_cloud(edit self, center: Vec2, depth: F32 = 1.0, spent: Size = 0) {
   claim @population.larvae.size
     == min(old @population.larvae.size + cloud_size, population.most_larvae)
 
+  @is_paused = false
   cloud = clouds.nearest(@current, center)
   turn = @dice.direction()
   for _ in 0..min(cloud_size, @population.room()) {
@@ -157,8 +163,6 @@ pub fn Sea.release_cloud(edit self, center: Vec2, depth: F32 = 1.0, spent: Size 
     @population.release(newcomer)
   }
 }
-
-pub fn Sea.visitor(self) -> Manta? { manta.visiting(@ticks, @current.extent) }
 
 // Where a larva is, and the way that it faces.
 pub fn Sea.pose(self, larva: Larva) -> (Vec2, Vec2) {
@@ -174,10 +178,11 @@ pub fn Sea.pose(self, larva: Larva) -> (Vec2, Vec2) {
 pub fn Sea.step(edit self) {
   if @is_paused { return }
   @ticks += 1
+  @visitor = manta.visiting(@ticks, @current.extent)
   @move_water()
   @move_stones()
   searching.move_all(edit @population, edit @raft, @current, edit @dice)
-  searching.decide_fates(edit @population, @visitor(), @ticks)
+  searching.decide_fates(edit @population, @visitor, @ticks)
   prove carries_on(old @population, @population)
   @grow_shells()
   if day.is_hatching_time(@ticks) { @hatch_broods() }
@@ -196,7 +201,7 @@ fn Sea.move_water(edit self) {
   if @ticks % ticks_between_eddies != 0 { return }
 
   for stone in @raft.stones { @current.stir(stone.at, stone.pumice.radius, stone.velocity) }
-  if @visitor() is some(ray) {
+  if @visitor is some(ray) {
     @current.stir(ray.at, manta.half_span * 0.7, ray.heading * 7)
   }
 }

@@ -103,7 +103,7 @@ test "the manta feeds as it crosses the sea, on larvae that are just ahead of it
     for id, larva in before {
       :drifting(swim) = larva.activity else continue
       if larva.reserve.energy == 1 or sea.population.larvae.has(id) { continue }
-      ray = sea.visitor() else panic("a larva was lost with energy to spare")
+      ray = sea.visitor else panic("a larva was lost with energy to spare")
       expect is_within(3.5, swim.at, ray.at + ray.heading * 8.8)
       eaten += 1
     }
@@ -433,7 +433,7 @@ test "the manta stays where it is until the next tick, whatever shape the sea ta
   var sea = Sea(1, 1.6)
   sea.ticks = 21 * tick.per_second
   sea.step()
-  ray = sea.visitor() else panic("the manta is away")
+  ray = sea.visitor else panic("the manta is away")
   sea.reshape(4)
-  expect sea.visitor() == ray
+  expect sea.visitor == ray
 }
