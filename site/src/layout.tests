@@ -1,5 +1,6 @@
 // Where the panels are, in windows of many sizes.
 import test_tabs { BoundingBox, BrowserTab, css, open_blank_tab }
+import ./looking
 
 with test_tabs
 
@@ -26,6 +27,13 @@ test "on a narrow phone, the zoom buttons don't cover the tally" {
 test "on a phone that's on its side, the card doesn't cover the larva that it's about" {
   set_time_limit(2m)
   expect following_a_walker(667, 375).bounding_box(css(".story")).x > 667.0 / 2.0
+}
+
+test "on a phone, the card doesn't cover the caption" {
+  set_time_limit(2m)
+  tab = looking.open_sea(390, 780).tab
+  tab.click("Follow a larva")
+  expect are_apart(tab.bounding_box(css(".story")), tab.bounding_box(css(".caption")))
 }
 
 fn is_inside(part: BoundingBox, width: Int, height: Int) -> Bool {
