@@ -1,5 +1,5 @@
 // Where the panels are, in windows of many sizes.
-import test_tabs { BoundingBox, BrowserTab, css, open_blank_tab }
+import test_tabs { BoundingBox, BrowserTab, css, open_blank_tab, wait }
 import ./looking
 
 with test_tabs
@@ -62,4 +62,38 @@ test "each panel fits the window, and is clear of the others and of the followed
   expect tab.bounding_boxes(css(".tally dd")).all(count => is_inside(count, width, height))
   tab.click("About")
   expect is_inside(tab.bounding_box(css("dialog h2")), width, height)
+}
+
+// Other tests use these, some of which are smaller than any phone.
+const other_sizes: [(Int, Int); _] = [
+  (390, 780), (1200, 750), (480, 300), (300, 480), (640, 240), (480, 480),
+]
+
+fn expect_readable(words: Str, tab: BrowserTab, width: Int, height: Int) {
+  box = tab.bounding_box(css(words))
+  expect is_inside(box, width, height)
+  expect not tab.overflows_horizontally(css(words))
+  for other in tab.bounding_boxes(css(".story, .tally, .controls button, .zoom button")) {
+    expect other == box or are_apart(box, other)
+  }
+}
+
+test "the warning of a leaving stone can be read in every window, with or without a card" {
+  set_time_limit(8m)
+  var viewer = looking.as_a_stone_sets_off().0
+  viewer.tab.click("Pause")
+  for has_card in [false, true] {
+    if has_card { viewer.tab.click("Follow a larva") }
+    expect viewer.tab.count(css(".story dl")) == if has_card { 1 } else { 0 }
+    for (width, height) in sizes[..] + other_sizes {
+      viewer.resize(width, height)
+      wait(50ms)
+      expect viewer.tab.has_text(css(".caption"), "Catch it to keep it.")
+      expect_readable(".caption", viewer.tab, width, height)
+      expect_readable(".key", viewer.tab, width, height)
+      if has_card and sizes.has((width, height)) {
+        expect_readable(".story", viewer.tab, width, height)
+      }
+    }
+  }
 }

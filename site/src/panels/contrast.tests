@@ -44,3 +44,8 @@ fn expect_legible_over(sea: [u8; 3]) {
 test "the caption and the key can be read over a gold larva" {
   expect_legible_over([0xff, 0xce, 0x59])
 }
+
+test "the caption and the key can be read over any color" (sea: [u8; 3]) {
+  expect_legible_over(sea)
+  expect_legible_over([255, 255, 255])
+}
