@@ -17,6 +17,25 @@ canvas.holding { cursor: grabbing; }
 dialog { background: #081d35; }
 dialog p { margin-block: 0.8rem; color: inherit; }
 
+/* The heading and the card share the top of the window, so that neither can cover the other. */
+.top {
+  position: fixed;
+  inset: 1.2rem 1.4rem auto;
+  display: flex;
+  gap: 0.4rem;
+  align-items: start;
+  justify-content: space-between;
+  pointer-events: none;
+}
+
+@media (max-width: 700px), (max-height: 480px) {
+  .top { inset: 0.4rem 0.4rem auto; }
+}
+
+@media (max-width: 700px) and (orientation: portrait) {
+  .top { flex-direction: column-reverse; }
+}
+
 main > footer {
   position: fixed;
   inset: auto 0 0;

@@ -22,10 +22,12 @@ view Page() {
 
   <main class="dark" on.keydown.escape={world.stop_following()}>
     <Stage/>
-    <Heading/>
-    if world.followed is some(id) {
-      <Story id={id} subject={world.subject} on.close={world.stop_following()}/>
-    }
+    <div class="top">
+      <Heading/>
+      if world.followed is some(id) {
+        <Story id={id} subject={world.subject} on.close={world.stop_following()}/>
+      }
+    </div>
     <footer>
       <Tally census={world.census}/>
       <Controls on.about={@shows_about = true}/>

@@ -4,6 +4,8 @@ import ./looking
 
 with test_tabs
 
+const panels = ".heading, .story, .tally, .controls button, .zoom button"
+
 // The card of a larva that's walking is the tallest.
 fn following_a_walker(width: Int, height: Int) -> BrowserTab {
   tab = open_blank_tab()
@@ -52,8 +54,8 @@ test "each panel fits the window, and is clear of the others and of the followed
   (width, height) = each(sizes)
   tab = following_a_walker(width, height)
   larva = BoundingBox { x: F64(width / 2 - 8), y: F64(height / 2 - 8), width: 16.0, height: 16.0 }
-  parts = tab.bounding_boxes(css(".story, .tally, .controls button, .zoom button")) + [larva]
-  expect parts.size == 11
+  parts = tab.bounding_boxes(css(panels)) + [larva]
+  expect parts.size == 12
   for index, part in parts {
     expect is_inside(part, width, height)
     for other in parts[..index] { expect are_apart(part, other) }
@@ -90,7 +92,10 @@ test "the warning of a leaving stone can be read in every window, with or withou
       wait(50ms)
       expect viewer.tab.has_text(css(".caption"), "Catch it to keep it.")
       expect_readable(".caption", viewer.tab, width, height)
-      expect_readable(".key", viewer.tab, width, height)
+      if not has_card or width > height or height > 600 {
+        expect_readable(".key", viewer.tab, width, height)
+      }
+
       if has_card and sizes.has((width, height)) {
         expect_readable(".story", viewer.tab, width, height)
       }

@@ -1,11 +1,8 @@
 /* The words float over the sea, and let the pointer through to it. */
 header {
-  position: fixed;
-  inset: 0 auto auto 0;
-  padding: 1.1rem min(7rem, 8vw) 3.5rem 1.4rem;
-  background: radial-gradient(farthest-side at 0 0, rgb(2 14 32 / 0.6) 35%, transparent);
-  text-shadow: 0 1px 5px #021226;
-  pointer-events: none;
+  padding: 0.5rem 1rem 0.7rem;
+  border-radius: 0.8rem;
+  background: var(--glass);
   user-select: none;
 }
 
@@ -13,3 +10,15 @@ h1 { margin: 0; font-size: 1.8rem; font-weight: 400; font-style: italic; }
 p { margin: 0.15rem 0 0; }
 .key { display: flex; align-items: center; gap: 0.5rem; font-size: 0.75rem; color: var(--faint); }
 .key span { width: 3.5rem; height: 5px; border-radius: 3px; background: linear-gradient(90deg, #ffce59, #ff7c86, #8b7cff); }
+
+/* In a small window, the title gives up its room to the card and to whoever is followed. */
+@media (max-width: 700px), (max-height: 480px) {
+  header { padding: 0.2rem 0.7rem 0.35rem; }
+  h1 { font-size: 1.4rem; }
+  .with-card h1 { position: absolute; clip-path: inset(50%); }
+}
+
+/* On the smallest phones, so does the key. */
+@media (max-height: 600px) and (orientation: portrait) {
+  .with-card .key { display: none; }
+}

@@ -5,7 +5,7 @@ import ../stage
 import ../world
 
 pub view Heading() {
-  <header>
+  <header class="heading" class.with-card={world.followed is not none}>
     <h1>"A Place to Stick"</h1>
     if stage.has_gpu == false {
       <p role="alert">"This page needs a browser that has WebGPU."</p>

@@ -1,12 +1,12 @@
 aside {
-  position: fixed;
-  inset: 1.2rem 1.4rem auto auto;
-  width: 19rem;
+  flex: none;
+  width: min(19rem, 50vw - 1.5rem);
   padding: 0.7rem 1rem 0.9rem;
   border: 1px solid var(--hairline);
   border-radius: 0.8rem;
   background: rgb(4 18 36 / 0.92);
   font-variant-numeric: lining-nums tabular-nums;
+  pointer-events: auto;
 }
 
 header { display: flex; align-items: center; justify-content: space-between; }
@@ -25,11 +25,10 @@ dl div { display: block; }
 dt { font-size: 0.75rem; font-weight: 400; color: var(--faint); }
 dd { margin: 0; }
 
-@media (max-width: 700px) {
-  aside { inset: 0.6rem 0.6rem auto; width: auto; background: #041224; }
+@media (max-width: 700px), (max-height: 480px) {
+  aside { padding: 0.3rem 0.7rem 0.4rem; }
 }
 
-/* A card across a low window would hide the larva, which is in the middle. */
-@media (max-height: 480px) {
-  aside { inset: 0.4rem 0.4rem auto auto; width: min(19rem, 50vw - 1.5rem); padding: 0.3rem 0.7rem 0.4rem; }
+@media (max-width: 700px) and (orientation: portrait) {
+  aside { width: 100%; background: #041224; }
 }
