@@ -1,6 +1,7 @@
 // Where the panels are, in windows of many sizes.
+import shading { Vec2 }
 import test_tabs { BoundingBox, BrowserTab, css, open_blank_tab, wait }
-import ./looking
+import ./looking { Viewer }
 
 with test_tabs
 
@@ -40,6 +41,14 @@ test "on a phone, the card doesn't cover the caption" {
 
 fn is_inside(part: BoundingBox, width: Int, height: Int) -> Bool {
   0.0 <= part.x <= F64(width) - part.width and 0.0 <= part.y <= F64(height) - part.height
+}
+
+// A square that reaches this far from a pixel is in the window, and no panel is over it.
+pub fn expect_uncovered(pixel: Vec2, reach: F32, viewer: Viewer) {
+  (corner, side) = (pixel - reach, F64(reach * 2))
+  expect corner.min(viewer.pixels - pixel - reach).min(Vec2.zero()) == Vec2.zero()
+  square = BoundingBox { x: F64(corner.x), y: F64(corner.y), width: side, height: side }
+  for panel in viewer.tab.bounding_boxes(css(panels)) { expect are_apart(square, panel) }
 }
 
 // These are phones, upright and on their sides, and both sides of each size where the styles

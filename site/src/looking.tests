@@ -25,8 +25,8 @@ fn whole_sea(pixels: Vec2) -> Camera2d {
 
 // The page always begins with the same sea, so a twin of it says where to look for things. Three
 // ticks pass in `open_sea`.
-pub fn twin_sea(more_ticks: Int = 0) -> Sea {
-  var twin = Sea(1, 1.6)
+pub fn twin_sea(more_ticks: Int = 0, aspect: F32 = 1.6) -> Sea {
+  var twin = Sea(1, aspect)
   for _ in 0..3 + more_ticks { twin.step() }
   twin
 }
