@@ -6,7 +6,6 @@ import ./sea/portrait { Portrait }
 import ./sea/sea { Sea }
 
 const seed = 1
-const following_zoom: F32 = 3
 
 // The GPU keeps nothing from frame to frame, so the sea survives losing it.
 pub var sea = first_sea()
@@ -14,9 +13,7 @@ var is_laid_out = false
 pub var lens = Camera()
 pub var has_dragged = false
 
-// The id of the larva that the viewer is following.
-pub var followed: Int? = none
-
+pub live followed: Int? = @lens.followed
 pub live census: Census = @sea.population.census()
 pub live subject: Portrait? = if @followed is some(id) { portrait.of(id, @sea) } else { none }
 pub live is_holding: Bool = @sea.raft.held() is not none
@@ -39,10 +36,7 @@ pub fn reshape(aspect: F32) {
 
 pub fn step() {
   @sea.step()
-
-  // If the camera chased a stone that's being dragged, the stone would run away with it.
-  focus = if @is_holding { none } else { @subject?.outline?.at }
-  @lens.glide(focus, @sea.current.extent)
+  @lens.glide(@sea)
 }
 
 pub fn toggle_pause() { @sea.toggle_pause() }
@@ -61,22 +55,14 @@ pub fn zoom_by(factor: F32) { @lens.zoom_to(@lens.wanted_zoom * factor) }
 // Follows whoever is at this place. If nobody is, it stops following.
 pub fn pick(at: Vec2) {
   found = portrait.nearest(@sea, at, window().size.length() * 0.012)
-  if found is some(id) { follow(id) } else { stop_following() }
+  if found is some(id) { @lens.follow(id) } else { stop_following() }
 }
 
 pub fn follow_another() {
-  if portrait.worth_following(@sea, @followed) is some(id) { follow(id) }
+  if portrait.worth_following(@sea, @followed) is some(id) { @lens.follow(id) }
 }
 
-fn follow(id: Int) {
-  @followed = id
-  @lens.zoom_to(max(@lens.wanted_zoom, following_zoom))
-}
-
-pub fn stop_following() {
-  if @followed is not none { @lens.zoom_to(1) }
-  @followed = none
-}
+pub fn stop_following() { @lens.stop_following() }
 
 // ## Meddling
 
