@@ -21,11 +21,10 @@ test "looking around never takes the window out of the sea" {
 // ## Following
 
 // The card, the heading, the tally and the buttons, as they lie in a window.
-data Screen { pixels: Vec2, panels: List<Rect> }
-
-fn screen(width: F32, height: F32, panels: [(F64, F64, F64, F64)]) -> Screen {
-  Screen {
-    pixels: vec2(width, height),
+fn screen(width: Int, height: Int, panels: [(F64, F64, F64, F64)]) -> Overlay {
+  Overlay {
+    width,
+    height,
     panels: panels.map(((x, y, across, down)) => Rect { x, y, width: across, height: down }),
   }
 }
@@ -49,16 +48,16 @@ const laptop = screen(1200, 750, [
 
 const screens = [small_phone, phone, phone_on_its_side, laptop]
 
-data Visit { screen: Screen, sea: Sea, lens: Camera = Camera() }
+data Visit { screen: Overlay, sea: Sea, lens: Camera = Camera() }
 
-fn visit_on(screen: Screen) -> Visit {
-  Visit { screen, sea: Sea(1, screen.pixels.x / screen.pixels.y) }
+fn visit_on(screen: Overlay) -> Visit {
+  Visit { screen, sea: Sea(1, screen.size().x / screen.size().y) }
 }
 
 fn Visit.run(edit self, ticks: Int) {
   for _ in 0..ticks {
     @sea.step()
-    @lens.glide(@sea)
+    @lens.glide(@sea, @screen)
   }
 }
 
@@ -77,13 +76,13 @@ fn Visit.past_edge(self, at: Vec2) -> F32 {
 
 // Whether the followed one and its ring are in the window, with no panel over them.
 fn Visit.is_in_plain_sight(self) -> Bool {
-  scale = @screen.pixels.x / @window().size.x
+  scale = @screen.size().x / @window().size.x
   pixel = (@outline().at - @window().top_left) * scale
   reach = (@outline().radius + 0.4) * scale + max(0.088 * scale, 2.2)
   side = F64(reach * 2)
   ring = Rect { x: F64(pixel.x - reach), y: F64(pixel.y - reach), width: side, height: side }
-  reach <= pixel.x <= @screen.pixels.x - reach
-    and reach <= pixel.y <= @screen.pixels.y - reach
+  reach <= pixel.x <= @screen.size().x - reach
+    and reach <= pixel.y <= @screen.size().y - reach
     and not @screen.panels.any(panel => panel.overlaps(ring))
 }
 
@@ -95,7 +94,7 @@ fn Visit.shows_whole_sea(self) -> Bool { @shows(Camera().window(@sea.current.ext
 
 // The founders' stone has been pulled by its largest barnacle, which is then followed in a paused
 // sea. `share` is how far it was pulled toward the sea's corner.
-fn founder_at(share: Vec2, screen: Screen) -> Visit {
+fn founder_at(share: Vec2, screen: Overlay) -> Visit {
   var visit = visit_on(screen)
   founder = visit.sea.population.colonies[0].barnacles.max_by(barnacle => barnacle.radius)?.id
   visit.lens.follow(founder else panic("the stone is bare"))

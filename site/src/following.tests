@@ -1,8 +1,12 @@
 // Where the page shows the one that's followed.
+import page { Rect }
 import shading { Camera2d, Vec2, direction, vec2 }
 import test_tabs { css, wait }
+import ./keyboard
 import ./layout
 import ./looking { Viewer, open_sea, twin_sea }
+import ./overlay { Overlay }
+import ./picture/marker
 import ./sea/portrait { Outline }
 import ./sea/sea { Sea }
 
@@ -70,5 +74,65 @@ test "a barnacle at the top of the sea comes out from behind its card, and the v
   for k, at in places {
     (was, now) = (whole_sea[k], viewer.color_at(at))
     expect (now.r - was.r).abs() + (now.g - was.g).abs() + (now.b - was.b).abs() <= 3
+  }
+}
+
+// The camera's own sums say where to look for the ring. Whether it's there, and whether anything
+// covers it, are read from the page.
+fn expect_in_plain_sight(outline: Outline, zoom: F32, viewer: Viewer) {
+  panels = overlay.selectors.map(selector => {
+    box = viewer.tab.bounding_box(css(selector))
+    Rect { x: box.x, y: box.y, width: box.width, height: box.height }
+  })
+
+  (width, height) = (whole(viewer.pixels.x), whole(viewer.pixels.y))
+  pixel = viewer.window.size.y / zoom / viewer.pixels.y
+  reach = whole(marker.reach(outline, pixel) / pixel)
+  expect_ring_at(Overlay { width, height, panels }.place_for(reach + 3), outline, zoom, viewer)
+}
+
+fn whole(pixels: F32) -> Int { pixels.ceil().to_int() else panic("{pixels} isn't a number") }
+
+test "on a phone, a walker, its card and the warning of a leaving stone are all in plain sight" {
+  set_time_limit(12m)
+  (width, height) = each((320, 568), (390, 780))
+  (viewer, opened) = looking.as_a_stone_sets_off(width, height)
+  var twin = copy opened
+  viewer.tab.click("Follow a larva")
+  id = portrait.worth_following(twin, none) else panic("the sea is empty")
+  wait(4s)
+  for _ in 0..240 { twin.step() }
+  viewer.tab.click("Pause")
+  viewer.play_for(48ms)
+
+  expect viewer.tab.texts(css(".story h2")) == ["Larva no. {(id + 1).with_commas()}"]
+  expect viewer.tab.count(css(".story dl")) == 1
+  expect viewer.tab.has_text(css(".caption"), "Catch it to keep it.")
+  for words in [".caption", ".story"] { layout.expect_readable(words, viewer.tab, width, height) }
+  expect_in_plain_sight(outline_of(id, twin), 3, viewer)
+}
+
+test "the largest barnacle, at the closest zoom, is clear of a card and a warning in every window" {
+  set_time_limit(16m)
+  (opened, twin) = looking.as_a_stone_sets_off()
+  var viewer = copy opened
+  largest = twin.population.colonies[0].barnacles.max_by(barnacle => barnacle.radius)
+    else panic("the stone is bare")
+  expect largest.radius > 160
+
+  // A tap would catch the stone, and so end the warning.
+  viewer.tab.click("Pause")
+  viewer.tab.focus(css("canvas"))
+  keyboard.move_sight(viewer, outline_of(largest.id, twin).at)
+  viewer.tab.press("enter")
+  for _ in 0..2 { viewer.tab.click("Zoom in") }
+  expect viewer.tab.texts(css(".story h2")) == ["Barnacle no. {(largest.id + 1).with_commas()}"]
+
+  for (width, height) in layout.sizes {
+    viewer.tab.set_gpu_drawing(false)
+    viewer.resize(width, height)
+    viewer.play_for(4s)
+    expect viewer.tab.has_text(css(".caption"), "Catch it to keep it.")
+    expect_in_plain_sight(outline_of(largest.id, twin), 8, viewer)
   }
 }

@@ -16,7 +16,7 @@ fn with_sea_focused() -> Viewer {
 }
 
 // Each press moves the sight by a hundredth of the window's diagonal.
-fn move_sight(viewer: Viewer, by: Vec2) {
+pub fn move_sight(viewer: Viewer, by: Vec2) {
   presses = (by / viewer.window.size.length() * 100).map(count => count.round())
   for (count, key) in [
     (presses.x, "right"),

@@ -53,7 +53,7 @@ pub fn expect_uncovered(pixel: Vec2, reach: F32, viewer: Viewer) {
 
 // These are phones, upright and on their sides, and both sides of each size where the styles
 // change.
-const sizes: [(Int, Int); _] = [
+pub const sizes: [(Int, Int); _] = [
   (320, 568), (360, 640), (390, 844), (480, 800), (481, 800), (568, 320), (667, 375), (844, 390),
   (640, 480), (640, 481), (700, 500), (701, 500), (900, 600), (901, 600), (1440, 900),
 ]
@@ -80,7 +80,7 @@ const other_sizes: [(Int, Int); _] = [
   (390, 780), (1200, 750), (480, 300), (300, 480), (640, 240), (480, 480),
 ]
 
-fn expect_readable(words: Str, tab: BrowserTab, width: Int, height: Int) {
+pub fn expect_readable(words: Str, tab: BrowserTab, width: Int, height: Int) {
   box = tab.bounding_box(css(words))
   expect is_inside(box, width, height)
   expect not tab.overflows_horizontally(css(words))

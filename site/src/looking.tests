@@ -33,8 +33,8 @@ pub fn twin_sea(more_ticks: Int = 0, aspect: F32 = 1.6) -> Sea {
 
 // The page and its twin, within a second of when the first stone to be finished sets off. It's the
 // founders' stone, which is near the middle.
-pub fn as_a_stone_sets_off() -> (Viewer, Sea) {
-  var viewer = open_sea(), twin = twin_sea()
+pub fn as_a_stone_sets_off(width: Int = 480, height: Int = 300) -> (Viewer, Sea) {
+  var viewer = open_sea(width, height), twin = twin_sea(aspect: F32(width) / F32(height))
   viewer.tab.set_gpu_drawing(false)
   viewer.tab.set_frame_rate(10)
   while not twin.raft.stones[0].is_leaving {

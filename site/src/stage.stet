@@ -3,6 +3,7 @@ import browser
 import gpu
 import graphics
 import ./keyboard
+import ./overlay
 import ./picture/scene
 import ./pointer
 import ./sea/tick
@@ -39,8 +40,9 @@ task play {
     last_frame = now
     graphics.resize_to_display(canvas)
     world.reshape(F32(max(canvas.width, 1)) / F32(max(canvas.height, 1)))
+    panels = overlay.measure()
     while unspent >= tick_ms {
-      world.step()
+      world.step(panels)
       unspent -= tick_ms
     }
 

@@ -1,6 +1,7 @@
 // The page's one sea, the viewer's window on it, and what the viewer can do to them.
 import shading { Camera2d, Vec2 }
 import ./camera { Camera }
+import ./overlay { Overlay }
 import ./rules/population { Census }
 import ./sea/portrait { Portrait }
 import ./sea/sea { Sea }
@@ -34,9 +35,9 @@ pub fn reshape(aspect: F32) {
   @is_laid_out = true
 }
 
-pub fn step() {
+pub fn step(overlay: Overlay) {
   @sea.step()
-  @lens.glide(@sea)
+  @lens.glide(@sea, overlay)
 }
 
 pub fn toggle_pause() { @sea.toggle_pause() }
