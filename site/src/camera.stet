@@ -24,7 +24,7 @@ pub type Camera {
   pub readonly wanted_zoom: F32 = 1.0,
   pub readonly followed: Int? = none,
   last_seen: Vec2? = none,
-  overshoot: Vec2 = Vec2.zero(),
+  pub readonly overshoot: Vec2 = Vec2.zero(),
 }
 
 pub fn Camera.new() -> Camera { Camera {} }

@@ -56,7 +56,7 @@ fn visit_on(screen: Overlay) -> Visit {
 
 fn Visit.run(edit self, ticks: Int) {
   for _ in 0..ticks {
-    @sea.step()
+    @sea.step(@lens.overshoot)
     @lens.glide(@sea, @screen)
   }
 }
@@ -160,6 +160,25 @@ test "the view doesn't chase a barnacle whose stone has sailed out of the sea" {
     visit.run(1)
     expect visit.shows(was)
   }
+}
+
+test "a stone that has sailed past the sea's edge doesn't vanish while the view shows it" {
+  set_time_limit(2m)
+
+  // A walker would also keep it afloat, so the founders are given time to leave.
+  var visit = founder_at(vec2(0.4, 0), laptop)
+  visit.sea.toggle_pause()
+  visit.run(600)
+  sea.send_off(edit visit.sea, 0)
+  var last = copy visit.sea.raft.stones[0]
+  while visit.sea.raft.stone(0) is some(stone) {
+    last = stone
+    visit.run(1)
+  }
+
+  half = visit.window().size / 2
+  beyond = (last.at - visit.window().top_left - half).abs() - half
+  expect max(beyond.x, beyond.y) > last.pumice.bound()
 }
 
 test "the view holds still while a stone is held, even at the sea's edge" {

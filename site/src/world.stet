@@ -36,7 +36,7 @@ pub fn reshape(aspect: F32) {
 }
 
 pub fn step(overlay: Overlay) {
-  @sea.step()
+  @sea.step(@lens.overshoot)
   @lens.glide(@sea, overlay)
 }
 

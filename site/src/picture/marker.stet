@@ -11,7 +11,9 @@ pub fn quad(outline: Outline, light: Light) -> Quad {
 }
 
 // No part of the ring is farther than this from its center. `pixel` is the width of one.
-pub fn reach(outline: Outline, pixel: F32) -> F32 { outline.radius + margin + half_width(pixel) * 4 }
+pub fn reach(outline: Outline, pixel: F32) -> F32 {
+  outline.radius + margin + half_width(pixel) * 4
+}
 
 pub fn color_at(outline: Outline, at: Vec2, light: Light) -> Rgba {
   off_ring = abs((at - outline.at).length() - outline.radius - margin)

@@ -175,12 +175,13 @@ pub fn Sea.pose(self, larva: Larva) -> (Vec2, Vec2) {
   }
 }
 
-pub fn Sea.step(edit self) {
+// `overshoot` is how far past the sea's edge the viewer can see. No stone vanishes within that.
+pub fn Sea.step(edit self, overshoot: Vec2 = Vec2.zero()) {
   if @is_paused { return }
   @ticks += 1
   @visitor = manta.visiting(@ticks, @current.extent)
   @move_water()
-  @move_stones()
+  @move_stones(overshoot)
   searching.move_all(edit @population, edit @raft, @current, edit @dice)
   searching.decide_fates(edit @population, @visitor, @ticks)
   prove carries_on(old @population, @population)
@@ -206,10 +207,11 @@ fn Sea.move_water(edit self) {
   }
 }
 
-fn Sea.move_stones(edit self) {
+fn Sea.move_stones(edit self, overshoot: Vec2) {
   @raft.step(@current)
   voyages.plan_departures(edit @raft, @population.colonies)
-  voyages.forget_departed(edit @raft, @population, @current.extent)
+  voyages.forget_departed(edit @raft, @population, @current.extent + overshoot)
+  prove has_own_colonies(@raft.stones, @population.colonies.size)
   if voyages.count_staying(@raft) < voyages.fewest_staying { @raise_stone() }
 }
 

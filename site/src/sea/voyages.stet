@@ -80,6 +80,7 @@ fn is_finished(stone: Stone) -> Bool { stone.ticks_full > ticks_to_finish and no
 pub fn forget_departed(edit raft: Raft, population: Population, extent: Vec2) {
   // A stone that's staying never vanishes, however far it's dragged.
   claim count_staying(raft) == count_staying(old raft)
+  claim raft.stones.size <= old raft.stones.size
   claim every now in raft.stones {
     any was in old raft.stones { identical(now, was) }
   }
