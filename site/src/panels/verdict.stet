@@ -1,27 +1,27 @@
 // Puts a larva's progress into words.
 import ../rules/appraisal { Appraisal }
-import ../rules/reserve { Reserve }
+import ../rules/reserve { Mood, Reserve }
 import ../sea/portrait { Portrait }
 
 // An early settler is only praised for a spot that scored this much.
 const good_score = 50
 
-// These go with the colors that a larva is drawn in: gold, coral and violet.
-table Mood  | while_drifting: Str                               | once_settled: Str {
-  fresh     | "Fresh, and holding out for somewhere excellent." | "It chose early, and chose well."
-  tiring    | "Tiring, and ready to be reasonable."             | "It looked a while, and made a fair choice."
-  desperate | "Nearly spent. Almost anywhere will do."          | "It left it late, and took what it could get."
+table while_drifting(mood: Mood) -> Str {
+  :fresh     => "Fresh, and holding out for somewhere excellent."
+  :tiring    => "Tiring, and ready to be reasonable."
+  :desperate => "Nearly spent. Almost anywhere will do."
 }
 
-fn mood(reserve: Reserve) -> Mood {
-  if reserve.share_left() > 0.57 { return :fresh }
-  if reserve.share_left() > 0.28 { :tiring } else { :desperate }
+table once_settled(mood: Mood) -> Str {
+  :fresh     => "It chose early, and chose well."
+  :tiring    => "It looked a while, and made a fair choice."
+  :desperate => "It left it late, and took what it could get."
 }
 
 pub fn on(subject: Portrait?) -> Text {
   Portrait { stage, reserve, outline } = subject else return "Lost. It never found its place."
   match stage {
-    :drifting => mood(reserve).while_drifting
+    :drifting => while_drifting(reserve.mood())
     :exploring(spot) => opinion(spot, reserve)
     :settled(spot, _) if outline is none => "{choice(spot, reserve)} Its stone has sailed on."
     :settled(spot, 0) => "{choice(spot, reserve)} It has no mate in reach."
@@ -31,11 +31,11 @@ pub fn on(subject: Portrait?) -> Text {
 }
 
 fn choice(spot: Appraisal, reserve: Reserve) -> Text {
-  if mood(reserve) == :fresh and spot.score() < good_score {
+  if reserve.mood() == :fresh and spot.score() < good_score {
     return "It chose early, and was easily pleased."
   }
 
-  mood(reserve).once_settled
+  once_settled(reserve.mood())
 }
 
 fn opinion(spot: Appraisal, reserve: Reserve) -> Text {

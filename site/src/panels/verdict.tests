@@ -1,4 +1,5 @@
 import shading { Vec2 }
+import ../rules/figures { Figures }
 import ../sea/portrait { Outline, Stage }
 import ../sea/pumice { point_of }
 import ../sea/sea { Sea }
@@ -65,4 +66,14 @@ test "a settler's words go by when it chose, and an early one's by its spot too"
     == (is_early and spot.score() < 50)
   expect words.starts_with("It looked a while, and made a fair choice. ") == (1680 < energy <= 3420)
   expect words.starts_with("It left it late, and took what it could get. ") == (energy <= 1680)
+}
+
+test "the log counts a barnacle as early, middling or late just as its card tells it" {
+  for energy in 0..=6000 {
+    words = about(:settled(Appraisal {}, mates: 0), energy)
+    counted = Figures.of(figures.colony_of([(energy, 0)]))
+    expect counted.early == Int(words.starts_with("It chose early"))
+    expect counted.middling == Int(words.starts_with("It looked a while"))
+    expect counted.late == Int(words.starts_with("It left it late"))
+  }
 }

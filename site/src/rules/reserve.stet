@@ -31,6 +31,14 @@ pub fn Reserve.spend(edit self, amount: Size) {
 // How much of a full store is left, from 0.0 to 1.0.
 pub fn Reserve.share_left(self) -> F32 { F32(@energy) / F32(full_energy) }
 
+// These go with the colors that a larva is drawn in: gold, coral and violet.
+pub type Mood = fresh | tiring | desperate
+
+pub fn Reserve.mood(self) -> Mood {
+  if @share_left() > 0.57 { return :fresh }
+  if @share_left() > 0.28 { :tiring } else { :desperate }
+}
+
 // Of two larvae with the same temperament, the more tired one is never the harder to please.
 pub proof fn tiredness_never_raises_a_standard(fresher: Reserve, more_tired: Reserve) {
   require more_tired.fussiness == fresher.fussiness and more_tired.energy <= fresher.energy
