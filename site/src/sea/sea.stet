@@ -10,6 +10,7 @@ import ./dice { Dice }
 import ./exploring
 import ./founders
 import ./growing
+import ./logbook { Entry }
 import ./manta { Manta }
 import ./pumice { Pumice }
 import ./raft { Raft, are_apart, held_stone_stays, is_the_same }
@@ -31,10 +32,12 @@ const first_stones: [(Vec2, F32); _] = [
   (vec2(0.36, -0.62), 8.5),
 ]
 
+// `sailed` has the stones that are gone for good, in the order that they went.
 pub type Sea {
   pub readonly population: Population = Population(),
   pub readonly current: Current,
   pub readonly raft: Raft = Raft(),
+  pub readonly sailed: List<Entry> = [],
   pub readonly wake: Wake = Wake(),
   pub readonly visitor: Manta? = none,
   pub readonly ticks: Int = 0,
@@ -210,7 +213,7 @@ fn Sea.move_water(edit self) {
 fn Sea.move_stones(edit self, overshoot: Vec2) {
   @raft.step(@current)
   voyages.plan_departures(edit @raft, @population.colonies)
-  voyages.forget_departed(edit @raft, @population, @current.extent + overshoot)
+  voyages.forget_departed(edit @raft, edit @sailed, @population, @current.extent + overshoot)
   prove has_own_colonies(@raft.stones, @population.colonies.size)
   if voyages.count_staying(@raft) < voyages.fewest_staying { @raise_stone() }
 }

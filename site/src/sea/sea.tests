@@ -5,7 +5,7 @@ import ../rules/reserve { Reserve }
 import ./distance { is_within }
 import ./pumice { from_grains, point_of, spot_at }
 
-fn run_for(edit sea: Sea, seconds: Int) {
+pub fn run_for(edit sea: Sea, seconds: Int) {
   for _ in 0..seconds * tick.per_second { sea.step() }
 }
 
@@ -298,7 +298,7 @@ test "the rules hold however the viewer meddles" {
   seed = each(1, 2, 3, 4, 18)
   var sea = Sea(seed, 1.6), whim = Dice(seed + 100)
   for _ in 0..300 {
-    before = copy sea.population
+    (before, logged) = (copy sea.population, logbook.Logbook.of(sea))
     meddle(edit sea, edit whim)
     for _ in 0..whim.whole(1, 50) {
       sea.step()
@@ -306,6 +306,7 @@ test "the rules hold however the viewer meddles" {
     }
 
     expect_rules_kept(before, sea.population)
+    logbook.expect_kept_up(logged, before, sea)
     expect_shells_apart(sea)
     expect sea.population.larvae.all((_, larva) => sea.pose(larva).0.is_finite())
   }

@@ -4,6 +4,7 @@ import shading { Vec2, vec2 }
 import ../rules/colony { Colony }
 import ../rules/population { Population }
 import ./dice { Dice }
+import ./logbook { Entry }
 import ./pumice { Pumice, from_grains }
 import ./raft { Raft, are_apart, are_the_same, held_stone_stays }
 import ./searching { walkers_are_afloat }
@@ -25,10 +26,18 @@ const ticks_to_finish = 40 * tick.per_second
 // This many finished stones stay to be looked at.
 const most_finished = 2
 
-fn is_full(pumice: Pumice, colony: Colony) -> Bool {
+fn cover(pumice: Pumice, colony: Colony) -> F32 {
   var area: F32 = 0
   for barnacle in colony.barnacles { area += from_grains(barnacle.radius).powi(2) }
-  area / pumice.radius.powi(2) >= full_cover
+  area / pumice.radius.powi(2)
+}
+
+pub fn is_full(pumice: Pumice, colony: Colony) -> Bool { cover(pumice, colony) >= full_cover }
+
+// How near a stone is to being full, rounded down.
+pub fn percent_full(pumice: Pumice, colony: Colony) -> Int {
+  (F64(cover(pumice, colony)) / F64(full_cover) * 100).floor().to_int()
+    else panic("a stone has no size")
 }
 
 // Each stone that's leaving either was already, or is full.
@@ -76,8 +85,14 @@ fn next_to_leave(raft: Raft) -> Size? {
 
 fn is_finished(stone: Stone) -> Bool { stone.ticks_full > ticks_to_finish and not stone.is_leaving }
 
-// A stone's colony stays in the population, so its barnacles still count as settled.
-pub fn forget_departed(edit raft: Raft, population: Population, extent: Vec2) {
+// Moves each stone that's gone for good from the raft to `sailed`. Its colony stays in the
+// population, so its barnacles still count as settled.
+pub fn forget_departed(
+  edit raft: Raft,
+  edit sailed: List<Entry>,
+  population: Population,
+  extent: Vec2,
+) {
   // A stone that's staying never vanishes, however far it's dragged.
   claim count_staying(raft) == count_staying(old raft)
   claim raft.stones.size <= old raft.stones.size
@@ -97,7 +112,7 @@ pub fn forget_departed(edit raft: Raft, population: Population, extent: Vec2) {
 
     (id, is_gone) = (raft.stones[index].id, has_sailed_off(raft.stones[index], extent))
     if is_gone and not population.larvae.any((_, larva) => larva.is_on(id)) {
-      raft.stones.remove(index)
+      sailed.push(Entry.of(raft.stones.remove(index), population.colonies[id], :sailed))
     }
   }
 }

@@ -81,6 +81,18 @@ test "a stone is full once shells cover 45 percent of it" {
   expect not is_full(Pumice(1.5, edit luck), one_shell())
 }
 
+test "a stone that's a hair short of full is 99 percent full" {
+  var luck = Dice(1)
+  expect percent_full(Pumice(2, edit luck), one_shell()) == 55
+
+  // These radii are next to each other among the F32s, and span the one that's just full.
+  stones = List.filled_by(200, k => Pumice(1.4907 + F32(k) * 1.2e-7, edit luck))
+  expect is_full(stones[0], one_shell()) and not is_full(stones[199], one_shell())
+  for stone in stones {
+    expect percent_full(stone, one_shell()) == if is_full(stone, one_shell()) { 100 } else { 99 }
+  }
+}
+
 test "of three finished stones, the one that has lain longest sails first" {
   var afloat = Sea(1, 1.6).raft
   for index, seconds in [50, 90, 70] { afloat.stones[index].ticks_full = seconds * 60 }
@@ -114,11 +126,12 @@ test "a stone that's leaving stays afloat until it's out of sight, and its last 
   expect world.population.larvae.any((_, larva) => larva.is_on(0))
   expect not world.population.larvae.any((_, larva) => larva.is_on(2) or larva.is_on(3))
 
-  var afloat = copy world.raft
+  var afloat = copy world.raft, sailed = List<Entry>()
   for edit stone in afloat.stones { (stone.at, stone.is_leaving) = (vec2(500, 0), stone.id != 1) }
   afloat.stones[3].at = vec2(80 + afloat.stones[3].pumice.radius, 0)
-  forget_departed(edit afloat, world.population, vec2(80, 50))
+  forget_departed(edit afloat, edit sailed, world.population, vec2(80, 50))
   expect afloat.stones.map(stone => stone.id) == [0, 1, 3]
+  expect sailed.map(entry => entry.id) == [2]
 }
 
 test "catching a second stone doesn't send the first one off again" {
