@@ -116,6 +116,22 @@ pub fn Sea.drag(edit self, to: Vec2) { @raft.drag(to) }
 
 pub fn Sea.let_go(edit self) { @raft.let_go() }
 
+pub fn Sea.can_send_on(self, id: Size) -> Bool {
+  @raft.stone(id) is some(stone) and voyages.can_be_sent(stone, @raft, @population.colonies[id])
+}
+
+// A stone only sails as time passes, so this ends a pause.
+pub fn Sea.send_on(edit self, id: Size) {
+  if not @can_send_on(id) { return }
+  @is_paused = false
+  if edit @raft.stone(id) is some(stone) { stone.is_leaving = true }
+}
+
+// This catches a leaver wherever it is, even out of the viewer's reach.
+pub fn Sea.keep(edit self, id: Size) {
+  if edit @raft.stone(id) is some(stone) and stone.is_leaving { stone.keep() }
+}
+
 fn Sea.add_stone(edit self, at: Vec2, radius: F32, depth: F32) {
   require @raft.stones.size < voyages.most_afloat
   claim if depth > 0 and are_apart(old @raft.stones) { are_apart(@raft.stones) }

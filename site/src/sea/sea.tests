@@ -48,6 +48,13 @@ pub fn with_three_finished(aspect: F32 = 1.6) -> Sea {
   sea
 }
 
+// Every stone is full, and none is finished.
+pub fn with_four_full() -> Sea {
+  var sea = Sea(1, 1.6)
+  for index in 0..4 { fill(edit sea, index, 0) }
+  sea
+}
+
 // A shortcut for tests that aren't about why a stone leaves.
 pub fn send_off(edit sea: Sea, index: Size) { sea.raft.stones[index].is_leaving = true }
 

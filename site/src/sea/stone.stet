@@ -41,7 +41,7 @@ pub fn Stone.stop_at(edit self, was: Berth) {
   (@at, @facing) = (was.at, was.facing)
 }
 
-// The viewer has hold of the stone, so it stays, and its wait to leave starts afresh.
+// The viewer has caught the stone, so it stays, and its wait to leave starts afresh.
 pub fn Stone.keep(edit self) { (@is_leaving, @ticks_full) = (false, 0) }
 
 pub fn Stone.to_sea(self, on_stone: Vec2) -> Vec2 { @at + on_stone.rotate(@facing) }

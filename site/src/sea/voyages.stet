@@ -76,6 +76,11 @@ pub fn plan_departures(edit raft: Raft, colonies: [Colony]) {
   raft.stones[index].is_leaving = true
 }
 
+// The viewer may send a full stone on without waiting for it to be finished.
+pub fn can_be_sent(stone: Stone, raft: Raft, colony: Colony) -> Bool {
+  not stone.is_leaving and stone.id != raft.held() and is_full(stone.pumice, colony)
+}
+
 // Of too many finished stones, it's the one that was finished first. This gives its position.
 fn next_to_leave(raft: Raft) -> Size? {
   if raft.stones.count(is_finished) <= most_finished { return none }

@@ -201,3 +201,106 @@ test "a new stone never sends off the founders' stone" {
 
   expect world.raft.stones.size == 6
 }
+
+fn leavers(world: Sea) -> List<Int> {
+  world.raft.stones.filter(stone => stone.is_leaving).map(stone => stone.id)
+}
+
+test "a stone can be sent on only while it's full and not held, and that ends a pause" {
+  var world = Sea(1, 1.6)
+  sea.fill(edit world, 2, 0)
+  world.toggle_pause()
+  world.grab(world.raft.stones[2].at)
+  for id in 0..6 {
+    expect not world.can_send_on(id)
+    world.send_on(id)
+  }
+
+  expect leavers(world).is_empty() and world.is_paused
+  world.let_go()
+  expect [0, 1, 2, 3].filter(id => world.can_send_on(id)) == [2]
+  world.send_on(2)
+  expect leavers(world) == [2] and not world.is_paused and not world.can_send_on(2)
+}
+
+test "four full stones are sent on, four bare ones rise, and all eight can be kept" {
+  set_time_limit(2m)
+  var world = sea.with_four_full()
+  for id in [2, 1, 3, 0] {
+    world.send_on(id)
+    for _ in 0..each(0, 20) { world.step() }
+  }
+
+  sea.run_for(edit world, 1)
+  expect leavers(world) == [0, 1, 2, 3] and world.raft.stones.size == 8
+  expect world.population.colonies[4..].all(home => home.barnacles.is_empty())
+
+  for id in 0..4 { world.keep(id) }
+  sea.run_for(edit world, 1)
+  expect count_staying(world.raft) == 8 and not world.has_room_for_stones()
+  expect world.sailed.is_empty()
+}
+
+test "keeping a leaver does just what catching it does, and leaves a pause as it was" {
+  set_time_limit(2m)
+  var kept = sea.with_three_finished()
+  leaver = run_until_one_leaves(edit kept)
+  if each(true, false) { kept.toggle_pause() }
+  var caught = copy kept
+  caught.grab(leaver.at)
+  caught.let_go()
+
+  // The second is staying, so its wait to leave goes on.
+  for id in [leaver.id, 1] { kept.keep(id) }
+  expect leavers(kept).is_empty() and kept.is_paused == caught.is_paused
+  expect kept.raft.stones == caught.raft.stones
+}
+
+test "a leaver that's out of reach comes back if it's kept, until it's gone for good" {
+  set_time_limit(2m)
+  var world = sea.with_four_full()
+  world.send_on(2)
+  while world.raft.stones[2].at.length() < 60
+      or world.raft.stones[2].can_be_caught(world.current.extent) {
+    world.step()
+  }
+
+  var kept = copy world
+  kept.keep(2)
+  sea.run_for(edit kept, 10)
+  expect kept.raft.stones[2].at.x.abs() < 80 and kept.raft.stones[2].at.y.abs() < 50
+  expect kept.sailed.is_empty()
+
+  while world.sailed.is_empty() { world.step() }
+  world.keep(2)
+  world.send_on(2)
+  expect world.raft.stone(2) is none and world.sailed.map(entry => entry.id) == [2]
+}
+
+test "whatever is pressed, only full stones sail, and the log keeps up" {
+  set_time_limit(4m)
+  var world = Sea(1, 1.6), whim = Dice(each(1, 2))
+  for index in 1..4 { sea.fill(edit world, index, 0) }
+  for _ in 0..150 {
+    (earlier, then) = (logbook.Logbook.of(world), copy world.population)
+    id = whim.whole(0, 6)
+    match whim.whole(0, 12) {
+      0 => world.keep(id)
+      1 => world.grab(world.raft.stones[id % world.raft.stones.size].at)
+      2 | 3 => world.let_go()
+      4 => world.toggle_pause()
+      5 => world.raise_stone()
+      else => world.send_on(id)
+    }
+
+    for _ in 0..whim.whole(0, 50) { world.step() }
+    logbook.expect_kept_up(earlier, then, world)
+    for stone in world.raft.stones.filter(one => one.is_leaving) {
+      grains = world.population.colonies[stone.id].barnacles.sum(one => Int(one.radius).pow(2))
+      expect F32(grains) >= 0.4499 * (stone.pumice.radius * 100).powi(2)
+      expect stone.id != world.raft.held()
+    }
+  }
+
+  expect world.sailed.size >= 2
+}
