@@ -1,5 +1,6 @@
 // The title, a line on what's happening or what to try, and the key to the colors.
 import ../sea/day
+import ../sea/logbook
 import ../sea/sea { Sea }
 import ../stage
 import ../world
@@ -19,7 +20,7 @@ pub view Heading() {
 fn caption(sea: Sea, has_dragged: Bool) -> Text {
   if sea.raft.stones.first_where(stone => stone.can_be_caught(sea.current.extent)) is some(leaver) {
     aboard = sea.population.colonies[leaver.id].barnacles.size.with_noun("barnacle", "barnacles")
-    return "A stone is sailing on with {aboard}. Catch it to keep it."
+    return "{logbook.name(leaver.id)} is sailing on with {aboard}. Catch it to keep it."
   }
 
   if sea.is_paused { return "Paused. Resume to move the stones." }

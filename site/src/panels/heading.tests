@@ -14,7 +14,7 @@ test "the caption announces the hatching, and a stone that's leaving" {
   for index in 0..3 { sea.fill(edit ocean, index, 90 - index * 10) }
   ocean.step()
   aboard = ocean.population.colonies[0].barnacles.size
-  expect caption(ocean, true).starts_with("A stone is sailing on with {aboard} barnacles.")
+  expect caption(ocean, true).starts_with("Stone no. 1 is sailing on with {aboard} barnacles.")
 }
 
 test "the caption counts the barnacles of a second stone that leaves" {
@@ -24,7 +24,19 @@ test "the caption counts the barnacles of a second stone that leaves" {
   ocean.step()
   aboard = ocean.population.colonies[1].barnacles.size
   expect aboard != ocean.population.colonies[0].barnacles.size
-  expect caption(ocean, true).starts_with("A stone is sailing on with {aboard} barnacles.")
+  expect caption(ocean, true).starts_with("Stone no. 2 is sailing on with {aboard} barnacles.")
+}
+
+test "of several leavers that can be caught, the caption names the lowest number" {
+  set_time_limit(2m)
+  var ocean = sea.with_four_full()
+  for (sent, named) in [(2, 2), (1, 1), (3, 1), (0, 0)] {
+    ocean.send_on(sent)
+    ocean.step()
+    aboard = ocean.population.colonies[named].barnacles.size
+    expect caption(ocean, true)
+      == "Stone no. {named + 1} is sailing on with {aboard} barnacles. Catch it to keep it."
+  }
 }
 
 test "the caption doesn't offer a stone that has sailed out of sight" {

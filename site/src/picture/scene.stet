@@ -6,6 +6,7 @@ import shading { Camera2d, black, transparent }
 import ../sea/portrait { Outline }
 import ../sea/sea { Sea }
 import ./barnacles
+import ./farewell
 import ./foam
 import ./footprints
 import ./larvae { Figure }
@@ -41,6 +42,7 @@ pub fn draw(sea: Sea, view: Camera2d, followed: Outline?, canvas: HTMLCanvasElem
     draw_surface(edit pass, below, slopes, light)
     draw_bubbles(edit pass, sea, light)
     draw_stones(edit pass, sea, rocks, light)
+    draw_farewells(edit pass, sea, light)
     draw_barnacles(edit pass, sea, light)
     draw_larvae(edit pass, figures.above, light)
     if followed is some(outline) { draw_marker(edit pass, outline, light) }
@@ -113,6 +115,16 @@ fn draw_stones(edit pass: RenderPass, sea: Sea, rocks: gpu.Buffer<Rock>, light: 
     :alpha,
     track => track.quad(),
     (pixel, track) => track.color_at(pixel, light),
+  )
+}
+
+// These go before the barnacles, so that they don't hide a neighboring stone's either.
+fn draw_farewells(edit pass: RenderPass, sea: Sea, light: Light) {
+  pass.draw_quads(
+    gpu.Buffer.of(sea.raft.stones.filter(stone => stone.is_leaving).map(stone => stone.berth())),
+    :alpha,
+    leaver => farewell.quad(leaver, light),
+    (pixel, leaver) => farewell.color_at(leaver, pixel.position_2d(), light),
   )
 }
 
