@@ -51,6 +51,25 @@ pub fn expect_uncovered(pixel: Vec2, reach: F32, viewer: Viewer) {
   for panel in viewer.tab.bounding_boxes(css(panels)) { expect are_apart(square, panel) }
 }
 
+fn expect_no_button_alone(tab: BrowserTab) {
+  buttons = tab.bounding_boxes(css(".controls button"))
+  for button in buttons {
+    expect buttons.count(other => (other.y - button.y).abs() < 8.0) >= 2
+  }
+}
+
+// Each part of the tally begins with its sign, which is under 8.5 pixels wide. There are at least
+// four more between a sign and the figure on either side of it, and they're all on one line.
+pub fn expect_tally_clear(tab: BrowserTab, width: Int, height: Int) {
+  (parts, figures) = (tab.bounding_boxes(css(".tally div")), tab.bounding_boxes(css(".tally dd")))
+  expect figures.all(figure => is_inside(figure, width, height) and figure.y == figures[0].y)
+  expect not tab.overflows_horizontally(css(".tally, .tally dd"))
+  for k in 1..5 {
+    expect parts[k].x >= figures[k - 1].x + figures[k - 1].width + 4.0
+    expect figures[k].x >= parts[k].x + 8.5 + 4.0
+  }
+}
+
 // These are phones, upright and on their sides, and both sides of each size where the styles
 // change.
 pub const sizes: [(Int, Int); _] = [
@@ -71,6 +90,7 @@ test "each panel fits the window, and is clear of the others and of the followed
   }
 
   expect tab.bounding_boxes(css(".tally dd")).all(count => is_inside(count, width, height))
+  expect_no_button_alone(tab)
   tab.click("About")
   expect is_inside(tab.bounding_box(css("dialog h2")), width, height)
 }
@@ -89,8 +109,8 @@ pub fn expect_readable(words: Str, tab: BrowserTab, width: Int, height: Int) {
   }
 }
 
-test "the warning of a leaving stone can be read in every window, with or without a card" {
-  set_time_limit(8m)
+test "the warning of a leaving stone and the tally can be read in every window, with or without a card" {
+  set_time_limit(16m)
   var viewer = looking.as_a_stone_sets_off().0
   viewer.tab.click("Pause")
   for has_card in [false, true] {
@@ -101,6 +121,7 @@ test "the warning of a leaving stone can be read in every window, with or withou
       wait(50ms)
       expect viewer.tab.has_text(css(".caption"), "Catch it to keep it.")
       expect_readable(".caption", viewer.tab, width, height)
+      expect_tally_clear(viewer.tab, width, height)
       if not has_card or width > height or height > 600 {
         expect_readable(".key", viewer.tab, width, height)
       }

@@ -8,24 +8,28 @@ pub view Controls(on.about) {
   live pause_label = if world.sea.is_paused { "Resume" } else { "Pause" }
 
   <div class="controls">
-    <button on.click={world.follow_another()}><Icon name={icons.eye}/>"Follow a larva"</button>
-    <button disabled={not world.sea.has_room_for_larvae()} on.click={world.release_cloud()}>
-      <Icon name={icons.sparkles}/>"More larvae"
-    </button>
-    <button disabled={not world.sea.has_room_for_stones()} on.click={world.raise_stone()}>
-      <Icon name={icons.plus}/>"New stone"
-    </button>
-    <button
-      class="icon"
-      aria-label={@pause_label}
-      data-tip={@pause_label}
-      on.click={world.toggle_pause()}
-    >
-      <Icon name={if world.sea.is_paused { icons.play } else { icons.pause }}/>
-    </button>
-    <button class="icon" aria-label="About" data-tip="About" on.click={on.about()}>
-      <Icon name={icons.info}/>
-    </button>
+    <div>
+      <button on.click={world.follow_another()}><Icon name={icons.eye}/>"Follow a larva"</button>
+      <button disabled={not world.sea.has_room_for_larvae()} on.click={world.release_cloud()}>
+        <Icon name={icons.sparkles}/>"More larvae"
+      </button>
+      <button disabled={not world.sea.has_room_for_stones()} on.click={world.raise_stone()}>
+        <Icon name={icons.plus}/>"New stone"
+      </button>
+    </div>
+    <div>
+      <button
+        class="icon"
+        aria-label={@pause_label}
+        data-tip={@pause_label}
+        on.click={world.toggle_pause()}
+      >
+        <Icon name={if world.sea.is_paused { icons.play } else { icons.pause }}/>
+      </button>
+      <button class="icon" aria-label="About" data-tip="About" on.click={on.about()}>
+        <Icon name={icons.info}/>
+      </button>
+    </div>
   </div>
 }
 
