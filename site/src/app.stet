@@ -3,6 +3,7 @@ import widgets/tooltips { Tooltips }
 import ./panels/about { About }
 import ./panels/controls { Controls, ZoomButtons }
 import ./panels/heading { Heading }
+import ./panels/log { StoneLog }
 import ./panels/story { Story }
 import ./panels/tally { Tally }
 import ./rules/population
@@ -18,6 +19,7 @@ claim never uses sea.Sea.new except [world.first_sea, world.reshape]
 claim never uses population.Population.lose except [searching.decide_fates]
 
 view Page() {
+  var shows_log = false
   var shows_about = false
 
   <main class="dark" on.keydown.escape={world.stop_following()}>
@@ -30,9 +32,10 @@ view Page() {
     </div>
     <footer>
       <Tally census={world.census}/>
-      <Controls on.about={@shows_about = true}/>
+      <Controls on.log={@shows_log = true} on.about={@shows_about = true}/>
       <ZoomButtons/>
     </footer>
+    if @shows_log { <StoneLog on.close={@shows_log = false}/> }
     if @shows_about { <About on.close={@shows_about = false}/> }
     <Tooltips/>
   </main>

@@ -370,6 +370,7 @@ test "the field guide opens and closes" {
   tab = open_tab("/")
   tab.click("About")
   expect tab.is_visible("One chance to settle")
+  expect tab.has_text(css("dialog"), "“Stones” opens a log")
   tab.click("Back to the sea")
   expect not tab.is_visible("One chance to settle")
 }

@@ -83,7 +83,7 @@ test "each panel fits the window, and is clear of the others and of the followed
   tab = following_a_walker(width, height)
   larva = BoundingBox { x: F64(width / 2 - 8), y: F64(height / 2 - 8), width: 16.0, height: 16.0 }
   parts = tab.bounding_boxes(css(panels)) + [larva]
-  expect parts.size == 12
+  expect parts.size == 13
   for index, part in parts {
     expect is_inside(part, width, height)
     for other in parts[..index] { expect are_apart(part, other) }

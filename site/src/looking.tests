@@ -106,6 +106,8 @@ pub fn Color.is_water(self) -> Bool { @r < 50 and @b > @r + 30 }
 
 pub fn Color.is_gold(self) -> Bool { @r > 150 and @g > 120 and @r > @b + 25 }
 
+pub fn Color.is_orange(self) -> Bool { @r > 240 and 100 < @g < 130 and @b < 50 }
+
 pub fn Color.is_violet(self) -> Bool { @r > 70 and @b > @g + 40 }
 
 pub fn Color.is_white(self) -> Bool { @r > 190 and @g > 190 and @b > 190 }

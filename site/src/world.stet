@@ -76,6 +76,10 @@ pub fn drag(to: Vec2) {
 
 pub fn let_go() { @sea.let_go() }
 
+pub fn send_on(stone: Size) { @sea.send_on(stone) }
+
+pub fn keep(stone: Size) { @sea.keep(stone) }
+
 pub fn release_cloud() {
   claim @is_laid_out
 

@@ -19,6 +19,12 @@ pub view About(on.close) {
       "closer, and drag the water to look around."
     </p>
     <p>
+      "“Stones” opens a log of this visit's stones, with a picture of each, and how many of its "
+      "barnacles chose early, middling and late. From there you can send a full stone on, or keep "
+      "one that's leaving, which has an orange and white band around it. Of those that have sailed, "
+      "the wisest had the greatest share of early settlers."
+    </p>
+    <p>
       "With a keyboard, Tab to the sea and aim with the arrows. Space takes hold of a stone or lets it "
       "go, Enter follows a larva or a barnacle, and + and − zoom."
     </p>

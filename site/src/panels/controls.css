@@ -13,8 +13,11 @@ button:hover:enabled { border-color: var(--primary); }
   .zoom { inset: auto auto 100% 0; }
 }
 
+@media (max-width: 700px), (max-height: 480px) {
+  button:not(.icon) :global(svg) { display: none; }
+}
+
 @media (max-width: 480px) {
   .controls { gap: 0.25rem; }
   button:not(.icon) { padding-inline: 0.5rem; font-size: 0.75rem; }
-  button:not(.icon) :global(svg) { display: none; }
 }

@@ -4,7 +4,7 @@ import extra/zoomable/buttons
 import ../camera { most_zoom }
 import ../world
 
-pub view Controls(on.about) {
+pub view Controls(on.log, on.about) {
   live pause_label = if world.sea.is_paused { "Resume" } else { "Pause" }
 
   <div class="controls">
@@ -18,6 +18,7 @@ pub view Controls(on.about) {
       </button>
     </div>
     <div>
+      <button on.click={on.log()}><Icon name={icons.book_open}/>"Stones"</button>
       <button
         class="icon"
         aria-label={@pause_label}

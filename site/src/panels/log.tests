@@ -1,0 +1,133 @@
+import shading { direction }
+import test_tabs { BrowserTab, css, in_row, open_tab, wait }
+import ../looking { Viewer, open_sea }
+import ../sea/sea { Sea }
+import ../sea/stone { Stone }
+
+with test_tabs
+
+fn names(list: Str, tab: BrowserTab) -> List<Text> { tab.texts(css(".{list} h4")) }
+
+// The page as it is this many seconds after it opened, and paused.
+fn left_alone_for(seconds: Int) -> Viewer {
+  viewer = open_sea(1200, 750)
+  viewer.tab.set_gpu_drawing(false)
+  run_for(seconds, viewer.tab)
+  viewer.tab.click("Pause")
+  viewer
+}
+
+fn run_for(seconds: Int, tab: BrowserTab) {
+  tab.set_frame_rate(10)
+  wait(1s * (seconds - 1))
+  tab.set_frame_rate(60)
+  wait(1s)
+}
+
+test "at first, four stones are afloat and filling, and none can be sent on" {
+  set_time_limit(4m)
+  tab = open_sea(1200, 750).tab
+  tab.set_gpu_drawing(false)
+  tab.click("Pause")
+  tab.click("Stones")
+  expect tab.texts(css(".afloat li")) == [
+    "Stone no. 1 54 barnacles Early 23 Middling 22 Late 9 Average score 36 Filling, 52% Send it on",
+    "Stone no. 2 7 barnacles Early 3 Middling 3 Late 1 Average score 46 Filling, 6% Send it on",
+    "Stone no. 3 0 barnacles Early 0 Middling 0 Late 0 Filling, 0% Send it on",
+    "Stone no. 4 0 barnacles Early 0 Middling 0 Late 0 Filling, 0% Send it on",
+  ]
+
+  expect tab.is_visible("No stone has sailed yet.") and tab.count(css(".sailed li")) == 0
+  for name in names("afloat", tab) { expect tab.is_disabled(in_row(name, "Send it on")) }
+  tab.click("Back to the sea")
+  expect tab.count(css("dialog")) == 0 and tab.is_visible("Resume")
+}
+
+test "the sea runs on behind the log, which keeps up with it" {
+  set_time_limit(4m)
+  tab = open_sea().tab
+  tab.set_gpu_drawing(false)
+  tab.click("New stone")
+  tab.click("Stones")
+  expect names("afloat", tab).last() == "Stone no. 5"
+  for _ in 0..4 {
+    run_for(3, tab)
+    expect "{barnacles_listed(tab)}" == tab.texts(css(".tally dd"))[2]
+  }
+
+  expect barnacles_listed(tab) > 61
+}
+
+fn barnacles_listed(tab: BrowserTab) -> Int {
+  tab.texts(css(".log .barnacles")).sum(words => words.cut(' ').0.to_int() else panic("{words}"))
+}
+
+test "Escape closes the log and no more, even after a press on a button that's unavailable" {
+  set_time_limit(4m)
+  tab = open_tab("/")
+  tab.click("Follow a larva")
+  tab.click("Stones")
+  footer = css(".afloat li:first-child footer")
+  tab.point_at(footer, tab.bounding_box(footer).width - 40.0, 24.0)
+  tab.pointer_down()
+  tab.pointer_up()
+  tab.press("escape")
+  expect tab.count(css("dialog")) == 0 and tab.count(css(".story")) == 1
+  expect tab.is_focused("Stones")
+}
+
+// Whether the orange band goes around a stone. If it doesn't, none of it is there.
+fn is_marked(stone: Stone, viewer: Viewer, twin: Sea) -> Bool {
+  // Where two stones touch, the band could be either's.
+  around = List
+    .filled_by(24, k => direction(F32(k) * 0.26))
+    .map(outward => stone.to_sea(outward * (stone.pumice.rim(outward) + 1.44)))
+    .filter(at => twin.raft.stones.all(other => other.id == stone.id or other.outside(at) > 2.5))
+  orange = around.count(at => viewer.color_at(at).is_orange())
+  expect around.size >= 16 and (orange == 0 or orange * 2 >= around.size)
+  orange > 0
+}
+
+fn marked(viewer: Viewer, twin: Sea) -> List<Int> {
+  viewer.play_for(48ms)
+  viewer.tab.set_gpu_drawing(false)
+  twin.raft.stones.filter(stone => is_marked(stone, viewer, twin)).map(stone => stone.id)
+}
+
+test "a full stone is sent on from the log, marked in the sea, and then kept" {
+  set_time_limit(16m)
+  viewer = left_alone_for(95)
+  var twin = looking.twin_sea(more_ticks: 95 * 60)
+  tab = viewer.tab
+  expect marked(viewer, twin).is_empty()
+  tab.click("Stones")
+  expect tab.texts(css(".state")).map(words => words == "Full") == [true, false, false, false]
+  expect twin.raft.stones[0].ticks_full < 40 * 60
+
+  tab.click(in_row("Stone no. 1", "Send it on"))
+  expect tab.count(css("dialog")) == 0 and tab.is_visible("Pause") and tab.is_focused("Stones")
+  wait(1s)
+  tab.click("Pause")
+  twin.send_on(0)
+  sea.run_for(edit twin, 1)
+  expect marked(viewer, twin) == [0]
+  expect tab.texts(css(".caption"))[0].starts_with("Stone no. 1 is sailing on with")
+  tab.click("Stones")
+  expect tab.texts(css(".state"))[0] == "Sailing on"
+  expect names("afloat", tab)[4] == "Stone no. 5" and tab.texts(css(".state"))[4] == "Filling, 0%"
+
+  tab.press_in("Keep it", "enter")
+  expect tab.texts(css(".state"))[0] == "Full" and not tab.is_visible("Keep it")
+  expect tab.is_enabled(in_row("Stone no. 1", "Send it on"))
+  expect tab.is_focused(in_row("Stone no. 1", "Send it on"))
+  tab.click("Back to the sea")
+  expect marked(viewer, twin).is_empty()
+  expect tab.texts(css(".caption")) == ["Paused. Resume to move the stones."]
+
+  tab.click("Resume")
+  tab.click("Stones")
+  for _ in 0..15 {
+    run_for(2, tab)
+    expect tab.count(css(".afloat li")) == 5 and not tab.is_visible("Sailing on")
+  }
+}
