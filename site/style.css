@@ -10,7 +10,7 @@
 
 html, body { margin: 0; height: 100%; overflow: hidden; background: #06223f; }
 main { color: #f6f1e6; }
-canvas { position: fixed; inset: 0; width: 100%; height: 100%; touch-action: none; }
+main > canvas { position: fixed; inset: 0; width: 100%; height: 100%; touch-action: none; }
 canvas.can-grab { cursor: grab; }
 canvas.holding { cursor: grabbing; }
 

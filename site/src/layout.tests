@@ -96,7 +96,7 @@ test "each panel fits the window, and is clear of the others and of the followed
 }
 
 // Other tests use these, some of which are smaller than any phone.
-const other_sizes: [(Int, Int); _] = [
+pub const other_sizes: [(Int, Int); _] = [
   (390, 780), (1200, 750), (480, 300), (300, 480), (640, 240), (480, 480),
 ]
 
@@ -130,5 +130,34 @@ test "the warning of a leaving stone and the tally can be read in every window, 
         expect_readable(".story", viewer.tab, width, height)
       }
     }
+  }
+}
+
+// Nothing in the open log overflows sideways, and this stone can be scrolled to and seen large.
+pub fn expect_log_fits(id: Size, tab: BrowserTab, width: Int, height: Int) {
+  expect is_inside(tab.bounding_box(css(".log")), width, height)
+  expect is_inside(tab.bounding_box("Back to the sea"), width, height)
+  expect not tab.overflows_horizontally(css(".log, .log > header, .drawer, .drawer li, .label"))
+
+  tab.click(css("#picture-{id}"))
+  for part in [".large", ".large .plate", ".large .label", ".large button"] {
+    expect is_inside(tab.bounding_box(css(part)), width, height)
+  }
+
+  picture = tab.bounding_box(css(".large .plate"))
+  expect (picture.width - picture.height).abs() < 1.0
+  expect picture.width > tab.bounding_box(css("#picture-{id}")).width * 1.5
+  expect not tab.overflows_horizontally(css(".large, .large .label"))
+  tab.click("Back to the log")
+}
+
+test "the log, its buttons and a large picture fit every window" {
+  set_time_limit(8m)
+  tab = test_tabs.open_tab("/")
+  for _ in 0..2 { tab.click("New stone") }
+  tab.click("Stones")
+  for (width, height) in sizes[..] + other_sizes {
+    tab.resize(width, height)
+    expect_log_fits(5, tab, width, height)
   }
 }

@@ -20,11 +20,10 @@ h3 { margin: 0.9rem 0 0.6rem; font-size: 0.9rem; letter-spacing: 0.16em; font-va
 h4 { font-size: 1.2rem; font-style: italic; }
 
 .drawer { margin: 0; padding: 0 1.2rem 1.2rem; overflow-y: auto; overscroll-behavior: contain; outline: none; }
-ul { display: grid; grid-template-columns: repeat(auto-fill, minmax(13rem, 1fr)); gap: 1rem; margin: 0; padding: 0; list-style: none; }
+ul { display: grid; grid-template-columns: repeat(auto-fill, minmax(12rem, 1fr)); gap: 1rem; margin: 0; padding: 0; list-style: none; }
 
 /* Each stone has a card of ivory, printed in dark ink. */
 li {
-  position: relative;
   display: flex;
   flex-direction: column;
   margin: 0;
@@ -34,27 +33,55 @@ li {
   color: #2b2318;
 }
 
-.drawer p { margin: 0; }
+.log p { margin: 0; }
+.thumbnail { display: block; width: 100%; margin: 0.1rem 0 0.5rem; padding: 0; border-radius: 0; cursor: zoom-in; }
+.label { display: flex; flex: 1; flex-direction: column; min-width: 0; margin: 0; }
 .shares { display: flex; height: 5px; margin: 0.4rem 0 0.25rem; border-radius: 3px; overflow: hidden; background: #ddd2ba; }
 .shares span:nth-child(1) { background: #eeb02c; }
 .shares span:nth-child(2) { background: #ff7c86; }
 .shares span:nth-child(3) { background: #8b7cff; }
-dl { display: flex; flex-wrap: wrap; justify-content: space-between; gap: 0 0.5rem; margin: 0; font-size: 0.8rem; }
-dl div { display: flex; gap: 0.3rem; }
+dl { display: flex; justify-content: space-between; gap: 0 0.5rem; margin: 0; font-size: 0.8rem; }
+dl div { display: block; line-height: 1.25; }
 dt { font-size: inherit; font-weight: 400; color: #62553f; }
 dd { margin: 0; font-size: inherit; font-weight: 600; }
-.drawer .average { margin-top: 0.15rem; font-size: 0.8rem; color: #62553f; }
-.drawer .wisest { display: flex; align-items: center; gap: 0.3rem; align-self: start; margin-top: 0.5rem; padding: 0.1rem 0.6rem; border-radius: 1rem; background: #f2c063; font-weight: 600; }
+.log .average { margin-top: 0.15rem; font-size: 0.8rem; color: #62553f; }
+.log .wisest { display: flex; align-items: center; gap: 0.3rem; align-self: start; margin-top: 0.5rem; padding: 0.1rem 0.6rem; border-radius: 1rem; background: #f2c063; font-weight: 600; }
 
 footer { display: flex; flex-wrap: wrap; align-items: center; justify-content: space-between; gap: 0.3rem; margin: auto 0 0; padding: 0.5rem 0 0; }
 footer button { border: 0; border-radius: 2rem; background: #0d3557; color: #f6f1e6; }
-li :focus-visible { outline: 2px solid #0d3557; outline-offset: 2px; }
+li :focus-visible, .large :focus-visible { outline: 2px solid #0d3557; outline-offset: 2px; }
 .state { font-weight: 600; }
 .leaving { color: #a83800; }
+
+/* The picture is as large as the window allows, with its label under it or beside it. */
+.large {
+  display: grid;
+  grid-template-columns: min(100vw - 3rem, 100dvh - 14rem);
+  gap: 0.6rem 1rem;
+  width: fit-content;
+  max-width: none;
+  max-height: none;
+  margin: auto;
+  padding: 0.9rem;
+  border-radius: 0.3rem;
+  background: #f4eddd;
+  color: #2b2318;
+}
+
+@media (orientation: landscape) {
+  .large { grid-template-columns: min(100dvh - 3rem, 100vw - 17rem) 13rem; }
+}
 
 @media (max-width: 700px), (max-height: 480px) {
   header { padding: 0.35rem 0.6rem; }
   h2 { font-size: 1.1rem; }
   .drawer { padding: 0 0.6rem 0.6rem; }
-  ul { gap: 0.6rem; }
+
+  /* The label goes beside the picture, so that a whole card is in view. */
+  ul { grid-template-columns: repeat(auto-fill, minmax(min(16rem, 100%), 1fr)); gap: 0.5rem; }
+  li { flex-direction: row; gap: 0.5rem; padding: 0.45rem; }
+  .thumbnail { align-self: start; width: min(38%, 7.5rem); margin: 0; }
+  li h4 { font-size: 1.05rem; }
+  li footer { padding-top: 0.2rem; font-size: 0.75rem; }
+  li footer button { padding-inline: 0.5rem; font-size: inherit; }
 }

@@ -17,7 +17,7 @@ fn left_alone_for(seconds: Int) -> Viewer {
   viewer
 }
 
-fn run_for(seconds: Int, tab: BrowserTab) {
+pub fn run_for(seconds: Int, tab: BrowserTab) {
   tab.set_frame_rate(10)
   wait(1s * (seconds - 1))
   tab.set_frame_rate(60)
@@ -94,17 +94,19 @@ fn marked(viewer: Viewer, twin: Sea) -> List<Int> {
   twin.raft.stones.filter(stone => is_marked(stone, viewer, twin)).map(stone => stone.id)
 }
 
-test "a full stone is sent on from the log, marked in the sea, and then kept" {
+test "a full stone is sent on from the log by keyboard, marked in the sea, and then kept" {
   set_time_limit(16m)
   viewer = left_alone_for(95)
   var twin = looking.twin_sea(more_ticks: 95 * 60)
   tab = viewer.tab
   expect marked(viewer, twin).is_empty()
-  tab.click("Stones")
+  tab_to("Stones", tab)
+  tab.press("enter")
   expect tab.texts(css(".state")).map(words => words == "Full") == [true, false, false, false]
   expect twin.raft.stones[0].ticks_full < 40 * 60
 
-  tab.click(in_row("Stone no. 1", "Send it on"))
+  tab_to(in_row("Stone no. 1", "Send it on"), tab)
+  tab.press("enter")
   expect tab.count(css("dialog")) == 0 and tab.is_visible("Pause") and tab.is_focused("Stones")
   wait(1s)
   tab.click("Pause")
@@ -130,4 +132,32 @@ test "a full stone is sent on from the log, marked in the sea, and then kept" {
     run_for(2, tab)
     expect tab.count(css(".afloat li")) == 5 and not tab.is_visible("Sailing on")
   }
+}
+
+test "with the keyboard alone, a stone is seen large, and the larva is still followed afterward" {
+  set_time_limit(4m)
+  tab = open_sea(1200, 750).tab
+  tab.set_gpu_drawing(false)
+  tab_to("Follow a larva", tab)
+  tab.press("enter")
+  followed = tab.texts(css(".story h2"))
+  for control in ["Stones", "See Stone no. 1 large"] {
+    tab_to(control, tab)
+    tab.press("enter")
+  }
+
+  expect tab.texts(css(".large h4")) == ["Stone no. 1"] and tab.is_focused("Back to the log")
+  tab.press(each("enter", "escape"))
+  expect tab.count(css(".large")) == 0 and tab.is_focused("See Stone no. 1 large")
+  tab.press("escape")
+  expect tab.count(css("dialog")) == 0 and tab.is_focused("Stones")
+  expect followed.size == 1 and tab.texts(css(".story h2")) == followed
+}
+
+fn tab_to(control: Str, tab: BrowserTab) {
+  for _ in 0..20 {
+    if not tab.is_focused(control) { tab.press("tab") }
+  }
+
+  expect tab.is_focused(control)
 }

@@ -5,6 +5,7 @@ import shading {
   Quad, Rgb, Rgba, Vec2, abs, black, cos, direction, fract, noise, random, rgb, saturate, sign, sin,
   smoothstep, vec2, white,
 }
+import ../rules/colony { Barnacle, Colony }
 import ../sea/pumice { from_grains, point_of }
 import ../sea/sea { Sea }
 import ../sea/tick
@@ -32,14 +33,36 @@ pub fn shells(sea: Sea) -> List<Shell> {
 
   sea.raft.stones.flat_map(
     stone => sea.population.colonies[stone.id].barnacles.map(barnacle => Shell {
+      ..Shell.of(barnacle),
       at: stone.to_sea(point_of(barnacle.spot)),
       facing: stone.facing,
-      radius: from_grains(barnacle.radius),
-      vigor: barnacle.reserve.share_left(),
       age: F32(sea.ticks - barnacle.settled_at) * tick.seconds,
-      phase: random(barnacle.id) * tau,
     })
   )
+}
+
+// The shells of a stone's picture in the log.
+pub fn mounted(colony: Colony) -> List<Shell> {
+  claim result.size == colony.barnacles.size
+  claim every index, barnacle in colony.barnacles {
+    identical(result[index].at, point_of(barnacle.spot))
+      and identical(result[index].radius, from_grains(barnacle.radius))
+      and identical(result[index].vigor, barnacle.reserve.share_left())
+  }
+
+  colony.barnacles.map(Shell.of)
+}
+
+// A shell in its stone's own frame. At this age its ring has faded, and it hasn't begun to feed.
+fn Shell.of(barnacle: Barnacle) -> Shell {
+  Shell {
+    at: point_of(barnacle.spot),
+    facing: vec2(1, 0),
+    radius: from_grains(barnacle.radius),
+    vigor: barnacle.reserve.share_left(),
+    age: 3,
+    phase: random(barnacle.id) * tau,
+  }
 }
 
 pub fn Shell.quad(self) -> Quad { Quad.square(@at, @radius + 0.2) }

@@ -5,7 +5,7 @@ import graphics { Frame, RenderPass, Texture }
 import shading { Camera2d, black, transparent }
 import ../sea/portrait { Outline }
 import ../sea/sea { Sea }
-import ./barnacles
+import ./barnacles { Shell }
 import ./farewell
 import ./foam
 import ./footprints
@@ -43,7 +43,7 @@ pub fn draw(sea: Sea, view: Camera2d, followed: Outline?, canvas: HTMLCanvasElem
     draw_bubbles(edit pass, sea, light)
     draw_stones(edit pass, sea, rocks, light)
     draw_farewells(edit pass, sea, light)
-    draw_barnacles(edit pass, sea, light)
+    draw_barnacles(edit pass, barnacles.shells(sea), light)
     draw_larvae(edit pass, figures.above, light)
     if followed is some(outline) { draw_marker(edit pass, outline, light) }
   })
@@ -103,18 +103,22 @@ fn draw_stones(edit pass: RenderPass, sea: Sea, rocks: gpu.Buffer<Rock>, light: 
     rock => rock.quad(),
     (pixel, rock) => rock.waterline_at(pixel.position_2d(), light),
   )
-  pass.draw_quads(
-    rocks,
-    :alpha,
-    rock => rock.quad(),
-    (pixel, rock) => rock.color_at(pixel.position_2d(), light),
-  )
+  draw_rocks(edit pass, rocks, light)
   tracks = gpu.Buffer.of(footprints.tracks(sea))
   pass.draw_quads(
     tracks,
     :alpha,
     track => track.quad(),
     (pixel, track) => track.color_at(pixel, light),
+  )
+}
+
+pub fn draw_rocks(edit pass: RenderPass, rocks: gpu.Buffer<Rock>, light: Light) {
+  pass.draw_quads(
+    rocks,
+    :alpha,
+    rock => rock.quad(),
+    (pixel, rock) => rock.color_at(pixel.position_2d(), light),
   )
 }
 
@@ -129,8 +133,8 @@ fn draw_farewells(edit pass: RenderPass, sea: Sea, light: Light) {
 }
 
 // All of the shadows go first, so that none falls on a neighbor.
-fn draw_barnacles(edit pass: RenderPass, sea: Sea, light: Light) {
-  shells = gpu.Buffer.of(barnacles.shells(sea))
+pub fn draw_barnacles(edit pass: RenderPass, listed: List<Shell>, light: Light) {
+  shells = gpu.Buffer.of(listed)
   pass.draw_quads(
     shells,
     :premultiplied,

@@ -30,6 +30,10 @@ pub fn Logbook.of(sea: Sea) -> Logbook {
   Logbook { afloat, sailed: sea.sailed.reversed(), wisest: wisest(sea.sailed) }
 }
 
+pub fn Logbook.entry(self, id: Size) -> Entry {
+  (@afloat + @sailed).first_where(entry => entry.id == id) else panic("a stone isn't in the log")
+}
+
 fn status_afloat(stone: Stone, colony: Colony) -> Status {
   if stone.is_leaving { return :sailing_on }
   if voyages.is_full(stone.pumice, colony) { return :full }
