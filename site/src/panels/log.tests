@@ -6,10 +6,10 @@ import ../sea/stone { Stone }
 
 with test_tabs
 
-fn names(list: Str, tab: BrowserTab) -> List<Text> { tab.texts(css(".{list} h4")) }
+pub fn names(list: Str, tab: BrowserTab) -> List<Text> { tab.texts(css(".{list} h4")) }
 
 // The page as it is this many seconds after it opened, and paused.
-fn left_alone_for(seconds: Int) -> Viewer {
+pub fn left_alone_for(seconds: Int) -> Viewer {
   viewer = open_sea(1200, 750)
   viewer.tab.set_gpu_drawing(false)
   run_for(seconds, viewer.tab)
@@ -58,7 +58,7 @@ test "the sea runs on behind the log, which keeps up with it" {
   expect barnacles_listed(tab) > 61
 }
 
-fn barnacles_listed(tab: BrowserTab) -> Int {
+pub fn barnacles_listed(tab: BrowserTab) -> Int {
   tab.texts(css(".log .barnacles")).sum(words => words.cut(' ').0.to_int() else panic("{words}"))
 }
 

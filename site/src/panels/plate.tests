@@ -85,3 +85,47 @@ test "a picture shows that very stone, keeps up with its shells, and outlasts a 
   expect grown.barnacles.count(barnacle => barnacle.radius >= 60) >= 3
   filling.expect_shells(grown, 1)
 }
+
+// The colors along a spiral that crosses the whole stone.
+fn Picture.sample(self) -> List<Color> {
+  List.filled_by(40, k => @color_at(direction(F32(k)) * @pumice.radius * F32(k) / 36))
+}
+
+test "two stones sail on, and their figures and pictures never change afterward" {
+  set_time_limit(30m)
+  var viewer = log.left_alone_for(255)
+  (tab, founders) = (viewer.tab, twin_sea().raft.stones[0].pumice)
+  tab.set_gpu_drawing(true)
+  tab.click("Stones")
+  expect log.names("afloat", tab) == ["Stone no. 2", "Stone no. 3", "Stone no. 5", "Stone no. 6"]
+  sailed: List<Text> = [
+    "Stone no. 4 54 barnacles Early 20 Middling 19 Late 15 Average score 59 Wisest so far",
+    "Stone no. 1 212 barnacles Early 47 Middling 101 Late 64 Average score 43",
+  ]
+
+  expect tab.texts(css(".sailed li")) == sailed and not tab.is_visible("No stone has sailed yet.")
+  expect log.barnacles_listed(tab) == 554 and tab.texts(css(".tally dd"))[2] == "554"
+  colors = enlarge(0, founders, tab).sample()
+
+  // By the end of this minute, the sun has moved a long way.
+  tab.set_gpu_drawing(false)
+  for control in ["Back to the log", "Back to the sea", "Resume"] { tab.click(control) }
+  log.run_for(60, tab)
+  tab.click("Pause")
+  tab.set_gpu_drawing(true)
+  tab.click("Stones")
+  expect enlarge(0, founders, tab).sample() == colors
+  tab.click("Back to the log")
+
+  viewer.resize(600, 800)
+  wait(48ms)
+  entries = tab.texts(css(".sailed li"))
+  expect entries[entries.size - 2..] == sailed
+  twin = twin_sea(more_ticks: 255 * 60)
+  for entry in twin.sailed {
+    picture = enlarge(entry.id, entry.pumice, tab)
+    picture.expect_outline()
+    picture.expect_shells(twin.population.colonies[entry.id], 4)
+    tab.click("Back to the log")
+  }
+}
