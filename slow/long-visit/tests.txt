@@ -1,0 +1,98 @@
+// long-visit.sh runs these on a page that opens with 200 stones sailed, and four full ones afloat.
+import test_tabs { BrowserTab, css, in_row, wait }
+import ./layout
+import ./looking { open_sea }
+import ./panels/log
+
+with test_tabs
+
+fn send_on(number: Int, tab: BrowserTab) {
+  tab.click("Stones")
+  tab.click(in_row("Stone no. {number}", "Send it on"))
+  wait(100ms)
+}
+
+fn with_eight_afloat(width: Int, height: Int) -> BrowserTab {
+  tab = open_sea(width, height).tab
+  tab.set_gpu_drawing(false)
+  for number in [203, 202, 204, 201] { send_on(number, tab) }
+  tab
+}
+
+test "four full stones are sent on, and then all are kept" {
+  set_time_limit(10m)
+  tab = with_eight_afloat(1200, 750)
+  expect tab.texts(css(".caption"))[0].starts_with("Stone no. 201 is sailing on with")
+  tab.click("Stones")
+  expect tab.texts(css(".state")) == List<Text>.filled(4, "Sailing on") + List<Text>.filled(4, "Filling, 0%")
+  for number in 201..=204 { tab.click(in_row("Stone no. {number}", "Keep it")) }
+  wait(1s)
+  expect tab.texts(css(".state"))[..4] == List<Text>.filled(4, "Full")
+  expect log.names("afloat", tab) == List.filled_by(8, k => "Stone no. {201 + k}")
+  expect log.names("sailed", tab) == List.filled_by(200, k => "Stone no. {200 - k}")
+  expect log.barnacles_listed(tab).with_commas() == tab.texts(css(".tally dd"))[2]
+  expect tab.count(css(".wisest")) == 1
+  tab.click("Back to the sea")
+  expect tab.is_disabled("New stone")
+}
+
+test "on a small phone, every entry and its buttons can be reached, and the tally is clear" {
+  set_time_limit(20m)
+  (width, height) = each((320, 568), (568, 320))
+  tab = with_eight_afloat(width, height)
+  tab.click("Pause")
+  expect tab.texts(css(".tally dd"))[4].size == "600,000".size
+  layout.expect_tally_clear(tab, width, height)
+
+  tab.click("Stones")
+  expect tab.count(css(".afloat li")) == 8 and tab.count(css(".sailed li")) == 200
+  drawer = tab.bounding_box(css(".drawer"))
+  for id in 0..208 {
+    // The focus scrolls to the picture, and the wheel brings the rest of its card into view.
+    card = css("li:has(#picture-{id})")
+    tab.focus(css("#picture-{id}"))
+    tab.scroll_by(css(".drawer"), 0.0, tab.bounding_box(card).y - drawer.y - 4.0)
+    box = tab.bounding_box(card)
+    expect drawer.y <= box.y and box.y + box.height <= drawer.y + drawer.height
+    expect drawer.x <= box.x and box.x + box.width <= drawer.x + drawer.width
+    expect tab.count(css(".log canvas")) <= 16
+  }
+
+  for id in [0, 100, 207] { layout.expect_log_fits(id, tab, width, height) }
+}
+
+test "the log keeps the focus when a stone sails from under it, or while it's seen large" {
+  set_time_limit(10m)
+  (tab, is_enlarged) = (open_sea().tab, each(false, true))
+  tab.set_gpu_drawing(false)
+  send_on(203, tab)
+  tab.click("Follow a larva")
+  tab.click("Stones")
+  if is_enlarged { tab.click("See Stone no. 203 large") } else { tab.focus("Keep it") }
+  while tab.count(css(".sailed li")) == 200 { log.run_for(3, tab) }
+  if is_enlarged {
+    expect tab.texts(css(".large h4, .large .state")) == ["Stone no. 203", "Sailed"]
+    tab.press("escape")
+    expect tab.is_focused("See Stone no. 203 large")
+  } else {
+    expect tab.is_focused(css(".drawer"))
+  }
+
+  tab.press("escape")
+  expect tab.count(css("dialog")) == 0 and tab.count(css(".story")) == 1
+}
+
+// Each wait that's timed is 300 frames.
+test "frames go by with the log closed, and then open" {
+  set_time_limit(10m)
+  tab = open_sea(1200, 750).tab
+  tab.set_gpu_drawing(false)
+  wait(3s)
+  tab.click("More larvae")
+  for control in ["More larvae", "Stones", "Back to the sea"] {
+    tab.click(control)
+    expect tab.count(css(".log")) == Int(control == "Stones")
+    wait(4800ms)
+    expect tab.is_visible("Pause")
+  }
+}
