@@ -9,6 +9,11 @@ pub const ticks_per_grain = 12
 
 // Widens each shell on this stone by a grain, if it has further to grow and room to do it.
 pub fn grow_all(edit population: Population, stone: Stone) {
+  claim population.colonies.size == old population.colonies.size
+  claim every id, was in old population.colonies {
+    id == stone.id or identical(population.colonies[id], was)
+  }
+
   for index in 0..population.colonies[stone.id].barnacles.size {
     if wants_to_grow(population.colonies[stone.id].barnacles[index], stone) {
       population.grow(stone.id, index)

@@ -48,6 +48,14 @@ pub type Sea {
   claim has_own_colonies(@raft.stones, @population.colonies.size)
   claim searching.walkers_are_afloat(@population, @raft.stones)
   claim held_stone_stays(@raft)
+  claim logbook.has_each_once(@raft.stones, @sailed, @population.colonies.size)
+  claim every entry in @sailed { logbook.adds_up(entry, @population.colonies) }
+  // A sailed stone's entry never changes, and nor do the shells that its picture is drawn from.
+  claim every method {
+    old @sailed.size <= @sailed.size
+      and every index, entry in old @sailed { identical(@sailed[index], entry) }
+  }
+  claim every method { leaves_alone(old @sailed, old @population, @population) }
   // A population's own claims don't stop its owner from swapping it for another.
   claim every method { carries_on(old @population, @population) }
   // A spot is only fixed if its stone is. Each stone is either new, or one that was already here.
@@ -82,6 +90,14 @@ spec fn lies_still(before: Sea, after: Sea) -> Bool {
     and every index, was in before.raft.stones {
       identical(after.raft.stones[index].berth(), was.berth())
     }
+}
+
+spec fn leaves_alone(sailed: [Entry], before: Population, after: Population) -> Bool {
+  every entry in sailed {
+    entry.id < before.colonies.size
+      and entry.id < after.colonies.size
+      and identical(after.colonies[entry.id], before.colonies[entry.id])
+  }
 }
 
 // Each stone's id names a colony, and no two stones share one.
@@ -122,6 +138,20 @@ pub fn Sea.can_send_on(self, id: Size) -> Bool {
 
 // A stone only sails as time passes, so this ends a pause.
 pub fn Sea.send_on(edit self, id: Size) {
+  spec is_ready = old @raft.held() != id and any was in old @raft.stones {
+    was.id == id
+      and not was.is_leaving
+      and voyages.is_full(was.pumice, (old @population).colonies[id])
+  }
+
+  claim if is_ready { not @is_paused } else { identical(self, old self) }
+  claim @raft.stones.size == old @raft.stones.size and every index, was in old @raft.stones {
+    identical(@raft.stones[index], Stone {
+      ..was,
+      is_leaving: was.is_leaving or (was.id == id and is_ready),
+    })
+  }
+
   if not @can_send_on(id) { return }
   @is_paused = false
   if edit @raft.stone(id) is some(stone) { stone.is_leaving = true }
@@ -129,6 +159,9 @@ pub fn Sea.send_on(edit self, id: Size) {
 
 // This catches a leaver wherever it is, even out of the viewer's reach.
 pub fn Sea.keep(edit self, id: Size) {
+  claim every stone in @raft.stones { stone.id != id or not stone.is_leaving }
+  claim identical(self, Sea { ..old self, raft: @raft })
+
   if edit @raft.stone(id) is some(stone) and stone.is_leaving { stone.keep() }
 }
 
@@ -201,8 +234,18 @@ pub fn Sea.step(edit self, overshoot: Vec2 = Vec2.zero()) {
   @visitor = manta.visiting(@ticks, @current.extent)
   @move_water()
   @move_stones(overshoot)
+  spec moved = self
+  proof logbook.sailed_are_not_afloat(@raft.stones, @sailed, @population.colonies.size)
   searching.move_all(edit @population, edit @raft, @current, edit @dice)
+  prove identical(@population.colonies, moved.population.colonies)
+  prove logbook.has_each_once(@raft.stones, @sailed, @population.colonies.size)
+  prove every entry in @sailed {
+    every _, larva in @population.larvae { not larva.is_on(entry.id) }
+  }
+
   searching.decide_fates(edit @population, @visitor, @ticks)
+  prove leaves_alone(@sailed, moved.population, @population)
+  prove leaves_alone(old @sailed, old @population, @population)
   prove carries_on(old @population, @population)
   @grow_shells()
   if day.is_hatching_time(@ticks) { @hatch_broods() }
@@ -236,7 +279,10 @@ fn Sea.move_stones(edit self, overshoot: Vec2) {
 
 // The stones take turns, which spreads the work over the ticks.
 fn Sea.grow_shells(edit self) {
+  proof logbook.sailed_are_not_afloat(@raft.stones, @sailed, @population.colonies.size)
   for stone in @raft.stones {
+    invariant leaves_alone(@sailed, old @population, @population)
+
     if (@ticks + stone.id) % growing.ticks_per_grain != 0 { continue }
     growing.grow_all(edit @population, stone)
   }

@@ -26,6 +26,7 @@ spec fn has_footing(activity: Activity, stones: [Stone]) -> Bool {
 
 pub fn move_all(edit population: Population, edit raft: Raft, current: Current, edit dice: Dice) {
   claim carries_on(old population, population)
+  claim identical(population.colonies, old population.colonies)
   claim walkers_are_afloat(population, raft.stones)
   claim are_the_same(old raft.stones, raft.stones)
   claim if are_apart(old raft.stones) { are_apart(raft.stones) }
@@ -89,6 +90,14 @@ fn try_landing(
 // enough.
 pub fn decide_fates(edit population: Population, hunter: Manta?, now: Int) {
   claim carries_on(old population, population)
+
+  // A colony only changes if a larva is walking on its stone.
+  claim every stone, was in old population.colonies {
+    identical(population.colonies[stone], was)
+      or any _, larva in old population.larvae { larva.is_on(stone) }
+  }
+
+  claim population.colonies.size == old population.colonies.size
 
   // Only the spent and the eaten are lost, and none of those is left in the water.
   claim before Population.lose(_, id) {

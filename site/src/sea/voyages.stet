@@ -110,6 +110,19 @@ pub fn forget_departed(
     walkers_are_afloat(population, raft.stones)
   }
 
+  claim every id: Int {
+    logbook.times_listed(id, raft.stones, sailed)
+      == logbook.times_listed(id, old raft.stones, old sailed)
+  }
+
+  claim old sailed.size <= sailed.size and every index, entry in sailed {
+    if index < old sailed.size {
+      identical(entry, (old sailed)[index])
+    } else {
+      logbook.adds_up(entry, population.colonies)
+    }
+  }
+
   for index in reverse 0..raft.stones.size {
     invariant if walkers_are_afloat(population, old raft.stones) {
       walkers_are_afloat(population, raft.stones)
