@@ -148,6 +148,10 @@ pub fn Population.settle(edit self, id: Int, now: Int) -> ignorable Bool {
   claim result == has_found_its_place(old self, id)
   claim if result { not @larvae.has(id) } else { identical(self, old self) }
   claim others_are_untouched(old @larvae, @larvae, id)
+  claim @colonies.size == old @colonies.size and every stone, home in old @colonies {
+    identical(@colonies[stone], home) or ((old @larvae).get(id) is some(was) and was.is_on(stone))
+  }
+
   claim if result {
     (old @larvae).get(id) is some(was)
       and was.activity is :exploring(walked)

@@ -1,6 +1,6 @@
 // How barnacles grow. One that settled with energy to spare grows larger.
 import ../rules/colony { Barnacle }
-import ../rules/population { Population }
+import ../rules/population { Population, carries_on }
 import ../rules/reserve { full_energy }
 import ./pumice { from_grains, point_of }
 import ./stone { Stone }
@@ -9,6 +9,7 @@ pub const ticks_per_grain = 12
 
 // Widens each shell on this stone by a grain, if it has further to grow and room to do it.
 pub fn grow_all(edit population: Population, stone: Stone) {
+  claim carries_on(old population, population)
   claim population.colonies.size == old population.colonies.size
   claim every id, was in old population.colonies {
     id == stone.id or identical(population.colonies[id], was)

@@ -50,12 +50,9 @@ pub fn Logbook.of(sea: Sea) -> Logbook {
 
   sailed = sea.sailed.reversed()
   prove every id in 0..colonies.size { (afloat + sailed).count(entry => entry.id == id) == 1 } by {
-    prove times_listed(id, sea.raft.stones, sea.sailed) == 1
     same_ids_count_alike(afloat, sea.raft.stones, id)
-    prove sailed.count(entry => entry.id == id) == sea.sailed.count(entry => entry.id == id)
   }
 
-  prove every entry in afloat + sailed { adds_up(entry, colonies) }
   proof entries_add_up(afloat + sailed, colonies, colonies.size)
 
   // A new stone joins the end of the raft, so that's in order of their numbers.
@@ -71,7 +68,6 @@ pub proof fn sailed_are_not_afloat(stones: [Stone], sailed: [Entry], appeared: I
 
   prove every entry in sailed { stones.count(stone => stone.id == entry.id) == 0 } by {
     prove times_listed(entry.id, stones, sailed) == 1
-    prove sailed.count(other => other.id == entry.id) > 0
   }
 }
 
@@ -94,9 +90,7 @@ proof fn entries_add_up(entries: [Entry], colonies: [Colony], stones: Int) {
     == colonies[..stones].sum(home => home.barnacles.size)
 
   if stones > 0 {
-    prove entries.count(entry => entry.id == stones - 1) == 1
     if entries.find_where(entry => entry.id == stones - 1) is some(last) {
-      prove entries.without(last).count(entry => entry.id == stones - 1) == 0
       entries_add_up(entries.without(last), colonies, stones - 1)
     }
   }

@@ -281,8 +281,6 @@ fn Sea.move_stones(edit self, overshoot: Vec2) {
 fn Sea.grow_shells(edit self) {
   proof logbook.sailed_are_not_afloat(@raft.stones, @sailed, @population.colonies.size)
   for stone in @raft.stones {
-    invariant leaves_alone(@sailed, old @population, @population)
-
     if (@ticks + stone.id) % growing.ticks_per_grain != 0 { continue }
     growing.grow_all(edit @population, stone)
   }

@@ -90,14 +90,7 @@ fn try_landing(
 // enough.
 pub fn decide_fates(edit population: Population, hunter: Manta?, now: Int) {
   claim carries_on(old population, population)
-
-  // A colony only changes if a larva is walking on its stone.
-  claim every stone, was in old population.colonies {
-    identical(population.colonies[stone], was)
-      or any _, larva in old population.larvae { larva.is_on(stone) }
-  }
-
-  claim population.colonies.size == old population.colonies.size
+  claim only_walked_stones_change(old population, population)
 
   // Only the spent and the eaten are lost, and none of those is left in the water.
   claim before Population.lose(_, id) {
@@ -127,13 +120,29 @@ pub fn decide_fates(edit population: Population, hunter: Manta?, now: Int) {
 
   for done, id in doomed {
     invariant every other, larva in population.larvae {
-      if is_doomed(larva, hunter) { doomed[done..].has(other) }
+      identical((old population.larvae).get(other), some(larva))
+        and if is_doomed(larva, hunter) { doomed[done..].has(other) }
     }
 
     population.lose(id)
   }
 
-  for id in deciding { population.settle(id, now) }
+  for id in deciding {
+    invariant carries_on(old population, population)
+    invariant only_walked_stones_change(old population, population)
+    invariant every other, larva in population.larvae {
+      identical((old population.larvae).get(other), some(larva)) and not is_doomed(larva, hunter)
+    }
+
+    population.settle(id, now)
+  }
+}
+
+// A colony only changes if a larva was walking on its stone.
+pub spec fn only_walked_stones_change(before: Population, after: Population) -> Bool {
+  after.colonies.size == before.colonies.size and every stone, was in before.colonies {
+    identical(after.colonies[stone], was) or any _, larva in before.larvae { larva.is_on(stone) }
+  }
 }
 
 spec fn is_doomed(larva: Larva, hunter: Manta?) -> Bool {
