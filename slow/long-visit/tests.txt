@@ -1,4 +1,5 @@
 // long-visit.sh runs these on a page that opens with 200 stones sailed, and four full ones afloat.
+import shading
 import test_tabs { BrowserTab, css, in_row, wait }
 import ./layout
 import ./looking { open_sea }
@@ -34,6 +35,26 @@ test "four full stones are sent on, and then all are kept" {
   expect tab.count(css(".wisest")) == 1
   tab.click("Back to the sea")
   expect tab.is_disabled("New stone")
+}
+
+test "a stone that's held can't be sent on until it's let go, even if that's behind the log" {
+  set_time_limit(10m)
+  (viewer, by_finger) = (open_sea(1200, 750), each(false, true))
+  (tab, button) = (viewer.tab, in_row("Stone no. 201", "Send it on"))
+  tab.set_gpu_drawing(false)
+  if by_finger {
+    tab.finger_down(css("main > canvas"), 600.0, 375.0)
+    tab.finger_move(css("main > canvas"), 620.0, 375.0)
+  } else {
+    viewer.point_at(shading.vec2(0, 0))
+    tab.pointer_down()
+    viewer.point_at(shading.vec2(3, 0))
+  }
+
+  tab.press_in("Stones", "enter")
+  expect tab.texts(css(".state"))[0] == "Full" and tab.is_disabled(button)
+  if by_finger { tab.finger_up() } else { tab.pointer_up() }
+  expect tab.is_enabled(button)
 }
 
 test "on a small phone, every entry and its buttons can be reached, and the tally is clear" {
