@@ -1,5 +1,5 @@
 import shading { direction }
-import test_tabs { BrowserTab, css, in_row, open_tab, wait }
+import test_tabs { BrowserTab, css, in_row, open_tab, role, wait }
 import ../looking { Viewer, open_sea }
 import ../sea/sea { Sea }
 import ../sea/stone { Stone }
@@ -109,7 +109,7 @@ test "a full stone is sent on from the log by keyboard, marked in the sea, and t
   tab.press("enter")
   expect tab.count(css("dialog")) == 0 and tab.is_visible("Pause") and tab.is_focused("Stones")
   wait(1s)
-  tab.click("Pause")
+  tab.click(role(:button, "Pause"))  // The pointer was left on it, so its tooltip is showing too.
   twin.send_on(0)
   sea.run_for(edit twin, 1)
   expect marked(viewer, twin) == [0]
@@ -126,7 +126,7 @@ test "a full stone is sent on from the log by keyboard, marked in the sea, and t
   expect marked(viewer, twin).is_empty()
   expect tab.texts(css(".caption")) == ["Paused. Resume to move the stones."]
 
-  tab.click("Resume")
+  tab.click(role(:button, "Resume"))
   tab.click("Stones")
   for _ in 0..15 {
     run_for(2, tab)
