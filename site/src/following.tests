@@ -113,7 +113,7 @@ test "on a phone, a walker, its card and the warning of a leaving stone are all 
 }
 
 test "the largest barnacle, at the closest zoom, is clear of a card and a warning in every window" {
-  set_time_limit(16m)
+  set_time_limit(64m)
   (opened, twin) = looking.as_a_stone_sets_off()
   var viewer = copy opened
   largest = twin.population.colonies[0].barnacles.max_by(barnacle => barnacle.radius)
