@@ -15,13 +15,14 @@ pub type Radius = Int where newborn_radius <= it <= largest_radius
 pub data Spot { x: Coordinate, y: Coordinate }
 
 // `id` is the larva's. `reserve` and `appraisal` record the moment that it chose this spot, which
-// was at the tick `settled_at`.
+// was at the tick `settled_at`. If it `was_told` to stick, the choice was the viewer's.
 pub data Barnacle {
   id: Int,
   spot: Spot,
   reserve: Reserve,
   appraisal: Appraisal,
   settled_at: Int = 0,
+  was_told: Bool = false,
   radius: Radius = newborn_radius,
 }
 

@@ -1,7 +1,7 @@
 // Every larva that was ever released, and what has become of it. Other modules decide where larvae
 // go, but can only change a Population through these methods, so its rules hold whatever they do.
 import ./colony { Barnacle, Colony, newborn_radius, stays_put }
-import ./larva { Activity, Larva }
+import ./larva { Activity, Larva, Walk }
 
 // No more are released while this many are in the water, which keeps a tick quick.
 pub const most_larvae = 3600
@@ -25,9 +25,11 @@ pub type Population {
   claim every stone, home in @colonies {
     every index, barnacle in home.barnacles { is_only_at(@colonies, barnacle.id, stone, index) }
   }
-  // No barnacle is ever on record as having settled for less than its standard.
+  // No barnacle is on record as having settled for less than its standard, unless it was told to.
   claim every home in @colonies {
-    every barnacle in home.barnacles { barnacle.appraisal.score() >= barnacle.reserve.standard() }
+    every barnacle in home.barnacles {
+      barnacle.was_told or barnacle.appraisal.score() >= barnacle.reserve.standard()
+    }
   }
   claim every method { carries_on(old self, self) }
 
@@ -141,6 +143,31 @@ spec fn has_found_its_place(population: Population, id: Int) -> Bool {
     and neighbors.has_room(walk.spot, newborn_radius)
 }
 
+// The walker is now the newest barnacle on its stone, on the spot that it had appraised, and with
+// the reserve and the appraisal that it had.
+pub spec fn has_attached(
+  before: Population,
+  after: Population,
+  id: Int,
+  now: Int,
+  was_told: Bool,
+) -> Bool {
+  before.larvae.get(id) is some(was)
+    and was.activity is :exploring(walked)
+    and after.colonies[walked.stone].barnacles
+      == before.colonies[walked.stone].barnacles + [
+        Barnacle {
+          id,
+          spot: walked.spot,
+          reserve: was.reserve,
+          appraisal: walked.appraisal,
+          settled_at: now,
+          was_told,
+          radius: newborn_radius,
+        },
+      ]
+}
+
 // Attaches a larva where it stands, if the spot meets its standard and has room. Returns whether
 // it did.
 pub fn Population.settle(edit self, id: Int, now: Int) -> ignorable Bool {
@@ -152,28 +179,30 @@ pub fn Population.settle(edit self, id: Int, now: Int) -> ignorable Bool {
     identical(@colonies[stone], home) or ((old @larvae).get(id) is some(was) and was.is_on(stone))
   }
 
-  claim if result {
-    (old @larvae).get(id) is some(was)
-      and was.activity is :exploring(walked)
-      and @colonies[walked.stone].barnacles
-        == (old @colonies)[walked.stone].barnacles + [
-          Barnacle {
-            id,
-            spot: walked.spot,
-            reserve: was.reserve,
-            appraisal: walked.appraisal,
-            settled_at: now,
-            radius: newborn_radius,
-          },
-        ]
-  }
+  claim if result { has_attached(old self, self, id, now, false) }
 
+  @attach(id, now, was_told: false)
+}
+
+// A neighbor may have settled or grown since the walker appraised its spot.
+pub fn Population.can_stick(self, id: Int) -> Bool {
+  @larvae.get(id)?.activity is some(:exploring(walk))
+    and walk.appraisal.has_room()
+    and @colonies[walk.stone].has_room(walk.spot, newborn_radius)
+}
+
+// Attaches a walker whatever its standard, if its spot has room. Returns whether it did.
+pub fn Population.stick(edit self, id: Int, now: Int) -> Bool {
+  @can_stick(id) and @attach(id, now, was_told: true)
+}
+
+fn Population.attach(edit self, id: Int, now: Int, was_told: Bool) -> Bool {
   Larva { reserve, activity } = @larvae.get(id) else return false
-  :exploring(walk) = activity else return false
-  if walk.appraisal.score() < reserve.standard() { return false }
+  :exploring(Walk { stone, spot, appraisal, .. }) = activity else return false
+  if not was_told and appraisal.score() < reserve.standard() { return false }
 
-  newcomer = Barnacle { id, spot: walk.spot, reserve, appraisal: walk.appraisal, settled_at: now }
-  if not @colonies[walk.stone].attach(newcomer) { return false }
+  newcomer = Barnacle { id, spot, reserve, appraisal, settled_at: now, was_told }
+  if not @colonies[stone].attach(newcomer) { return false }
   _ = @larvae.swap_remove(id)
   true
 }

@@ -70,3 +70,56 @@ test "a barnacle keeps the record of its choice as it grows" {
   expect population.colonies[stone].barnacles
     == [Barnacle { id, spot, reserve: Reserve(4000, 90), appraisal, settled_at: 77, radius: 47 }]
 }
+
+test "a larva that's told to sticks below its standard, and only once" {
+  var population = Population()
+  stone = population.add_stone()
+  id = population.release(explorer())
+  expect not population.settle(id, 77) and population.stick(id, 77)
+  expect not population.can_stick(id) and not population.stick(id, 78)
+  expect population.colonies[stone].barnacles == [
+    Barnacle {
+      id,
+      spot: Spot { x: 30, y: -50 },
+      reserve: Reserve(full_energy, 80),
+      appraisal: Appraisal { texture: 40 },
+      settled_at: 77,
+      was_told: true,
+    },
+  ]
+}
+
+test "a drifter, a lost larva and one that was never released can't be told to stick" {
+  var population = Population()
+  _ = population.add_stone()
+  (drifting, lost) = (population.release(drifter()), population.release(explorer()))
+  population.lose(lost)
+  before = copy population
+  for id in [drifting, lost, 99, -1] {
+    expect not population.can_stick(id) and not population.stick(id, 0) and population == before
+  }
+}
+
+test "a walker can't be told to stick once a neighbor has taken the room that it saw" {
+  var population = Population()
+  stone = population.add_stone()
+  spot = Spot { x: 30 + 84, y: -50 }  // Two newborn shells would just touch.
+  walk = Walk { stone, from: spot, spot, appraisal: Appraisal { texture: 40 } }
+  neighbor = population.release(Larva { ..explorer(), activity: :exploring(walk) })
+  (id, rival) = (population.release(explorer()), population.release(explorer()))
+  expect population.stick(neighbor, 0) and population.can_stick(id)
+
+  if each(true, false) { population.grow(stone, 0) } else { expect population.stick(rival, 0) }
+  before = copy population
+  expect not population.can_stick(id) and not population.stick(id, 0) and population == before
+}
+
+// Only its appraisal knows of the stone's edge.
+test "a walker that found no room at its spot can't be told to stick" {
+  var population = Population()
+  spot = Spot { x: 30, y: -50 }
+  appraisal = Appraisal { texture: 40, crowding: 100 }
+  walk = Walk { stone: population.add_stone(), from: spot, spot, appraisal }
+  id = population.release(Larva { ..explorer(), activity: :exploring(walk) })
+  expect not population.can_stick(id) and not population.stick(id, 0)
+}
