@@ -165,6 +165,14 @@ pub fn Sea.keep(edit self, id: Size) {
   if edit @raft.stone(id) is some(stone) and stone.is_leaving { stone.keep() }
 }
 
+// Tells a larva to stick, and returns whether it did. Nothing settles in a paused sea, so that ends
+// a pause.
+pub fn Sea.stick(edit self, id: Int) -> ignorable Bool {
+  if not @population.stick(id, @ticks) { return false }
+  @is_paused = false
+  true
+}
+
 fn Sea.add_stone(edit self, at: Vec2, radius: F32, depth: F32) {
   require @raft.stones.size < voyages.most_afloat
   claim if depth > 0 and are_apart(old @raft.stones) { are_apart(@raft.stones) }

@@ -445,3 +445,101 @@ test "the manta stays where it is until the next tick, whatever shape the sea ta
   sea.reshape(4)
   expect sea.visitor == ray
 }
+
+// ## Telling a larva to stick
+
+fn walkers(sea: Sea) -> List<Int> {
+  sea.population.larvae.filter((_, larva) => larva.is_exploring()).keys()
+}
+
+test "a walker sticks just when no shell is in the way, and nobody else is changed" {
+  set_time_limit(4m)
+  var sea = Sea(1, 1.6), refused = 0, taken_since = 0
+  for _ in 0..60 {
+    run_for(edit sea, 1)
+    for id in walkers(sea) {
+      larva = sea.population.larvae[id]
+      :exploring(walk) = larva.activity else panic("it isn't walking")
+      is_clear = sea.population.colonies[walk.stone].barnacles.all(
+        one => (one.spot.x - walk.spot.x).pow(2) + (one.spot.y - walk.spot.y).pow(2)
+          >= (one.radius + 42).pow(2)
+      )
+
+      var told = copy sea
+      told.toggle_pause()
+      expect told.population.can_stick(id) == is_clear and told.stick(id) == is_clear
+      expect told.is_paused == not is_clear
+      if is_clear {
+        expect told.population.larvae == sea.population.larvae.filter((other, _) => other != id)
+        expect told.population.colonies[walk.stone].barnacles.last() == Barnacle {
+          id,
+          spot: walk.spot,
+          reserve: larva.reserve,
+          appraisal: walk.appraisal,
+          settled_at: sea.ticks,
+          was_told: true,
+        }
+      } else {
+        expect told.population == sea.population
+        refused += 1
+        if walk.appraisal.has_room() { taken_since += 1 }
+      }
+    }
+  }
+
+  expect refused > taken_since > 0
+}
+
+test "the rules hold if larvae are told to stick as they land, while the viewer meddles" {
+  set_time_limit(4m)
+  seed = each(1, 2)
+  var sea = Sea(seed, 1.6), whim = Dice(seed + 100), told = Set<Int>()
+  for _ in 0..150 {
+    (before, logged) = (copy sea.population, logbook.Logbook.of(sea))
+    meddle(edit sea, edit whim)
+    for _ in 0..whim.whole(1, 50) {
+      sea.step()
+      for id in walkers(sea) {
+        if id % 2 == 0 and sea.stick(id) { told.add(id) }
+      }
+
+      expect_no_clash_between_stones(sea)
+    }
+
+    expect_rules_kept(before, sea.population)
+    logbook.expect_kept_up(logged, before, sea)
+    expect_shells_apart(sea)
+  }
+
+  expect_shells_inside_edges(sea)
+  all = sea.population.colonies.flat_map(home => home.barnacles)
+  expect all.all(one => one.was_told == told.has(one.id))
+  expect all.all(one => told.has(one.id) or one.appraisal.score() >= one.reserve.standard())
+  expect told.size > 200 and all.count(one => one.settled_at > 0 and not one.was_told) > 20
+}
+
+test "barnacles that were told to stick grow and breed just as if they had chosen" {
+  set_time_limit(2m)
+  var told = Sea(1, 1.6), willing = Sea(1, 1.6)
+  for x in [0, 200] {
+    spot = spot_at(vec2(F32(x) / 100, 0))
+    appraisal = exploring.judge(0, spot, told.raft.stones[3], told.population.colonies[3])
+    walker = Larva {
+      reserve: Reserve(5000, 0),
+      activity: :exploring(Walk { stone: 3, from: spot, spot, appraisal }),
+    }
+
+    expect told.stick(told.population.release(walker))
+    expect willing.population.settle(willing.population.release(walker), 0)
+  }
+
+  run_for(edit told, 85)  // The fourth stone has had its turn to hatch by then.
+  run_for(edit willing, 85)
+  expect told.population.larvae == willing.population.larvae
+  for index in 0..2 {
+    barnacle = told.population.colonies[3].barnacles[index]
+    expect barnacle
+      == Barnacle { ..willing.population.colonies[3].barnacles[index], was_told: true }
+    expect barnacle.radius > 80
+  }
+}
