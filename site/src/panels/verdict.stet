@@ -19,18 +19,21 @@ table once_settled(mood: Mood) -> Str {
 }
 
 pub fn on(subject: Portrait?) -> Text {
-  Portrait { stage, reserve, outline } = subject else return "Lost. It never found its place."
+  Portrait { stage, reserve, outline, was_told } =
+    subject else return "Lost. It never found its place."
   match stage {
     :drifting => while_drifting(reserve.mood())
     :exploring(spot) => opinion(spot, reserve)
-    :settled(spot, _) if outline is none => "{choice(spot, reserve)} Its stone has sailed on."
-    :settled(spot, 0) => "{choice(spot, reserve)} It has no mate in reach."
+    :settled(spot, _) if outline is none =>
+      "{choice(spot, reserve, was_told)} Its stone has sailed on."
+    :settled(spot, 0) => "{choice(spot, reserve, was_told)} It has no mate in reach."
     :settled(spot, mates) =>
-      "{choice(spot, reserve)} It has {mates.with_noun("mate", "mates")} in reach."
+      "{choice(spot, reserve, was_told)} It has {mates.with_noun("mate", "mates")} in reach."
   }
 }
 
-fn choice(spot: Appraisal, reserve: Reserve) -> Text {
+fn choice(spot: Appraisal, reserve: Reserve, was_told: Bool) -> Text {
+  if was_told { return "You chose its spot." }
   if reserve.mood() == :fresh and spot.score() < good_score {
     return "It chose early, and was easily pleased."
   }

@@ -77,3 +77,35 @@ test "the log counts a barnacle as early, middling or late just as its card tell
     expect counted.late == Int(words.starts_with("It left it late"))
   }
 }
+
+test "a barnacle that was told to stick is neither praised nor blamed" (
+  spot: Appraisal,
+  energy: reserve.Energy,
+) {
+  afloat = Outline { at: Vec2.zero(), radius: 1 }
+  told = Portrait {
+    stage: :settled(spot, 0),
+    reserve: Reserve(energy, 100),
+    outline: afloat,
+    was_told: true,
+  }
+
+  expect on(told) == "You chose its spot. It has no mate in reach."
+  expect on(Portrait { ..told, stage: :settled(spot, 2) })
+    == "You chose its spot. It has 2 mates in reach."
+  expect on(Portrait { ..told, outline: none }) == "You chose its spot. Its stone has sailed on."
+}
+
+test "only the barnacle that was told to stick says so, even after its stone has sailed on" {
+  set_time_limit(2m)
+  var ocean = Sea(1, 1.6)
+  sea.run_for(edit ocean, 5)
+  expect ocean.stick(444)
+  sea.run_for(edit ocean, 60)
+  ids = ocean.population.colonies.flat_map(home => home.barnacles.map(one => one.id))
+  expect ids.filter(id => on(portrait.of(id, ocean)).contains("You chose")) == [444]
+
+  sea.send_off(edit ocean, 3)
+  while ocean.raft.stone(3) is not none { ocean.step() }
+  expect on(portrait.of(444, ocean)) == "You chose its spot. Its stone has sailed on."
+}

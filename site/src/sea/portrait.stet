@@ -14,8 +14,8 @@ pub type Stage = drifting | exploring(Appraisal) | settled(Appraisal, mates: Siz
 // A circle in the sea that holds a larva or a barnacle.
 pub data Outline { at: Vec2, radius: F32 }
 
-// There's no `outline` once its stone has sailed on.
-pub data Portrait { stage: Stage, reserve: Reserve, outline: Outline? }
+// There's no `outline` once its stone has sailed on. Only a barnacle `was_told` to stick.
+pub data Portrait { stage: Stage, reserve: Reserve, outline: Outline?, was_told: Bool = false }
 
 // This is none if the larva has been lost.
 pub fn of(id: Int, sea: Sea) -> Portrait? {
@@ -24,7 +24,12 @@ pub fn of(id: Int, sea: Sea) -> Portrait? {
     barnacle = colony.barnacles.first_where(barnacle => barnacle.id == id) else continue
     stage =
       Stage.settled(barnacle.appraisal, mates: colony.count_mates(barnacle.spot, barnacle.radius))
-    return Portrait { stage, reserve: barnacle.reserve, outline: outline_of(barnacle, stone, sea) }
+    return Portrait {
+      stage,
+      reserve: barnacle.reserve,
+      outline: outline_of(barnacle, stone, sea),
+      was_told: barnacle.was_told,
+    }
   }
 
   none
