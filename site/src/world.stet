@@ -17,6 +17,7 @@ pub var has_dragged = false
 pub live followed: Int? = @lens.followed
 pub live census: Census = @sea.population.census()
 pub live subject: Portrait? = if @followed is some(id) { portrait.of(id, @sea) } else { none }
+pub live can_stick: Bool = @followed is some(id) and @sea.population.can_stick(id)
 pub live is_holding: Bool = @sea.raft.held() is not none
 
 // This stands in until the window's shape is known.
@@ -79,6 +80,11 @@ pub fn let_go() { @sea.let_go() }
 pub fn send_on(stone: Size) { @sea.send_on(stone) }
 
 pub fn keep(stone: Size) { @sea.keep(stone) }
+
+// Tells the followed larva to stick.
+pub fn stick() {
+  if @followed is some(id) and @sea.stick(id) { @is_laid_out = true }
+}
 
 pub fn release_cloud() {
   claim @is_laid_out

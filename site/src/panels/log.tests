@@ -154,7 +154,7 @@ test "with the keyboard alone, a stone is seen large, and the larva is still fol
   expect followed.size == 1 and tab.texts(css(".story h2")) == followed
 }
 
-fn tab_to(control: Str, tab: BrowserTab) {
+pub fn tab_to(control: Str, tab: BrowserTab) {
   for _ in 0..20 {
     if not tab.is_focused(control) { tab.press("tab") }
   }

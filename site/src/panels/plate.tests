@@ -105,6 +105,7 @@ test "two stones sail on, and their figures and pictures never change afterward"
 
   expect tab.texts(css(".sailed li")) == sailed and not tab.is_visible("No stone has sailed yet.")
   expect log.barnacles_listed(tab) == 554 and tab.texts(css(".tally dd"))[2] == "554"
+  expect tab.texts(css(".tally dd"))[3..] == ["5,179", "7,120"]
   colors = enlarge(0, founders, tab).sample()
 
   // By the end of this minute, the sun has moved a long way.

@@ -3,10 +3,12 @@ import icons { Icon }
 import ../rules/appraisal { Appraisal }
 import ../rules/reserve { full_energy }
 import ../sea/portrait { Portrait }
+import ../world
 import ./verdict
 
 pub view Story(id: Int, subject: Portrait?, on.close) {
-  <aside class="story" aria-label="The larva that you're following">
+  // When "Stick here" goes, the card takes over the focus.
+  <aside class="story" aria-label="The larva that you're following" tabindex="-1">
     <header>
       <h2>
         if subject?.stage is some(:settled(_, _)) { "Barnacle" } else { "Larva" }
@@ -16,9 +18,20 @@ pub view Story(id: Int, subject: Portrait?, on.close) {
         <Icon name={icons.x}/>
       </button>
     </header>
-    <p>{verdict.on(subject)}</p>
+    <section>
+      <p>{verdict.on(subject)}</p>
+      if subject?.stage is some(:drifting | :exploring(_)) { <StickButton/> }
+    </section>
     if subject is some(found) { <Figures subject={found}/> }
   </aside>
+}
+
+// A walker's spot may have room at one stride and none at the next, and a button that's `disabled`
+// would lose the focus each time.
+view StickButton() {
+  <button class="small" aria-disabled={not world.can_stick} on.click={world.stick()}>
+    "Stick here"
+  </button>
 }
 
 view Figures(subject: Portrait) {

@@ -1,0 +1,218 @@
+// Telling a larva to stick, from its card.
+import shading { Vec2, direction }
+import test_tabs { BrowserTab, css, role, wait }
+import ../looking { Viewer, open_sea, tally_of, twin_sea }
+import ../sea/pumice { point_of }
+import ../sea/sea { Sea }
+import ./log { left_alone_for, run_for, tab_to }
+
+with test_tabs
+
+const paused = "Paused. Resume to move the stones."
+
+// Its title, its words and its figures.
+fn card(tab: BrowserTab) -> List<Text> { tab.texts(css(".story h2, .story p, .story b")) }
+
+fn tally(tab: BrowserTab) -> List<Text> { tab.texts(css(".tally dd")) }
+
+fn fourth_stone(tab: BrowserTab) -> Text { tab.texts(css(".afloat li"))[3] }
+
+pub fn tap(at: Vec2, viewer: Viewer) {
+  viewer.point_at(at)
+  viewer.tab.pointer_down()
+  viewer.tab.pointer_up()
+}
+
+fn place_of(id: Int, twin: Sea) -> Vec2 {
+  portrait.of(id, twin)?.outline?.at else panic("it has gone")
+}
+
+const told_card: List<Text> = [
+  "Barnacle no. 445",
+  "You chose its spot. It has no mate in reach.",
+  "89",
+  "81",
+  "41",
+]
+
+test "a fussy walker is told to stick, by a click or a double click, and is still followed" {
+  set_time_limit(4m)
+  tab = left_alone_for(5).tab
+  tab.click("Follow a larva")
+  expect card(tab) == ["Larva no. 445", "Nobody here to breed with.", "89", "81", "41"]
+  reasons = tab.texts(css(".story dd"))
+
+  // The pointer stays where it is, and a second click goes to whatever is there by then.
+  button = tab.bounding_box("Stick here")
+  tab.point_at("Stick here", button.width / 2, button.height / 2)
+  for _ in 0..each(1, 2) {
+    tab.pointer_down()
+    tab.pointer_up()
+  }
+
+  expect not tab.is_visible("Resume")
+  tab.click(role(:button, "Pause"))
+  expect card(tab) == told_card and tab.texts(css(".story dd")) == reasons
+  expect not tab.is_visible("Stick here")
+  expect tally(tab) == ["1,622", "83", "83", "0", "1,788"]
+  tab.click("Stones")
+  expect fourth_stone(tab)
+    .starts_with("Stone no. 4 1 barnacle Early 1 Middling 0 Late 0 Average score 41 ")
+}
+
+test "a minute later, it has grown on the same spot, and its card still says who chose" {
+  set_time_limit(16m)
+  var viewer = left_alone_for(5), twin = twin_sea(more_ticks: 5 * 60)
+  tab = viewer.tab
+  tab.click("Follow a larva")
+  tab.double_click("Stick here")
+  expect card(tab) == told_card and tally(tab)[2] == "83"
+  tab.click("Stop following")
+  run_for(60, tab)
+  tab.click(role(:button, "Pause"))
+
+  :exploring(walk) = copy twin.population.larvae[444].activity else panic("it isn't walking")
+  expect twin.stick(444)
+  sea.run_for(edit twin, 60)
+  expect tally(tab) == tally_of(twin)
+  stone = twin.raft.stones[3]
+  at = stone.to_sea(point_of(walk.spot))
+  tap(at, viewer)
+  expect card(tab)[0] == "Barnacle no. 445" and card(tab)[2..] == ["89", "81", "41"]
+  expect card(tab)[1].starts_with("You chose its spot. ")
+
+  neighbors = twin.population.colonies[3].barnacles[1..]
+  expect neighbors.size > 10
+  for neighbor in neighbors {
+    tab.click("Stop following")  // The card covers some of them.
+    tap(place_of(neighbor.id, twin), viewer)
+    expect card(tab)[0] == "Barnacle no. {(neighbor.id + 1).with_commas()}"
+    expect card(tab)[1].starts_with("It ")
+  }
+
+  // It's night by now, so the shell's wall is moonlit. A newborn's would end at 0.42.
+  tab.click("Stop following")
+  viewer.zoom_in_on(at)
+  walls = [33, 37, 41, 45].map(angle => viewer.color_at(at + direction(F32(angle) / 10) * 0.8))
+  expect walls.count(wall => 110 < wall.r < 180 and wall.b > wall.r + 20) >= 2
+  expect twin.population.colonies[3].barnacles[0].radius > 80
+}
+
+test "with the keyboard alone, a walker is told to stick, and the focus stays in the card" {
+  set_time_limit(8m)
+  tab = open_sea(1200, 750).tab
+  tab.set_gpu_drawing(false)
+  run_for(9, tab)
+  wait(950ms)  // The rest of the ten seconds passed in `open_sea`.
+  for control in [role(:button, "Pause"), "Stones"] {
+    tab_to(control, tab)
+    tab.press("enter")
+  }
+
+  expect fourth_stone(tab)
+    .starts_with("Stone no. 4 6 barnacles Early 6 Middling 0 Late 0 Average score 74 ")
+  tab.press("escape")
+  tab_to("Follow a larva", tab)
+  tab.press("enter")
+  expect card(tab)[0] == "Larva no. 433"
+    and card(tab)[3..] == ["71", "67"]
+    and tally(tab)[2] == "141"
+
+  // A second press finds nothing to do.
+  tab.press("shift+tab")
+  expect tab.is_focused("Stick here")
+  key = each("enter", "space")
+  for _ in 0..2 {
+    tab.press(key)
+    expect tab.is_focused(css(".story")) and not tab.is_visible("Resume")
+    expect card(tab)[..2] == ["Barnacle no. 433", "You chose its spot. It has 1 mate in reach."]
+    expect tally(tab)[2] == "142"
+  }
+
+  tab_to("Stones", tab)
+  tab.press("enter")
+  expect fourth_stone(tab)
+    .starts_with("Stone no. 4 7 barnacles Early 7 Middling 0 Late 0 Average score 73 ")
+}
+
+fn expect_press_refused(tab: BrowserTab) {
+  (words, counts) = (card(tab), tally(tab))
+  expect tab.is_disabled("Stick here")
+  tab.click("Stick here")
+  tab.press_in("Stick here", "enter")
+  expect card(tab) == words and tally(tab) == counts and tab.texts(css(".caption")) == [paused]
+}
+
+test "the button is gray for a drifter and for a walker with no room, and a founder has none" {
+  set_time_limit(4m)
+  (viewer, twin) = (left_alone_for(5), twin_sea(more_ticks: 5 * 60))
+  tab = viewer.tab
+  tap(place_of(700, twin), viewer)
+  expect card(tab)[..2] == ["Larva no. 701", "Fresh, and holding out for somewhere excellent."]
+  expect_press_refused(tab)
+
+  cramped = twin.population.larvae.keys().first_where(
+    id => verdict.on(portrait.of(id, twin)) == "There's no room here."
+      and portrait.nearest(twin, place_of(id, twin), 1) == id
+  ) else panic("every walker has room")
+  tap(place_of(cramped, twin), viewer)
+  expect card(tab)[..2] == ["Larva no. {cramped + 1}", "There's no room here."]
+  expect_press_refused(tab)
+
+  founder = twin.population.colonies[0].barnacles[0]
+  tap(place_of(founder.id, twin), viewer)
+  expect card(tab)[0] == "Barnacle no. {founder.id + 1}" and not tab.is_visible("Stick here")
+  expect card(tab)[1].starts_with("It chose early, and was easily pleased. It has ")
+}
+
+test "the button keeps the focus as it turns gray, and leaves it to the card of a lost larva" {
+  set_time_limit(8m)
+  (viewer, twin) = (open_sea(), twin_sea())
+  tab = viewer.tab
+  tab.set_gpu_drawing(false)
+
+  // This one walks for a while, gives up, and is lost.
+  var later = copy twin
+  sea.run_for(edit later, 80)
+  id = twin.population.larvae.keys().first_where(
+    id => twin.population.can_stick(id)
+      and portrait.of(id, later) is none
+      and portrait.nearest(twin, place_of(id, twin), 1) == id
+  ) else panic("no walker is lost")
+  tap(place_of(id, twin), viewer)
+  expect tab.bounding_box("Stick here").height >= 24.0 and tab.is_enabled("Stick here")
+  tab.focus("Stick here")
+  tab.set_frame_rate(10)
+  var was_gray = false
+  for _ in 0..81 {
+    wait(1s)
+    if not tab.is_visible("Stick here") { break }
+    expect tab.is_focused("Stick here")
+    was_gray = was_gray or tab.is_disabled("Stick here")
+  }
+
+  expect was_gray and card(tab) == ["Larva no. {id + 1}", "Lost. It never found its place."]
+  expect not tab.is_visible("Stick here") and tab.is_focused(css(".story"))
+}
+
+test "a larva that's told to stick before the GPU is ready is still there once it is" {
+  set_time_limit(4m)
+  viewer = open_sea(1200, 750)
+  tab = viewer.tab
+  tab.set_gpu_drawing(false)
+  tab.lose_gpu(missing_for: 1s)
+  tab.reload()
+  expect tab.is_visible("This page needs a browser that has WebGPU.")
+  twin = Sea(1, 1.6)
+  id = twin.population.larvae.keys().first_where(
+    id => twin.population.can_stick(id) and portrait.nearest(twin, place_of(id, twin), 1) == id
+  ) else panic("no walker has room")
+  tap(place_of(id, twin), viewer)
+  tab.click("Stick here")
+  tab.click(role(:button, "Pause"))
+  (words, counts) = (card(tab), tally(tab))
+  expect words[1].starts_with("You chose its spot. ")
+
+  wait(2200ms)
+  expect tab.texts(css(".caption")) == [paused] and card(tab) == words and tally(tab) == counts
+}
