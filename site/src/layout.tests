@@ -2,6 +2,8 @@
 import shading { Vec2 }
 import test_tabs { BoundingBox, BrowserTab, css, open_blank_tab, wait }
 import ./looking { Viewer }
+import ./panels/log
+import ./panels/story
 
 with test_tabs
 
@@ -130,6 +132,41 @@ test "the warning of a leaving stone and the tally can be read in every window, 
         expect_readable(".story", viewer.tab, width, height)
       }
     }
+  }
+}
+
+// The button takes some of the words' room. These are the longest that a walker and a drifter say,
+// each with a second at which one does.
+test "a larva's card fits every window with its button, whatever it says" {
+  set_time_limit(8m)
+  (words, seconds) = each(
+    ("Too few others have walked here.", 5),
+    ("Good, but it hopes for better.", 6),
+    ("Fresh, and holding out for somewhere excellent.", 1),
+  )
+
+  viewer = log.left_alone_for(seconds)
+  tab = viewer.tab
+  story.tap_one_that_says(words, viewer, looking.twin_sea(more_ticks: seconds * 60))
+  for (width, height) in sizes[..] + other_sizes {
+    tab.resize(width, height)
+    (card, button) = (tab.bounding_box(css(".story")), tab.bounding_box("Stick here"))
+    expect is_inside(card, width, height) and not tab.overflows_horizontally(css(".story"))
+    expect card.x < button.x and button.x + button.width < card.x + card.width
+    expect card.y < button.y and button.y + button.height < card.y + card.height
+    for other in tab.bounding_boxes(css(".heading, .story p, .story header, .story .gauge")) {
+      expect are_apart(button, other)
+    }
+
+    // This window is too low for a walker's card to clear the tally, which it didn't before it had
+    // a button either. It's no taller than it was.
+    if (width, height) == (640, 240) {
+      expect card.height < 198.0
+      continue
+    }
+
+    expect_readable(".story", tab, width, height)
+    expect are_apart(card, tab.bounding_box(css(".heading")))
   }
 }
 

@@ -34,6 +34,12 @@ dd { margin: 0; }
   aside { padding: 0.3rem 0.7rem 0.4rem; }
 }
 
+/* The card is at its narrowest here, and a walker's words have to stay on two lines. */
+@media (max-width: 560px) and (orientation: landscape) {
+  section { gap: 0.25rem; }
+  section button { padding-inline: 0.35rem; }
+}
+
 @media (max-width: 700px) and (orientation: portrait) {
   aside { width: 100%; background: #041224; }
 }

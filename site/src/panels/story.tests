@@ -17,7 +17,7 @@ fn tally(tab: BrowserTab) -> List<Text> { tab.texts(css(".tally dd")) }
 
 fn fourth_stone(tab: BrowserTab) -> Text { tab.texts(css(".afloat li"))[3] }
 
-pub fn tap(at: Vec2, viewer: Viewer) {
+fn tap(at: Vec2, viewer: Viewer) {
   viewer.point_at(at)
   viewer.tab.pointer_down()
   viewer.tab.pointer_up()
@@ -25,6 +25,17 @@ pub fn tap(at: Vec2, viewer: Viewer) {
 
 fn place_of(id: Int, twin: Sea) -> Vec2 {
   portrait.of(id, twin)?.outline?.at else panic("it has gone")
+}
+
+// The sea has to be in full view. This leaves out its top and bottom, where the panels are.
+pub fn tap_one_that_says(words: Str, viewer: Viewer, twin: Sea) {
+  id = twin.population.larvae.keys().first_where(
+    id => verdict.on(portrait.of(id, twin)) == words
+      and place_of(id, twin).y.abs() < 33
+      and portrait.nearest(twin, place_of(id, twin), 1) == id
+  ) else panic("no larva says {words}")
+  tap(place_of(id, twin), viewer)
+  expect card(viewer.tab)[..2] == ["Larva no. {(id + 1).with_commas()}", words]
 }
 
 const told_card: List<Text> = [
@@ -151,12 +162,7 @@ test "the button is gray for a drifter and for a walker with no room, and a foun
   expect card(tab)[..2] == ["Larva no. 701", "Fresh, and holding out for somewhere excellent."]
   expect_press_refused(tab)
 
-  cramped = twin.population.larvae.keys().first_where(
-    id => verdict.on(portrait.of(id, twin)) == "There's no room here."
-      and portrait.nearest(twin, place_of(id, twin), 1) == id
-  ) else panic("every walker has room")
-  tap(place_of(cramped, twin), viewer)
-  expect card(tab)[..2] == ["Larva no. {cramped + 1}", "There's no room here."]
+  tap_one_that_says("There's no room here.", viewer, twin)
   expect_press_refused(tab)
 
   founder = twin.population.colonies[0].barnacles[0]
