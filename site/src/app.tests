@@ -371,6 +371,7 @@ test "the field guide opens and closes" {
   tab.click("About")
   expect tab.is_visible("One chance to settle")
   expect tab.has_text(css("dialog"), "“Stones” opens a log")
+  expect tab.has_text(css("dialog"), "“Stick here” on its card")
   tab.click("Back to the sea")
   expect not tab.is_visible("One chance to settle")
 }

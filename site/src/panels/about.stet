@@ -19,6 +19,10 @@ pub view About(on.close) {
       "closer, and drag the water to look around."
     </p>
     <p>
+      "While a larva walks on a stone, “Stick here” on its card makes it settle at once, however fussy "
+      "it is, as long as its spot has room for a shell. Pause first to pick your moment."
+    </p>
+    <p>
       "“Stones” opens a log of this visit's stones, with a picture of each, and how many of its "
       "barnacles chose early, middling and late. From there you can send a full stone on, or keep "
       "one that's leaving, which has an orange and white band around it. Of those that have sailed, "
