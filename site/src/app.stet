@@ -18,6 +18,11 @@ claim never uses sea.Sea.new except [world.first_sea, world.reshape]
 // The claims about who may be lost are on the one function that may lose anyone.
 claim never uses population.Population.lose except [searching.decide_fates]
 
+// A larva is only ever told to stick by the button on its card.
+claim never uses population.Population.stick except [sea.Sea.stick]
+claim never uses sea.Sea.stick except [world.stick]
+claim never uses world.stick except [story.StickButton]
+
 view Page() {
   var shows_log = false
   var shows_about = false

@@ -83,6 +83,17 @@ pub fn keep(stone: Size) { @sea.keep(stone) }
 
 // Tells the followed larva to stick.
 pub fn stick() {
+  // Every larva but the followed one is as it was, and the viewer goes on following.
+  claim every id: Int {
+    old @lens.followed == id
+      or identical(@sea.population.larvae.get(id), (old @sea).population.larvae.get(id))
+  }
+
+  claim identical(@lens, old @lens)
+
+  // Laying the sea out afresh would take the barnacle back.
+  claim @is_laid_out or identical(@sea, old @sea)
+
   if @followed is some(id) and @sea.stick(id) { @is_laid_out = true }
 }
 

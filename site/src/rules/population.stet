@@ -32,6 +32,8 @@ pub type Population {
     }
   }
   claim every method { carries_on(old self, self) }
+  // Only `stick` puts that on a record. `attach` is private, and does the work for it.
+  claim every method except [stick, attach] { nobody_is_told(old self, self) }
 
 // What may happen to a population over any length of time.
 pub spec fn carries_on(before: Population, after: Population) -> Bool {
@@ -61,6 +63,15 @@ spec fn nobody_gets_fussier(before: Population, after: Population) -> Bool {
 spec fn nobody_moves_house(before: Population, after: Population) -> Bool {
   before.colonies.size <= after.colonies.size
     and every stone, was in before.colonies { stays_put(was, after.colonies[stone]) }
+}
+
+// Each barnacle that's on record as told to stick already was.
+spec fn nobody_is_told(before: Population, after: Population) -> Bool {
+  every stone, home in after.colonies {
+    every index, barnacle in home.barnacles {
+      not barnacle.was_told or before.colonies.get(stone)?.barnacles.get(index)?.was_told == true
+    }
+  }
 }
 
 spec fn others_are_untouched(before: Map<Int, Larva>, after: Map<Int, Larva>, id: Int) -> Bool {
@@ -184,8 +195,31 @@ pub fn Population.settle(edit self, id: Int, now: Int) -> ignorable Bool {
   @attach(id, now, was_told: false)
 }
 
+// It's walking, it found room at its spot, and no shell is in the way there now. Nothing here
+// depends on its standard or on how long it has looked.
+pub spec fn has_room_to_stick(population: Population, id: Int) -> Bool {
+  population.larvae.get(id) is some(Larva { activity: :exploring(walk), .. })
+    and walk.appraisal.crowding < 100
+    and population.colonies.get(walk.stone) is some(neighbors)
+    and neighbors.has_room(walk.spot, newborn_radius)
+}
+
+// No other larva has changed, and nor has the colony of any stone but the one that it was on.
+pub spec fn only_one_changes(before: Population, after: Population, id: Int) -> Bool {
+  others_are_untouched(before.larvae, after.larvae, id)
+    and after.released == before.released
+    and after.lost == before.lost
+    and after.colonies.size == before.colonies.size
+    and every stone, home in before.colonies {
+      identical(after.colonies[stone], home)
+        or (before.larvae.get(id) is some(was) and was.is_on(stone))
+    }
+}
+
 // A neighbor may have settled or grown since the walker appraised its spot.
 pub fn Population.can_stick(self, id: Int) -> Bool {
+  claim result == has_room_to_stick(self, id)
+
   @larvae.get(id)?.activity is some(:exploring(walk))
     and walk.appraisal.has_room()
     and @colonies[walk.stone].has_room(walk.spot, newborn_radius)
@@ -193,6 +227,10 @@ pub fn Population.can_stick(self, id: Int) -> Bool {
 
 // Attaches a walker whatever its standard, if its spot has room. Returns whether it did.
 pub fn Population.stick(edit self, id: Int, now: Int) -> Bool {
+  claim result == has_room_to_stick(old self, id)
+  claim if result { has_attached(old self, self, id, now, true) } else { identical(self, old self) }
+  claim only_one_changes(old self, self, id)
+
   @can_stick(id) and @attach(id, now, was_told: true)
 }
 

@@ -168,6 +168,16 @@ pub fn Sea.keep(edit self, id: Size) {
 // Tells a larva to stick, and returns whether it did. Nothing settles in a paused sea, so that ends
 // a pause.
 pub fn Sea.stick(edit self, id: Int) -> ignorable Bool {
+  claim result == population.has_room_to_stick(old @population, id)
+  claim if result {
+    population.has_attached(old @population, @population, id, @ticks, true)
+      and identical(self, Sea { ..old self, population: @population, is_paused: false })
+  } else {
+    identical(self, old self)
+  }
+
+  claim population.only_one_changes(old @population, @population, id)
+
   if not @population.stick(id, @ticks) { return false }
   @is_paused = false
   true
