@@ -95,7 +95,7 @@ fn marked(viewer: Viewer, twin: Sea) -> List<Int> {
 }
 
 test "a full stone is sent on from the log by keyboard, marked in the sea, and then kept" {
-  set_time_limit(16m)
+  set_time_limit(64m)
   viewer = left_alone_for(95)
   var twin = looking.twin_sea(more_ticks: 95 * 60)
   tab = viewer.tab

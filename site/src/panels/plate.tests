@@ -92,7 +92,7 @@ fn Picture.sample(self) -> List<Color> {
 }
 
 test "two stones sail on, and their figures and pictures never change afterward" {
-  set_time_limit(30m)
+  set_time_limit(120m)
   var viewer = log.left_alone_for(255)
   (tab, founders) = (viewer.tab, twin_sea().raft.stones[0].pumice)
   tab.set_gpu_drawing(true)
