@@ -2,7 +2,7 @@
 
 ## 2027-01-08, of a0db0f5
 
-I tried the page in Chromium on a software GPU: double clicks, Escape in About, turning a phone, 300 random steps, six barnacles' cards in the 21 tested windows, and a walker's card in 13 others. I also ran the sea without the page, for an hour untouched in each of four shapes, and for four runs of about 18 minutes with random drags, sticks, sends, keeps and turns. In those runs no shell overlapped another, hung over an edge or moved, no standard rose, nobody settled below its standard untold, and the tally and the log added up. Nothing panicked. I didn't try a real GPU or a real touch screen.
+I tried the page in Chromium on a software GPU: double clicks, Escape in About, turning a phone, 300 random steps, six barnacles' cards in the 21 tested windows, and a walker's card in 13 others. I also ran the sea without the page, for an hour untouched in each of four shapes, and for four runs of about 18 minutes with random drags, sticks, sends, keeps and turns. No check found a shell overlapping another or hanging over an edge. In the random runs I also checked that no shell moved, no standard rose, nobody settled below its standard untold, and the tally and the log added up. Nothing panicked. I didn't try a real GPU or a real touch screen.
 
 ### Bugs
 
@@ -21,4 +21,4 @@ I tried the page in Chromium on a software GPU: double clicks, Escape in About, 
 - **Should "Follow a larva" prefer one that can be told to stick?** README.md says that "Stick here" is gray where there's no room, but that's the usual case. Sampled each second for 20 minutes of an untouched sea at 1200 by 750, it was gray for the larva that the button picks 755 times in 1,200. Three of those times the card didn't say that there was no room. The ticket lets any walker be told, and the brief forbids overlaps, so the nearest spot with room would be another way out.
 - **Should "Follow a larva" pass over those that are outside the sea?** At 390 by 844, wait five seconds, pause, turn to 844 by 390 and press it. The card is of larva no. 377, but the view zooms in on another stone and shows no ring. README.md does say that the view holds still for one that's outside. It's rare without a turn: twice in 6,000 samples.
 - **Should turning a phone be able to lose a leaving stone?** At 844 by 390, after 247 seconds, stone no. 4 is in view and the caption offers to catch it. Turn to 390 by 844, and a tenth of a second later it's under "Sailed". Unturned, it could be caught for at least three more seconds.
-- **Do very low windows matter?** A walker's card covers part of the tally at 568 by 270, 640 by 280 and 740 by 280, which a phone on its side may give once the browser's bars show. A barnacle's card does at 480 by 300. None of these is among the fifteen sizes that README.md promises.
+- **Do very low windows matter?** A walker's card covers part of the tally at 568 by 270, 640 by 280 and 740 by 280, which a phone on its side may give once the browser's bars show. A barnacle's card does at 480 by 300, and at 640 by 240 it just reaches the buttons too. None of these is among the fifteen sizes that README.md promises.
