@@ -1,6 +1,10 @@
 // What one tap does, and what a double does.
+import shading { vec2 }
 import test_tabs { BrowserTab, css, role, wait }
+import ./looking { open_sea, tally_of, twin_sea }
 import ./panels/log { run_for }
+import ./sea/dice { Dice }
+import ./sea/portrait
 
 with test_tabs
 
@@ -90,4 +94,61 @@ test "in a running sea too, a tap in the card's corner settles nobody" {
   tab = with_a_stone_dragged(width, height, from, to)
   Hand.finger.press(to, tab)
   expect title(tab) == name and settled(tab) == count
+}
+
+test "wherever the card is about to appear, a tap does just what a click does" {
+  set_time_limit(8m)
+  tab = with_a_stone_dragged(390, 844, (270, 175), (335, 60))
+  tab.tap("Pause")
+  tab.set_frame_rate(10)
+  var whim = Dice(1), cards = 0
+  for _ in 0..30 {
+    at = (F64(whim.whole(270, 385)), F64(whim.whole(10, 110)))
+    screens = Hand.all.map(hand => {
+      wait(600ms)
+      hand.press(at, tab)
+      if title(tab) is not none { cards += 1 }
+      expect is_paused(tab) and tab.count(css(".story:focus-within")) == 0
+      seen = tab.screen()
+      tab.press("escape")
+      seen
+    })
+
+    expect screens[0] == screens[1]
+  }
+
+  expect cards > 30
+}
+
+test "however long a tap or a click takes, it follows whoever was under it when it began" {
+  set_time_limit(8m)
+  viewer = open_sea(1200, 750)
+  tab = viewer.tab
+  tab.set_gpu_drawing(false)
+  var twin = twin_sea(), whim = Dice(1), swam_off = 0
+  for turn in 0..24 {
+    // These are in open water, since a press on a stone would hold it back.
+    places = twin.population.larvae
+      .map((_, larva) => twin.pose(larva).0)
+      .filter(at => at.x.abs() < 60 and at.y.abs() < 30 and twin.raft.stone_at(at) is none)
+    pixel =
+      ((places[whim.whole(0, places.size - 1)] - viewer.window.top_left) * 7.5).map(n => n.floor())
+    at = viewer.window.top_left + pixel / 7.5
+    id = portrait.nearest(twin, at, 1)
+
+    hand = Hand.all[turn % 2]
+    hand.down((F64(pixel.x), F64(pixel.y)), tab)
+    wait(400ms)
+    for _ in 0..24 { twin.step() }
+    hand.up(tab)
+    expect title(tab) == id.map(found => "Larva no. {(found + 1).with_commas()}")
+    expect tab.texts(css(".tally dd")) == tally_of(twin)
+    if portrait.nearest(twin, at, 1) != id { swam_off += 1 }
+
+    tab.press("escape")
+    wait(800ms)
+    for _ in 0..48 { twin.step() }
+  }
+
+  expect swam_off >= 8
 }
