@@ -1,4 +1,5 @@
 // The page: the sea fills the window, and a few words and controls float over it.
+import browser
 import widgets/tooltips { Tooltips }
 import ./panels/about { About }
 import ./panels/controls { Controls, ZoomButtons }
@@ -6,6 +7,7 @@ import ./panels/heading { Heading }
 import ./panels/log { StoneLog }
 import ./panels/story { Story }
 import ./panels/tally { Tally }
+import ./presses
 import ./rules/population
 import ./sea/sea
 import ./sea/searching
@@ -27,7 +29,7 @@ view Page() {
   var shows_log = false
   var shows_about = false
 
-  <main class="dark" on.keydown.escape={world.stop_following()}>
+  <main class="dark" on.mount={presses.watch(element)} on.keydown.escape={world.stop_following()}>
     <Stage/>
     <div class="top">
       <Heading/>

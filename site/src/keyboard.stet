@@ -20,7 +20,7 @@ pub fn press(event: KeyEvent) {
   } else if event.key == " " {
     if not event.repeat { grab_or_let_go() }
   } else if event.key == "Enter" {
-    if not event.repeat { world.pick(place()) }
+    if not event.repeat { world.pick(world.whoever_is_at(place())) }
   } else {
     return
   }

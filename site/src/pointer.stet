@@ -7,9 +7,13 @@ import ./world
 pub var is_over_stone = false
 var pointers = gestures.Pointers.new()
 
+// Whoever was under the press when it began, who may have swum on by the time that it ends.
+var aimed_at: Int? = none
+
 pub fn press(event: PointerEvent) {
   if event.button != 0 { return }
   @pointers.press(event)
+  @aimed_at = world.whoever_is_at(place_of(event))
   if @pointers.count() == 1 { world.grab(place_of(event)) } else { world.let_go() }
 }
 
@@ -20,7 +24,7 @@ pub fn move(event: PointerEvent) {
 }
 
 pub fn lift(event: PointerEvent) {
-  if @pointers.lift(event) { world.pick(place_of(event)) }
+  if @pointers.lift(event) { world.pick(@aimed_at) }
   world.let_go()
 }
 

@@ -1,5 +1,4 @@
 // What one tap does, and what a double does.
-import shading { vec2 }
 import test_tabs { BrowserTab, css, role, wait }
 import ./looking { open_sea, tally_of, twin_sea }
 import ./panels/log { run_for }

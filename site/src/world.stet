@@ -54,9 +54,12 @@ pub fn pinch(about: Vec2, factor: F32, shift: Vec2) {
 
 pub fn zoom_by(factor: F32) { @lens.zoom_to(@lens.wanted_zoom * factor) }
 
-// Follows whoever is at this place. If nobody is, it stops following.
-pub fn pick(at: Vec2) {
-  found = portrait.nearest(@sea, at, window().size.length() * 0.012)
+pub fn whoever_is_at(place: Vec2) -> Int? {
+  portrait.nearest(@sea, place, window().size.length() * 0.012)
+}
+
+// Follows whoever was found. If nobody was, it stops following.
+pub fn pick(found: Int?) {
   if found is some(id) { @lens.follow(id) } else { stop_following() }
 }
 
