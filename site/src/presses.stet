@@ -12,9 +12,7 @@ pub fn watch(root: HTMLElement) {
 }
 
 // A finger's `mousedown` and `click` come after it lifts, and go to whatever is there by then.
-fn has_strayed(event: MouseEvent) -> Bool {
-  @pressed is not none and @pressed != control_of(event)
-}
+fn has_strayed(event: MouseEvent) -> Bool { @pressed is not none and @pressed != control_of(event) }
 
 fn guard_focus(event: MouseEvent) {
   if has_strayed(event) { event.prevent_default() }

@@ -1,14 +1,19 @@
 // What one tap does, and what a double does.
-import test_tabs { BrowserTab, css, role, wait }
+import test_tabs { BrowserTab, css, in_row, role, wait }
 import ./looking { open_sea, tally_of, twin_sea }
-import ./panels/log { run_for }
+import ./panels/log { left_alone_for, run_for }
 import ./sea/dice { Dice }
 import ./sea/portrait
 
 with test_tabs
 
-// Places are measured in this, so that a press goes to whatever is there at the time.
-fn whole_window() -> Text { css("html") }
+// A step needs a target, so a place in the window is given by the front dialog or the whole page.
+// The press then goes to whatever is there.
+fn in_front(at: (F64, F64), tab: BrowserTab) -> (Text, F64, F64) {
+  front = css([".large", "dialog"].first_where(layer => tab.count(css(layer)) == 1) else "html")
+  box = tab.bounding_box(front)
+  (front, at.0 - box.x, at.1 - box.y)
+}
 
 fn open_touch_screen(width: Int, height: Int) -> BrowserTab {
   tab = test_tabs.open_blank_tab()
@@ -24,14 +29,16 @@ fn open_touch_screen(width: Int, height: Int) -> BrowserTab {
 type Hand = mouse | finger
 
 fn Hand.down(self, at: (F64, F64), tab: BrowserTab) {
-  if self == :finger { return tab.finger_down(whole_window(), at.0, at.1) }
-  @move(at, tab)
+  (front, x, y) = in_front(at, tab)
+  if self == :finger { return tab.finger_down(front, x, y) }
+  tab.point_at(front, x, y)
   tab.pointer_down()
 }
 
 fn Hand.move(self, to: (F64, F64), tab: BrowserTab) {
-  if self == :finger { return tab.finger_move(whole_window(), to.0, to.1) }
-  tab.point_at(whole_window(), to.0, to.1)
+  (front, x, y) = in_front(to, tab)
+  if self == :finger { return tab.finger_move(front, x, y) }
+  tab.point_at(front, x, y)
 }
 
 fn Hand.up(self, tab: BrowserTab) {
@@ -41,6 +48,17 @@ fn Hand.up(self, tab: BrowserTab) {
 fn Hand.press(self, at: (F64, F64), tab: BrowserTab) {
   @down(at, tab)
   @up(tab)
+}
+
+fn Hand.press_twice(self, at: (F64, F64), tab: BrowserTab) {
+  @press(at, tab)
+  wait(150ms)
+  @press(at, tab)
+}
+
+fn middle_of(target: Str, tab: BrowserTab) -> (F64, F64) {
+  box = tab.bounding_box(target)
+  (box.x + box.width / 2, box.y + box.height / 2)
 }
 
 fn title(tab: BrowserTab) -> Text? { tab.texts(css(".story h2")).first() }
@@ -150,4 +168,76 @@ test "however long a tap or a click takes, it follows whoever was under it when 
   }
 
   expect swam_off >= 8
+}
+
+// ## Doubles
+
+test "a double tap on a larva leaves it followed, and doesn't press its card's button" {
+  set_time_limit(4m)
+  tab = with_a_stone_dragged(390, 844, (270, 175), (325, 80))
+  tab.tap("Pause")
+  Hand.finger.press_twice((325, 80), tab)
+  expect title(tab) == "Larva no. 160" and is_paused(tab) and settled(tab) == "96"
+
+  wait(1s)
+  tab.tap("Stick here")
+  expect title(tab) == "Barnacle no. 160" and settled(tab) == "97"
+}
+
+fn first_state(tab: BrowserTab) -> Text? { tab.texts(css(".state")).first() }
+
+test "a double on “Keep it” keeps the stone, and a press a second later sends it on" {
+  set_time_limit(16m)
+  tab = left_alone_for(95).tab
+  tab.click("Stones")
+  tab.click(in_row("Stone no. 1", "Send it on"))
+  for hand in Hand.all {
+    wait(1s)
+    tab.click(role(:button, "Pause"))
+    tab.click("Stones")
+    button = middle_of("Keep it", tab)
+    hand.press_twice(button, tab)
+    expect first_state(tab) == "Full" and is_paused(tab)
+
+    wait(1s)
+    hand.press(button, tab)
+    expect tab.count(css("dialog")) == 0 and not is_paused(tab)
+    expect tab.has_text(css(".caption"), "Stone no. 1 is sailing on")
+  }
+
+  // Nor does a press send it on if the button changes its job while it's down.
+  wait(1s)
+  tab.click("Stones")
+  Hand.mouse.down(middle_of("Keep it", tab), tab)
+  tab.press_in("Keep it", "enter")
+  Hand.mouse.up(tab)
+  expect first_state(tab) == "Full"
+}
+
+fn following_after_95_seconds() -> BrowserTab {
+  tab = left_alone_for(95).tab
+  tab.click("Follow a larva")
+  expect title(tab) == "Larva no. 3,768"
+  wait(3s)
+  tab
+}
+
+test "a double click on “Send it on” sends the stone, and leaves the larva followed" {
+  set_time_limit(16m)
+  tab = following_after_95_seconds()
+  tab.click("Stones")
+  tab.double_click(in_row("Stone no. 1", "Send it on"))
+  expect tab.count(css("dialog")) == 0 and not is_paused(tab)
+  expect tab.texts(css(".caption"))[0].starts_with("Stone no. 1 is sailing on with 162 barnacles.")
+  expect title(tab) == "Larva no. 3,768"
+}
+
+test "a double click on About's “Back to the sea” leaves the same larva followed" {
+  set_time_limit(16m)
+  tab = following_after_95_seconds()
+  tab.click("Follow a larva")
+  wait(3s)
+  tab.click("About")
+  tab.double_click("Back to the sea")
+  expect tab.count(css("dialog")) == 0 and title(tab) == "Larva no. 3,296"
 }
