@@ -241,3 +241,85 @@ test "a double click on About's “Back to the sea” leaves the same larva foll
   tab.double_click("Back to the sea")
   expect tab.count(css("dialog")) == 0 and title(tab) == "Larva no. 3,296"
 }
+
+// Each of these goes away or is covered once it's pressed. It comes after the buttons that lead to
+// it. "outside" is the backdrop of a dialog, and "larva" is one in open water.
+const fleeting: List<List<Text>> = [
+  ["larva"],
+  ["Stones"],
+  ["About"],
+  ["Follow a larva", "Stop following"],
+  ["Follow a larva", "Stick here"],
+  ["Follow a larva", "About", "Back to the sea"],
+  ["Follow a larva", "About", "outside"],
+  ["Follow a larva", "Stones", "Back to the sea"],
+  ["Stones", "See Stone no. 1 large"],
+  ["Stones", "See Stone no. 1 large", "Back to the log"],
+  ["Stones", "See Stone no. 1 large", "outside"],
+]
+
+// Follows a path by keyboard from a fresh visit, and returns where to press at the end of it.
+fn lead_to(path: [Text], tab: BrowserTab) -> (F64, F64) {
+  tab.reload()
+  tab.press_in(role(:button, "Pause"), "enter")
+  wait(200ms)
+  for button in path[..path.size - 1] { tab.press_in(role(:button, button), "enter") }
+  window = tab.bounding_box(css("html"))
+  match path[path.size - 1] {
+    "larva" => (window.width * 0.35, window.height * 0.3)
+    "outside" => middle_of(css(".controls > div:first-child > :nth-child(2)"), tab)
+    button => middle_of(role(:button, button), tab)
+  }
+}
+
+fn all_that_shows(tab: BrowserTab) -> (List<Text>, List<Text>, Bool) {
+  (tab.texts(css(".heading, .story, .tally, dialog")), tab.texts(css(":focus")), is_paused(tab))
+}
+
+test "two or three quick presses on anything that goes away do just what one does" {
+  set_time_limit(16m)
+  (hand, width, height) = each((Hand.mouse, 1200, 750), (Hand.finger, 390, 844))
+  tab = open_touch_screen(width, height)
+  tab.set_frame_rate(20)
+  var whim = Dice(1)
+  for path in fleeting {
+    at = lead_to(path, tab)
+    unpressed = all_that_shows(tab)
+    hand.press(at, tab)
+    pressed_once = all_that_shows(tab)
+    expect (path, pressed_once) != (path, unpressed)
+
+    // A hand is never quite steady.
+    hand.press(lead_to(path, tab), tab)
+    for _ in 0..2 {
+      wait(1ms * whim.whole(30, 450))
+      (x, y) = (at.0 + F64(whim.whole(-8, 8)), at.1 + F64(whim.whole(-8, 8)))
+      hand.press((x, y), tab)
+      expect (path, all_that_shows(tab)) == (path, pressed_once)
+    }
+  }
+}
+
+test "the buttons that stay put count every press, however quick" {
+  set_time_limit(4m)
+  (tab, hand) = (open_touch_screen(1200, 750), each(Hand.all))
+  for was_paused in [false, true] {
+    hand.press_twice(middle_of(css(`[aria-label="Pause"], [aria-label="Resume"]`), tab), tab)
+    expect is_paused(tab) == was_paused
+    if not was_paused { hand.press(middle_of(role(:button, "Pause"), tab), tab) }
+  }
+
+  // Three presses go all the way in, and three all the way out.
+  for zoom in [role(:button, "Zoom in"), role(:button, "Zoom out")] {
+    for _ in 0..3 { hand.press(middle_of(zoom, tab), tab) }
+    expect tab.is_disabled(zoom)
+  }
+
+  hand.press(middle_of("Follow a larva", tab), tab)
+  first = title(tab)
+  hand.press(middle_of("Follow a larva", tab), tab)
+  expect title(tab) != first
+
+  for button in ["More larvae", "New stone"] { hand.press_twice(middle_of(button, tab), tab) }
+  expect tab.texts(css(".tally dd"))[4] == "2,628" and tab.is_disabled("New stone")
+}
