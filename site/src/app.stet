@@ -1,5 +1,4 @@
 // The page: the sea fills the window, and a few words and controls float over it.
-import browser
 import widgets/tooltips { Tooltips }
 import ./panels/about { About }
 import ./panels/controls { Controls, ZoomButtons }
@@ -7,7 +6,7 @@ import ./panels/heading { Heading }
 import ./panels/log { StoneLog }
 import ./panels/story { Story }
 import ./panels/tally { Tally }
-import ./presses
+import ./presses { GuardedMain }
 import ./rules/population
 import ./sea/sea
 import ./sea/searching
@@ -29,7 +28,7 @@ view Page() {
   var shows_log = false
   var shows_about = false
 
-  <main class="dark" on.mount={presses.watch(element)} on.keydown.escape={world.stop_following()}>
+  <GuardedMain class="dark" on.keydown.escape={world.stop_following()}>
     <Stage/>
     <div class="top">
       <Heading/>
@@ -45,5 +44,5 @@ view Page() {
     if @shows_log { <StoneLog on.close={@shows_log = false}/> }
     if @shows_about { <About on.close={@shows_about = false}/> }
     <Tooltips/>
-  </main>
+  </GuardedMain>
 }

@@ -243,7 +243,7 @@ test "a double click on About's “Back to the sea” leaves the same larva foll
 }
 
 // Each of these goes away or is covered once it's pressed. It comes after the buttons that lead to
-// it. "outside" is the backdrop of a dialog, and "larva" is one in open water.
+// it. "larva" is one in open water.
 const fleeting: List<List<Text>> = [
   ["larva"],
   ["Stones"],
@@ -251,11 +251,9 @@ const fleeting: List<List<Text>> = [
   ["Follow a larva", "Stop following"],
   ["Follow a larva", "Stick here"],
   ["Follow a larva", "About", "Back to the sea"],
-  ["Follow a larva", "About", "outside"],
   ["Follow a larva", "Stones", "Back to the sea"],
   ["Stones", "See Stone no. 1 large"],
   ["Stones", "See Stone no. 1 large", "Back to the log"],
-  ["Stones", "See Stone no. 1 large", "outside"],
 ]
 
 // Follows a path by keyboard from a fresh visit, and returns where to press at the end of it.
@@ -267,13 +265,21 @@ fn lead_to(path: [Text], tab: BrowserTab) -> (F64, F64) {
   window = tab.bounding_box(css("html"))
   match path[path.size - 1] {
     "larva" => (window.width * 0.35, window.height * 0.3)
-    "outside" => middle_of(css(".controls > div:first-child > :nth-child(2)"), tab)
-    button => middle_of(role(:button, button), tab)
+    button => {
+      tab.focus(role(:button, button))  // This scrolls it into view.
+      middle_of(role(:button, button), tab)
+    }
   }
 }
 
 fn all_that_shows(tab: BrowserTab) -> (List<Text>, List<Text>, Bool) {
   (tab.texts(css(".heading, .story, .tally, dialog")), tab.texts(css(":focus")), is_paused(tab))
+}
+
+// No step can aim there, so a test below leaves the mouse where a backdrop is about to be.
+fn is_on_backdrop(x: F64, y: F64, tab: BrowserTab) -> Bool {
+  box = tab.bounding_box(in_front((x, y), tab).0)
+  not (box.x < x < box.x + box.width and box.y < y < box.y + box.height)
 }
 
 test "two or three quick presses on anything that goes away do just what one does" {
@@ -294,9 +300,29 @@ test "two or three quick presses on anything that goes away do just what one doe
     for _ in 0..2 {
       wait(1ms * whim.whole(30, 450))
       (x, y) = (at.0 + F64(whim.whole(-8, 8)), at.1 + F64(whim.whole(-8, 8)))
+      if is_on_backdrop(x, y, tab) { break }
       hand.press((x, y), tab)
       expect (path, all_that_shows(tab)) == (path, pressed_once)
     }
+  }
+}
+
+test "a double click doesn't close the dialog that it opens, or go through a backdrop" {
+  set_time_limit(4m)
+  tab = open_touch_screen(1440, 900)
+  for (button, is_covered) in [("About", false), ("Pause", true), ("Zoom in", true)] {
+    tab.reload()
+    Hand.mouse.move(middle_of(role(:button, button), tab), tab)
+    if is_covered { tab.press_in(role(:button, "About"), "enter") }
+    for press in 1..=3 {
+      tab.pointer_down()
+      tab.pointer_up()
+      expect (button, press, tab.count(css("dialog"))) == (button, press, Int(not is_covered))
+      wait(300ms)
+    }
+
+    expect not is_paused(tab)
+    if is_covered { expect tab.is_disabled(role(:button, "Zoom out")) }
   }
 }
 
@@ -322,4 +348,32 @@ test "the buttons that stay put count every press, however quick" {
 
   for button in ["More larvae", "New stone"] { hand.press_twice(middle_of(button, tab), tab) }
   expect tab.texts(css(".tally dd"))[4] == "2,628" and tab.is_disabled("New stone")
+}
+
+test "a press makes a double for half a second, and within 30 pixels" {
+  set_time_limit(4m)
+  tab = open_touch_screen(1200, 750)
+  for (delay, slip, counts) in [(490ms, 29.0, false), (510ms, 29.0, true), (50ms, 31.0, true)] {
+    at = lead_to(["Stones"], tab)
+    Hand.mouse.press((at.0, at.1 - 10 - slip), tab)
+    wait(delay)
+    Hand.mouse.press((at.0, at.1 - 10), tab)
+    expect tab.count(css("dialog")) == Int(counts)
+  }
+}
+
+test "a press straight after a tap can still drag a stone, but not by a slip of the hand" {
+  set_time_limit(4m)
+  (tab, hand) = (open_touch_screen(1200, 750), each(Hand.all))
+  hand.press((600, 375), tab)
+  hand.down((600, 375), tab)
+  hand.move((625, 375), tab)
+  expect tab.count(css("canvas.holding")) == 0
+  hand.move((640, 375), tab)
+  expect tab.count(css("canvas.holding")) == 1
+
+  // That was a drag, so the next press takes hold at once.
+  hand.up(tab)
+  hand.down((640, 375), tab)
+  expect tab.count(css("canvas.holding")) == 1
 }

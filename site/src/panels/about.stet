@@ -1,8 +1,8 @@
 // A short field guide to what's on the screen.
-import widgets/dialog { Dialog }
+import ../presses { GuardedDialog }
 
 pub view About(on.close) {
-  <Dialog aria-label="About" on.close={on.close()}>
+  <GuardedDialog aria-label="About" on.close={on.close()}>
     // With the focus on the button, a low window would open at the guide's end.
     <h2 tabindex="-1" autofocus>"One chance to settle"</h2>
     <p>
@@ -33,5 +33,5 @@ pub view About(on.close) {
       "go, Enter follows a larva or a barnacle, and + and − zoom."
     </p>
     <button class="primary" on.click={on.close()}>"Back to the sea"</button>
-  </Dialog>
+  </GuardedDialog>
 }

@@ -1,4 +1,5 @@
-// The buttons along the bottom of the window.
+// The buttons along the bottom of the window. Those in a `data-repeats` count every press, even the
+// second half of a double.
 import icons { Icon }
 import extra/zoomable/buttons
 import ../camera { most_zoom }
@@ -9,11 +10,11 @@ pub view Controls(on.log, on.about) {
 
   <div class="controls">
     <div>
-      <button on.click={world.follow_another()}><Icon name={icons.eye}/>"Follow a larva"</button>
-      <button disabled={not world.sea.has_room_for_larvae()} on.click={world.release_cloud()}>
+      <button data-repeats="" on.click={world.follow_another()}><Icon name={icons.eye}/>"Follow a larva"</button>
+      <button data-repeats="" disabled={not world.sea.has_room_for_larvae()} on.click={world.release_cloud()}>
         <Icon name={icons.sparkles}/>"More larvae"
       </button>
-      <button disabled={not world.sea.has_room_for_stones()} on.click={world.raise_stone()}>
+      <button data-repeats="" disabled={not world.sea.has_room_for_stones()} on.click={world.raise_stone()}>
         <Icon name={icons.plus}/>"New stone"
       </button>
     </div>
@@ -23,6 +24,7 @@ pub view Controls(on.log, on.about) {
         class="icon"
         aria-label={@pause_label}
         data-tip={@pause_label}
+        data-repeats=""
         on.click={world.toggle_pause()}
       >
         <Icon name={if world.sea.is_paused { icons.play } else { icons.pause }}/>
@@ -35,7 +37,7 @@ pub view Controls(on.log, on.about) {
 }
 
 pub view ZoomButtons() {
-  <div class="zoom">
+  <div class="zoom" data-repeats="">
     <buttons.Buttons
       can_zoom_in={world.lens.wanted_zoom < most_zoom}
       can_zoom_out={world.lens.wanted_zoom > 1}

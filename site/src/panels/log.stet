@@ -1,6 +1,6 @@
 // The log of this visit's stones, laid out like a drawer of specimens.
 import icons { Icon }
-import widgets/dialog { Dialog }
+import ../presses { GuardedDialog }
 import ../rules/figures { Figures }
 import ../sea/logbook { Entry, Logbook, Status }
 import ../world
@@ -20,7 +20,7 @@ pub view StoneLog(on.close) {
     Window.focus("picture-{id}")
   }
 
-  <Dialog class="log" aria-label="Stones" on.close={on.close()}>
+  <GuardedDialog class="log" aria-label="Stones" on.close={on.close()}>
     <header>
       <h2 tabindex="-1" autofocus>"This visit's stones"</h2>
       <button on.click={on.close()}>"Back to the sea"</button>
@@ -41,7 +41,7 @@ pub view StoneLog(on.close) {
       <Sailed entries={@sailed} wisest={@wisest} on.choose={@enlarged = value}/>
     </div>
     if @enlarged is some(id) { <Large entry={@log.entry(id)} on.close={go_back(id)}/> }
-  </Dialog>
+  </GuardedDialog>
 }
 
 view Sailed(entries: List<Entry>, wisest: Size?, on.choose: Size) {
@@ -75,7 +75,7 @@ view Thumbnail(entry: Entry, on.choose) {
 }
 
 view Large(entry: Entry, on.close) {
-  <Dialog class="large" aria-label={logbook.name(entry.id)} on.close={on.close()}>
+  <GuardedDialog class="large" aria-label={logbook.name(entry.id)} on.close={on.close()}>
     <Plate entry={entry}/>
     <Label entry={entry}>
       <footer>
@@ -83,7 +83,7 @@ view Large(entry: Entry, on.close) {
         <button on.click={on.close()}>"Back to the log"</button>
       </footer>
     </Label>
-  </Dialog>
+  </GuardedDialog>
 }
 
 view Label(entry: Entry, children: view()) {
