@@ -161,3 +161,21 @@ pub fn tab_to(control: Str, tab: BrowserTab) {
 
   expect tab.is_focused(control)
 }
+
+test "nine seconds after a phone is turned, the stone that was offered can still be kept" {
+  set_time_limit(32m)
+  tab = open_sea(844, 390).tab
+  tab.set_gpu_drawing(false)
+  run_for(247, tab)
+  expect tab.texts(css(".caption"))[0].starts_with("Stone no. 4 is sailing on")
+  tab.resize(390, 844)
+  run_for(9, tab)
+  expect not tab.has_text(css(".caption"), "Stone no. 4")
+  tab.click("Pause")
+  tab.click("Stones")
+  expect names("afloat", tab).has("Stone no. 4")
+  state = css("li:has(#picture-3) .state")
+  expect tab.texts(state) == ["Sailing on"]
+  tab.click(in_row("Stone no. 4", "Keep it"))
+  expect tab.texts(state) == ["Full"]
+}

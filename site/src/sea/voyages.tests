@@ -304,3 +304,22 @@ test "whatever is pressed, only full stones sail, and the log keeps up" {
 
   expect world.sailed.size >= 2
 }
+
+test "a leaver that a turned phone puts out of sight comes back if it's kept, and sails if not" {
+  set_time_limit(4m)
+  var world = Sea(1, F32(844) / 390)
+  sea.run_for(edit world, 247)
+  expect world.raft.stone(3)?.can_be_caught(world.current.extent) == true
+  world.reshape(F32(390) / 844)
+  sea.run_for(edit world, 9)
+  expect leavers(world).has(3)
+
+  var kept = copy world
+  kept.keep(3)
+  sea.run_for(edit kept, 10)
+  back = kept.raft.stone(3) else panic("it has gone")
+  expect back.at.x.abs() < kept.current.extent.x and back.at.y.abs() < kept.current.extent.y
+
+  sea.run_for(edit world, 30)
+  expect world.sailed.any(entry => entry.id == 3)
+}
