@@ -323,3 +323,26 @@ test "a leaver that a turned phone puts out of sight comes back if it's kept, an
   sea.run_for(edit world, 30)
   expect world.sailed.any(entry => entry.id == 3)
 }
+
+test "whatever shapes the window takes, a leaver that could be caught has ten more seconds" {
+  set_time_limit(8m)
+  var whim = Dice(each(1..=6)), world = sea.with_four_full(), due = Map<Size, Int>()
+  for id in 0..4 { world.send_on(id) }
+  while world.sailed.size < 4 {
+    for stone in world.raft.stones.filter(one => one.can_be_caught(world.current.extent)) {
+      due[stone.id] = world.ticks + 600
+    }
+
+    aspect = whim.between(0.4, 2).powi(2)
+    if world.is_paused != whim.chance(0.3) { world.toggle_pause() }
+
+    // The page reports its shape on every frame.
+    for _ in 0..whim.whole(1, 900) {
+      world.reshape(aspect)
+      world.step()
+      expect due.all((id, until) => world.ticks > until or world.raft.stone(id) is not none)
+    }
+
+    expect world.ticks < 180 * tick.per_second
+  }
+}
