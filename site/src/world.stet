@@ -29,7 +29,7 @@ pub fn reshape(aspect: F32) {
   claim @is_laid_out
   claim if old @is_laid_out { identical(@sea.population, old @sea.population) }
 
-  if @is_laid_out { return @sea.reshape(aspect) }
+  if @is_laid_out { return @sea.reshape(aspect, @lens.overshoot) }
   var fresh = Sea(seed, aspect)
   if @sea.is_paused { fresh.toggle_pause() }
   @sea = fresh

@@ -4,7 +4,7 @@ import ./current { Current }
 import ./stone { Berth, Stone }
 
 // A finger that just misses a stone still takes hold of it.
-const grab_margin: F32 = 1.5
+pub const grab_margin: F32 = 1.5
 
 // Stones keep this much water between them.
 const cushion: F32 = 0.5
@@ -71,9 +71,9 @@ pub spec fn are_the_same(before: [Stone], after: [Stone]) -> Bool {
   after.size == before.size and every index, was in before { is_the_same(was, after[index]) }
 }
 
-// It hasn't sunk either, which would let it pass under the others.
+// It hasn't sunk either, which would let it pass under the others, or lost any of its time afloat.
 pub spec fn is_the_same(was: Stone, now: Stone) -> Bool {
-  now.id == was.id and identical(now.pumice, was.pumice) and if now.depth > 0 { was.depth > 0 }
+  now.id == was.id and identical(now.pumice, was.pumice) and now.afloat_until >= was.afloat_until and if now.depth > 0 { was.depth > 0 }
 }
 
 pub fn Raft.step(edit self, current: Current, most_rounds: Size = most_rounds_of_bumps) {

@@ -12,6 +12,7 @@ const seconds_to_rise: F32 = 2.5
 
 // `facing` is the unit vector along the stone's own x axis. `landings` is how many more larvae can
 // find a foothold just now. `depth` falls from 1.0 to 0.0 as a new stone rises to the surface.
+// However far it sails, it isn't gone until the tick `afloat_until` is over.
 pub data Stone {
   id: Size,
   pumice: Pumice,
@@ -24,6 +25,7 @@ pub data Stone {
   depth: F32 = 0.0,
   ticks_full: Int = 0,
   is_leaving: Bool = false,
+  afloat_until: Int = 0,
 }
 
 // The room that a stone takes up in the water.

@@ -6,7 +6,7 @@ import ../rules/population { Population }
 import ./dice { Dice }
 import ./logbook { Entry }
 import ./pumice { Pumice, from_grains }
-import ./raft { Raft, are_apart, are_the_same, held_stone_stays }
+import ./raft { Raft, are_apart, are_the_same, grab_margin, held_stone_stays }
 import ./searching { walkers_are_afloat }
 import ./stone { Stone }
 import ./tick
@@ -25,6 +25,9 @@ const ticks_to_finish = 40 * tick.per_second
 
 // This many finished stones stay to be looked at.
 const most_finished = 2
+
+// A window that changes shape may leave a stone far outside. The viewer has this long to keep it.
+const ticks_of_grace = 10 * tick.per_second
 
 fn cover(pumice: Pumice, colony: Colony) -> F32 {
   var area: F32 = 0
@@ -90,6 +93,28 @@ fn next_to_leave(raft: Raft) -> Size? {
 
 fn is_finished(stone: Stone) -> Bool { stone.ticks_full > ticks_to_finish and not stone.is_leaving }
 
+// Whether a press in a view that reaches this far might take hold of the stone.
+pub fn is_in_reach(stone: Stone, extent: Vec2) -> Bool {
+  past_edge(stone, extent) <= stone.pumice.bound() + grab_margin
+}
+
+// This includes the stones that are staying, since one may set off before it's back in view.
+pub fn give_grace(edit raft: Raft, extent: Vec2, now: Int) {
+  for edit stone in raft.stones {
+    if is_in_reach(stone, extent) {
+      stone.afloat_until = max(stone.afloat_until, now + ticks_of_grace)
+    }
+  }
+}
+
+// Each stone whose time isn't up is still afloat, and has no less of it.
+pub spec fn none_goes_early(before: [Stone], after: [Stone], ticks: Int) -> Bool {
+  every was in before {
+    was.afloat_until < ticks
+      or any now in after { now.id == was.id and now.afloat_until >= was.afloat_until }
+  }
+}
+
 // Moves each stone that's gone for good from the raft to `sailed`. Its colony stays in the
 // population, so its barnacles still count as settled.
 pub fn forget_departed(
@@ -97,7 +122,10 @@ pub fn forget_departed(
   edit sailed: List<Entry>,
   population: Population,
   extent: Vec2,
+  ticks: Int,
 ) {
+  claim none_goes_early(old raft.stones, raft.stones, ticks)
+
   // A stone that's staying never vanishes, however far it's dragged.
   claim count_staying(raft) == count_staying(old raft)
   claim raft.stones.size <= old raft.stones.size
@@ -124,20 +152,28 @@ pub fn forget_departed(
   }
 
   for index in reverse 0..raft.stones.size {
+    invariant none_goes_early(old raft.stones, raft.stones, ticks)
     invariant if walkers_are_afloat(population, old raft.stones) {
       walkers_are_afloat(population, raft.stones)
     }
 
-    (id, is_gone) = (raft.stones[index].id, has_sailed_off(raft.stones[index], extent))
+    (id, is_gone) = (raft.stones[index].id, has_sailed_off(raft.stones[index], extent, ticks))
     if is_gone and not population.larvae.any((_, larva) => larva.is_on(id)) {
       sailed.push(Entry.of(raft.stones.remove(index), population.colonies[id], :sailed))
     }
   }
 }
 
-fn has_sailed_off(stone: Stone, extent: Vec2) -> Bool {
+fn has_sailed_off(stone: Stone, extent: Vec2, ticks: Int) -> Bool {
+  stone.is_leaving
+    and ticks > stone.afloat_until
+    and past_edge(stone, extent) > stone.pumice.bound() + 8
+}
+
+// How far the stone's center is outside the sea.
+fn past_edge(stone: Stone, extent: Vec2) -> F32 {
   beyond = stone.at.abs() - extent
-  stone.is_leaving and max(beyond.x, beyond.y) > stone.pumice.bound() + 8
+  max(beyond.x, beyond.y)
 }
 
 // The most open of a few places that are tried at random.

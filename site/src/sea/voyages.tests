@@ -129,7 +129,7 @@ test "a stone that's leaving stays afloat until it's out of sight, and its last 
   var afloat = copy world.raft, sailed = List<Entry>()
   for edit stone in afloat.stones { (stone.at, stone.is_leaving) = (vec2(500, 0), stone.id != 1) }
   afloat.stones[3].at = vec2(80 + afloat.stones[3].pumice.radius, 0)
-  forget_departed(edit afloat, edit sailed, world.population, vec2(80, 50))
+  forget_departed(edit afloat, edit sailed, world.population, vec2(80, 50), 1)
   expect afloat.stones.map(stone => stone.id) == [0, 1, 3]
   expect sailed.map(entry => entry.id) == [2]
 }
@@ -345,4 +345,14 @@ test "whatever shapes the window takes, a leaver that could be caught has ten mo
 
     expect world.ticks < 180 * tick.per_second
   }
+}
+
+test "only a new shape gives a stone more time, and only if the view could reach it" {
+  (aspect, overshoot, until) = each((1.6, 400, 0), (0.5, 0, 0), (0.5, 400, 840))
+  var world = Sea(1, 1.6)
+  world.grab(world.raft.stones[2].at)
+  world.drag(vec2(300, 20))
+  sea.run_for(edit world, 4)
+  world.reshape(F32(aspect), vec2(F32(overshoot), 0))
+  expect world.raft.stones[2].afloat_until == until
 }
