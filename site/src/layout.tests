@@ -135,6 +135,17 @@ test "the warning of a leaving stone and the tally can be read in every window, 
   }
 }
 
+test "in a low window, the tally doesn't cover a walker's figures" {
+  set_time_limit(4m)
+  tab = log.left_alone_for(5).tab
+  tab.click("Follow a larva")
+  for (width, height) in [(568, 270), (640, 280), (740, 280)] {
+    tab.resize(width, height)
+    expect tab.texts(css(".story h2, .story dd")) == ["Larva no. 445", "+41", "+0", "+0", "−0"]
+    for panel in [".story", ".heading", ".tally"] { expect_readable(panel, tab, width, height) }
+  }
+}
+
 // The button takes some of the words' room. These are the longest that a walker and a drifter say,
 // each with a second at which one does.
 test "a larva's card fits every window with its button, whatever it says" {
