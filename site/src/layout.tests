@@ -4,6 +4,7 @@ import test_tabs { BoundingBox, BrowserTab, css, open_blank_tab, wait }
 import ./looking { Viewer }
 import ./panels/log
 import ./panels/story
+import ./sea/pumice { point_of }
 
 with test_tabs
 
@@ -73,10 +74,11 @@ pub fn expect_tally_clear(tab: BrowserTab, width: Int, height: Int) {
 }
 
 // These are phones, upright and on their sides, and both sides of each size where the styles
-// change.
+// change. The last three are phones on their sides with the browser's bars showing.
 pub const sizes: [(Int, Int); _] = [
   (320, 568), (360, 640), (390, 844), (480, 800), (481, 800), (568, 320), (667, 375), (844, 390),
   (640, 480), (640, 481), (700, 500), (701, 500), (900, 600), (901, 600), (1440, 900),
+  (568, 270), (640, 280), (740, 280),
 ]
 
 test "each panel fits the window, and is clear of the others and of the followed larva" {
@@ -178,6 +180,23 @@ test "a larva's card fits every window with its button, whatever it says" {
 
     expect_readable(".story", tab, width, height)
     expect are_apart(card, tab.bounding_box(css(".heading")))
+  }
+}
+
+// A late settler has the most to say. The styles change just below a height of 320.
+test "a barnacle's card fits every window" {
+  set_time_limit(4m)
+  (viewer, twin) = (looking.open_sea(), looking.twin_sea())
+  tab = viewer.tab
+  tab.set_gpu_drawing(false)
+  late = twin.population.colonies[0].barnacles.last() else panic("the stone is bare")
+  viewer.point_at(twin.raft.stones[0].to_sea(point_of(late.spot)))
+  tab.pointer_down()
+  tab.pointer_up()
+  expect tab.has_text(css(".story p"), "It left it late, and took what it could get. It has ")
+  for (width, height) in sizes[..] + [(568, 319)] {
+    tab.resize(width, height)
+    for panel in [".story", ".heading", ".tally"] { expect_readable(panel, tab, width, height) }
   }
 }
 
