@@ -56,3 +56,8 @@ main > footer {
 @media (max-height: 480px) {
   main > footer { row-gap: 0.3rem; padding-bottom: 0.4rem; }
 }
+
+/* A phone on its side is this low once the browser's bars show, so every panel closes up. */
+@media (max-height: 319px) and (min-width: 481px) {
+  main > footer { row-gap: 0.2rem; padding-bottom: 0.2rem; }
+}

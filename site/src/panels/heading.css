@@ -22,3 +22,8 @@ p { margin: 0.15rem 0 0; }
 @media (max-height: 600px) and (orientation: portrait) {
   .with-card .key { display: none; }
 }
+
+/* In the lowest windows, closer lines leave room for whoever is followed. */
+@media (max-height: 319px) and (min-width: 481px) {
+  p { line-height: 1.2; }
+}

@@ -43,3 +43,10 @@ dd { margin: 0; }
 @media (max-width: 700px) and (orientation: portrait) {
   aside { width: 100%; background: #041224; }
 }
+
+/* In the lowest windows, closer lines keep the card above the tally. */
+@media (max-height: 319px) and (min-width: 481px) {
+  p, .gauge, dt, dd { line-height: 1.2; }
+  p { min-height: 2.4em; margin: 0 0 0.25rem; }
+  dl { margin-top: 0.25rem; }
+}

@@ -18,3 +18,9 @@ div:last-child::before { content: "="; }
   dd { font-size: 0.9rem; }
   dt { min-width: 0; font-size: 0.6875rem; }
 }
+
+/* In the lowest windows, the tally has to fit under the card. */
+@media (max-height: 319px) and (min-width: 481px) {
+  dl { padding-block: 0.1rem; }
+  dt { line-height: 1.2; }
+}
