@@ -222,3 +222,11 @@ test "a larva that's told to stick before the GPU is ready is still there once i
   wait(2200ms)
   expect tab.texts(css(".caption")) == [paused] and card(tab) == words and tally(tab) == counts
 }
+
+test "the card says that there's no room if a neighbor has taken it since the larva looked" {
+  set_time_limit(24m)
+  tab = left_alone_for(168).tab
+  tab.click("Follow a larva")
+  expect tally(tab) == ["2,023", "30", "430", "3,389", "5,872"] and tab.is_disabled("Stick here")
+  expect card(tab) == ["Larva no. 5,278", "There's no room here.", "77", "76", "35"]
+}
