@@ -2,6 +2,7 @@
 import ../rules/appraisal { Appraisal }
 import ../rules/reserve { Mood, Reserve }
 import ../sea/portrait { Portrait }
+import ../sea/sea { Sea }
 
 // An early settler is only praised for a spot that scored this much.
 const good_score = 50
@@ -30,6 +31,13 @@ pub fn on(subject: Portrait?) -> Text {
     :settled(spot, mates) =>
       "{choice(spot, reserve, was_told)} It has {mates.with_noun("mate", "mates")} in reach."
   }
+}
+
+// A walker's card says that there's no room exactly when it can't be told to stick.
+pub proof fn says_why_it_cannot_stick(ocean: Sea, id: Int) {
+  require ocean.population.larvae.get(id) is some(larva) and larva.is_exploring()
+  claim (on(portrait.of(id, ocean)) == "There's no room here.")
+    == not ocean.population.can_stick(id)
 }
 
 fn choice(spot: Appraisal, reserve: Reserve, was_told: Bool) -> Text {
