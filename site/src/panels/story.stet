@@ -20,7 +20,7 @@ pub view Story(id: Int, subject: Portrait?, on.close) {
     </header>
     <section>
       <p>{verdict.on(subject)}</p>
-      if subject?.stage is some(:drifting | :exploring(_)) { <StickButton/> }
+      if subject?.stage is some(:drifting | :exploring(_, _)) { <StickButton/> }
     </section>
     if subject is some(found) { <Figures subject={found}/> }
   </aside>
@@ -37,7 +37,7 @@ view StickButton() {
 view Figures(subject: Portrait) {
   <Gauge label="Energy" amount={subject.reserve.energy * 100 / full_energy}/>
   <Gauge label="Standard" amount={subject.reserve.standard()}/>
-  if subject.stage is :exploring(spot) | :settled(spot, _) {
+  if subject.stage is :exploring(spot, _) | :settled(spot, _) {
     <Gauge label="This spot" amount={spot.score()}/>
     <Reasons spot={spot}/>
   }

@@ -24,7 +24,8 @@ pub fn on(subject: Portrait?) -> Text {
     subject else return "Lost. It never found its place."
   match stage {
     :drifting => while_drifting(reserve.mood())
-    :exploring(spot) => opinion(spot, reserve)
+    :exploring(_, false) => "There's no room here."
+    :exploring(spot, true) => opinion(spot, reserve)
     :settled(spot, _) if outline is none =>
       "{choice(spot, reserve, was_told)} Its stone has sailed on."
     :settled(spot, 0) => "{choice(spot, reserve, was_told)} It has no mate in reach."
@@ -50,7 +51,6 @@ fn choice(spot: Appraisal, reserve: Reserve, was_told: Bool) -> Text {
 }
 
 fn opinion(spot: Appraisal, reserve: Reserve) -> Text {
-  if not spot.has_room() { return "There's no room here." }
   if spot.score() >= reserve.standard() { return "This might do." }
   if spot.crowding > 25 { return "Too cramped here." }
   if spot.texture < 25 { return "Too smooth to grip." }

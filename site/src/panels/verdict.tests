@@ -14,14 +14,15 @@ fn about(stage: Stage, energy: reserve.Energy) -> Text {
 
 test "a lonely spot puts off a fresh larva, and tempts a tired one" {
   lonely = Appraisal { texture: 40 }
-  expect about(:exploring(lonely), 5000) == "Nobody here to breed with."
-  expect about(:exploring(lonely), 2400) == "This might do."
+  expect about(:exploring(lonely, true), 5000) == "Nobody here to breed with."
+  expect about(:exploring(lonely, true), 2400) == "This might do."
 }
 
 test "a walker names what's wrong with a spot" {
-  expect about(:exploring(Appraisal { crowding: 100 }), 1) == "There's no room here."
-  expect about(:exploring(Appraisal { texture: 45, crowding: 40 }), 5000) == "Too cramped here."
-  expect about(:exploring(Appraisal { company: 35 }), 5000) == "Too smooth to grip."
+  expect about(:exploring(Appraisal { crowding: 100 }, false), 1) == "There's no room here."
+  expect about(:exploring(Appraisal { texture: 45, crowding: 40 }, true), 5000)
+    == "Too cramped here."
+  expect about(:exploring(Appraisal { company: 35 }, true), 5000) == "Too smooth to grip."
 }
 
 test "a larva that has just landed on rough pumice doesn't call it smooth" {

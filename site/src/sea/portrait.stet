@@ -9,7 +9,8 @@ import ./sea { Sea }
 
 const larva_radius: F32 = 0.6
 
-pub type Stage = drifting | exploring(Appraisal) | settled(Appraisal, mates: Size)
+// An appraisal is as the larva made it, but `has_room` says whether a shell would fit there now.
+pub type Stage = drifting | exploring(Appraisal, has_room: Bool) | settled(Appraisal, mates: Size)
 
 // A circle in the sea that holds a larva or a barnacle.
 pub data Outline { at: Vec2, radius: F32 }
@@ -19,7 +20,7 @@ pub data Portrait { stage: Stage, reserve: Reserve, outline: Outline?, was_told:
 
 // This is none if the larva has been lost.
 pub fn of(id: Int, sea: Sea) -> Portrait? {
-  if sea.population.larvae.get(id) is some(larva) { return of_larva(larva, sea) }
+  if sea.population.larvae.get(id) is some(larva) { return of_larva(id, larva, sea) }
   for stone, colony in reverse sea.population.colonies {
     barnacle = colony.barnacles.first_where(barnacle => barnacle.id == id) else continue
     stage =
@@ -35,9 +36,9 @@ pub fn of(id: Int, sea: Sea) -> Portrait? {
   none
 }
 
-fn of_larva(larva: Larva, sea: Sea) -> Portrait {
+fn of_larva(id: Int, larva: Larva, sea: Sea) -> Portrait {
   stage: Stage = if larva.activity is :exploring(walk) {
-    :exploring(walk.appraisal)
+    :exploring(walk.appraisal, has_room: sea.population.can_stick(id))
   } else {
     :drifting
   }

@@ -14,7 +14,7 @@ test "a followed larva can be found until it settles or is lost" {
   var world = Sea(1, 1.6)
   walker = worth_following(world, none) else panic("the sea is empty")
   straggler = world.population.census().released - 1
-  expect of(walker, world)?.stage is some(:exploring(_))
+  expect of(walker, world)?.stage is some(:exploring(_, _))
     and of(straggler, world)?.stage == :drifting
   expect worth_following(world, walker) != walker
 
