@@ -20,7 +20,11 @@ pub fn press(event: PointerEvent) {
   @aimed_at = world.whoever_is_at(place_of(event))
   @held_back = none
   if @pointers.count() > 1 { return world.let_go() }
-  if presses.makes_a_double(event) { @held_back = place_of(event) } else { world.grab(place_of(event)) }
+  if presses.makes_a_double(event) {
+    @held_back = place_of(event)
+  } else {
+    world.grab(place_of(event))
+  }
 }
 
 pub fn move(event: PointerEvent) {

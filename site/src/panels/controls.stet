@@ -10,11 +10,21 @@ pub view Controls(on.log, on.about) {
 
   <div class="controls">
     <div>
-      <button data-repeats="" on.click={world.follow_another()}><Icon name={icons.eye}/>"Follow a larva"</button>
-      <button data-repeats="" disabled={not world.sea.has_room_for_larvae()} on.click={world.release_cloud()}>
+      <button data-repeats="" on.click={world.follow_another()}>
+        <Icon name={icons.eye}/>"Follow a larva"
+      </button>
+      <button
+        data-repeats=""
+        disabled={not world.sea.has_room_for_larvae()}
+        on.click={world.release_cloud()}
+      >
         <Icon name={icons.sparkles}/>"More larvae"
       </button>
-      <button data-repeats="" disabled={not world.sea.has_room_for_stones()} on.click={world.raise_stone()}>
+      <button
+        data-repeats=""
+        disabled={not world.sea.has_room_for_stones()}
+        on.click={world.raise_stone()}
+      >
         <Icon name={icons.plus}/>"New stone"
       </button>
     </div>

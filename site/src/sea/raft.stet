@@ -73,7 +73,10 @@ pub spec fn are_the_same(before: [Stone], after: [Stone]) -> Bool {
 
 // It hasn't sunk either, which would let it pass under the others, or lost any of its time afloat.
 pub spec fn is_the_same(was: Stone, now: Stone) -> Bool {
-  now.id == was.id and identical(now.pumice, was.pumice) and now.afloat_until >= was.afloat_until and if now.depth > 0 { was.depth > 0 }
+  now.id == was.id
+    and identical(now.pumice, was.pumice)
+    and now.afloat_until >= was.afloat_until
+    and if now.depth > 0 { was.depth > 0 }
 }
 
 pub fn Raft.step(edit self, current: Current, most_rounds: Size = most_rounds_of_bumps) {

@@ -70,7 +70,9 @@ pub type Sea {
     voyages.only_full_stones_set_off(old @raft.stones, @raft.stones, old @population.colonies)
   }
   // A stone that has been given time to be kept gets all of it.
-  claim every method { voyages.none_goes_early(old @raft.stones, @raft.stones, @ticks) }
+  claim every method {
+    voyages.none_goes_early(old @raft.stones, @raft.stones, @ticks)
+  }
   // Only the first stones are added on the surface, and a test checks that they begin apart.
   claim every method except [add_stone] {
     if are_apart(old @raft.stones) { are_apart(@raft.stones) }
@@ -127,7 +129,9 @@ pub fn Sea.new(seed: Int, aspect: F32) -> Sea {
 // `overshoot` is how far past the sea's edge the viewer could see.
 pub fn Sea.reshape(edit self, aspect: F32, overshoot: Vec2 = Vec2.zero()) {
   // A new shape leaves ten seconds to keep each stone that was in reach.
-  claim if @current.extent == old @current.extent { identical(@raft, old @raft) } else {
+  claim if @current.extent == old @current.extent {
+    identical(@raft, old @raft)
+  } else {
     @raft.stones.size == old @raft.stones.size and every index, was in old @raft.stones {
       not voyages.is_in_reach(was, old @current.extent + overshoot)
         or @raft.stones[index].afloat_until >= @ticks + 10 * tick.per_second
@@ -305,7 +309,13 @@ fn Sea.move_water(edit self) {
 fn Sea.move_stones(edit self, overshoot: Vec2) {
   @raft.step(@current)
   voyages.plan_departures(edit @raft, @population.colonies)
-  voyages.forget_departed(edit @raft, edit @sailed, @population, @current.extent + overshoot, @ticks)
+  voyages.forget_departed(
+    edit @raft,
+    edit @sailed,
+    @population,
+    @current.extent + overshoot,
+    @ticks,
+  )
   prove has_own_colonies(@raft.stones, @population.colonies.size)
   if voyages.count_staying(@raft) < voyages.fewest_staying { @raise_stone() }
 }
