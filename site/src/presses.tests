@@ -4,6 +4,7 @@ import ./looking { open_sea, tally_of, twin_sea }
 import ./panels/log { left_alone_for, run_for }
 import ./sea/dice { Dice }
 import ./sea/portrait
+import ./sea/sea { Sea }
 
 with test_tabs
 
@@ -243,18 +244,31 @@ test "a double click on About's “Back to the sea” leaves the same larva foll
 }
 
 // Each of these goes away or is covered once it's pressed. It comes after the buttons that lead to
-// it. "larva" is one in open water.
+// it. "larva" is one in the sea itself.
 const fleeting: List<List<Text>> = [
   ["larva"],
   ["Stones"],
   ["About"],
   ["Follow a larva", "Stop following"],
-  ["Follow a larva", "Stick here"],
+  ["Stick here"],
   ["Follow a larva", "About", "Back to the sea"],
   ["Follow a larva", "Stones", "Back to the sea"],
   ["Stones", "See Stone no. 1 large"],
   ["Stones", "See Stone no. 1 large", "Back to the log"],
 ]
+
+// Before the first tick, the walker that "Follow a larva" gives has no room.
+fn walker_with_room(width: F64, height: F64) -> (F64, F64) {
+  twin = Sea(1, F32(width) / F32(height))
+  (_, at) = twin.population.larvae
+      .map((id, larva) => (id, twin.pose(larva).0))
+      .first_where(
+        ((id, place)) => twin.population.can_stick(id) and portrait.nearest(twin, place, 1) == id
+      )
+    else panic("no walker has room")
+  share = at / twin.current.extent / 2 + 0.5
+  (F64(share.x) * width, F64(share.y) * height)
+}
 
 // Follows a path by keyboard from a fresh visit, and returns where to press at the end of it.
 fn lead_to(path: [Text], tab: BrowserTab) -> (F64, F64) {
@@ -263,13 +277,24 @@ fn lead_to(path: [Text], tab: BrowserTab) -> (F64, F64) {
   wait(200ms)
   for button in path[..path.size - 1] { tab.press_in(role(:button, button), "enter") }
   window = tab.bounding_box(css("html"))
+  if path.has("Stick here") {
+    Hand.mouse.press(walker_with_room(window.width, window.height), tab)
+    wait(600ms)
+  }
+
   match path[path.size - 1] {
-    "larva" => (window.width * 0.35, window.height * 0.3)
+    "larva" => walker_with_room(window.width, window.height)
     button => {
       tab.focus(role(:button, button))  // This scrolls it into view.
       middle_of(role(:button, button), tab)
     }
   }
+}
+
+// "Stick here" resumes the sea, whose counts would then change with time alone.
+fn Hand.press_and_stay_paused(self, at: (F64, F64), tab: BrowserTab) {
+  @press(at, tab)
+  if not is_paused(tab) { tab.press_in(role(:button, "Pause"), "enter") }
 }
 
 fn all_that_shows(tab: BrowserTab) -> (List<Text>, List<Text>, Bool) {
@@ -291,12 +316,12 @@ test "two or three quick presses on anything that goes away do just what one doe
   for path in fleeting {
     at = lead_to(path, tab)
     unpressed = all_that_shows(tab)
-    hand.press(at, tab)
+    hand.press_and_stay_paused(at, tab)
     pressed_once = all_that_shows(tab)
     expect (path, pressed_once) != (path, unpressed)
 
     // A hand is never quite steady.
-    hand.press(lead_to(path, tab), tab)
+    hand.press_and_stay_paused(lead_to(path, tab), tab)
     for _ in 0..2 {
       wait(1ms * whim.whole(30, 450))
       (x, y) = (at.0 + F64(whim.whole(-8, 8)), at.1 + F64(whim.whole(-8, 8)))
