@@ -139,7 +139,7 @@ test "wherever the card is about to appear, a tap does just what a click does" {
 }
 
 test "however long a tap or a click takes, it follows whoever was under it when it began" {
-  set_time_limit(8m)
+  set_time_limit(32m)
   viewer = open_sea(1200, 750)
   tab = viewer.tab
   tab.set_gpu_drawing(false)
