@@ -8,6 +8,7 @@ pub fn Sea.stage_visit(edit self, sailed: Size) {
     @stage_mosaic(0)
     @send_on(@raft.stones[0].id)
     @raft.stones[0].at = vec2(1000, 0)
+    @raft.stones[0].afloat_until = -1  // No tick passes here.
     @move_stones(Vec2.zero())
     @population.stage_losses(3000)
   }
