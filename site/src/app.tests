@@ -1,11 +1,13 @@
 import random
 import shading { Vec2, direction, vec2 }
 import test_tabs { css, open_tab }
-import ./looking { open_sea, tally_of, twin_sea }
 import ./picture/light { Light }
 import ./picture/stones { Rock }
 import ./sea/pumice { from_grains, point_of }
 import ./sea/sea { Sea }
+import ./testing/looking { spokes }
+import ./testing/viewer { Viewer }
+import ./testing/visits { open_before_the_gpu, open_sea, tally_of, twin_sea }
 
 with test_tabs
 
@@ -34,9 +36,8 @@ fn is_in_plain_sight(at: Vec2, twin: Sea) -> Bool {
 }
 
 // The sea as it opens, paused and seen from close by.
-fn close_up_of(at: Vec2) -> looking.Viewer {
-  var viewer = open_sea()
-  viewer.tab.set_gpu_drawing(false)
+fn close_up_of(at: Vec2) -> Viewer {
+  var viewer = open_sea(is_drawn: false)
   viewer.tab.click("Pause")
   viewer.zoom_in_on(at)
   viewer
@@ -105,11 +106,10 @@ test "a barnacle is white, around a lid that's gold if it settled early and viol
   center = twin.raft.stones[0].to_sea(point_of(barnacle.spot))
   viewer = close_up_of(center)
 
-  // These span more than one plate of the sunlit side, since the seams between plates are dark.
-  spokes = [33, 37, 41, 45].map(angle => direction(F32(angle) / 10) * from_grains(barnacle.radius))
-  expect spokes.count(spoke => viewer.color_at(center + spoke * 0.75).is_white()) >= 2
-  expect not spokes.any(spoke => viewer.color_at(center + spoke * 1.05).is_white())
-  lid = spokes.map(spoke => viewer.color_at(center + spoke * 0.2))
+  radii = spokes(from_grains(barnacle.radius))
+  expect radii.count(spoke => viewer.color_at(center + spoke * 0.75).is_white()) >= 2
+  expect not radii.any(spoke => viewer.color_at(center + spoke * 1.05).is_white())
+  lid = radii.map(spoke => viewer.color_at(center + spoke * 0.2))
   expect lid.any(color => if is_early { color.is_gold() } else { color.is_violet() })
 }
 
@@ -134,9 +134,8 @@ test "walkers are drawn on their stone, and leave green footprints behind them" 
 
 test "a tap on a barnacle tells its story, until the viewer stops following it" {
   set_time_limit(4m)
-  (viewer, twin) = (open_sea(), twin_sea())
+  (viewer, twin) = (open_sea(is_drawn: false), twin_sea())
   (tab, founder) = (viewer.tab, twin.population.colonies[0].barnacles[0])
-  tab.set_gpu_drawing(false)
   viewer.point_at(twin.raft.stones[0].to_sea(point_of(founder.spot)))
   tab.pointer_down()
   tab.pointer_up()
@@ -155,8 +154,7 @@ test "a tap on a barnacle tells its story, until the viewer stops following it" 
 
 test "the card doesn't praise an early settler for a poor spot" {
   set_time_limit(4m)
-  viewer = open_sea(1200, 750)
-  viewer.tab.set_gpu_drawing(false)
+  viewer = open_sea(1200, 750, is_drawn: false)
   viewer.tab.reload()  // The press has to come before the first tick.
   viewer.tab.click("Follow a larva")
   test_tabs.wait(8s)
@@ -204,8 +202,7 @@ test "the tally shows the census, and counts the larvae that the viewer releases
 
 test "the sea and its counts outlast a pause, a resized window and a lost GPU" {
   set_time_limit(4m)
-  var viewer = open_sea(), twin = twin_sea()
-  viewer.tab.set_gpu_drawing(false)
+  var viewer = open_sea(is_drawn: false), twin = twin_sea()
   viewer.tab.click("More larvae")
   twin.release_cloud_in_open_water()
   test_tabs.wait(800ms)
@@ -236,12 +233,7 @@ test "the sea and its counts outlast a pause, a resized window and a lost GPU" {
 
 test "larvae that are released before the GPU is ready are still there once it is" {
   set_time_limit(4m)
-  tab = test_tabs.open_blank_tab()
-  tab.add_gpu()
-  tab.resize(480, 300)
-  tab.lose_gpu(missing_for: 1s)
-  tab.set_gpu_drawing(false)
-  tab.visit("/")
+  tab = open_before_the_gpu(480, 300).tab
   tab.click("More larvae")
   released = tab.texts(css(".tally dd"))[4]
   expect tab.is_visible("This page needs a browser that has WebGPU.")
@@ -264,8 +256,7 @@ test "a new stone comes up in open water" {
 
 test "a stone that's rising is drawn under one that's afloat" {
   set_time_limit(4m)
-  var viewer = open_sea(), twin = twin_sea()
-  viewer.tab.set_gpu_drawing(false)
+  var viewer = open_sea(is_drawn: false), twin = twin_sea()
   viewer.tab.click("New stone")
   twin.raise_stone()
 
@@ -325,8 +316,7 @@ test "the buttons for larvae and stones go dead once the water is full" {
 
 test "with six stones staying, there's no new one to be had, and none sets off" {
   set_time_limit(4m)
-  tab = open_sea().tab
-  tab.set_gpu_drawing(false)
+  tab = open_sea(is_drawn: false).tab
   for _ in 0..2 { tab.click("New stone") }
   expect tab.is_disabled("New stone")
 

@@ -4,11 +4,12 @@ import shading { Camera2d, Vec2, direction, vec2 }
 import test_tabs { css, wait }
 import ./keyboard
 import ./layout
-import ./looking { Viewer, open_sea, twin_sea }
 import ./overlay { Overlay }
 import ./picture/marker
 import ./sea/portrait { Outline }
 import ./sea/sea { Sea }
+import ./testing/viewer { Viewer }
+import ./testing/visits { as_a_stone_sets_off, open_sea, twin_sea }
 
 with test_tabs
 
@@ -96,7 +97,7 @@ fn whole(pixels: F32) -> Int { pixels.ceil().to_int() else panic("{pixels} isn't
 test "on a phone, a walker, its card and the warning of a leaving stone are all in plain sight" {
   set_time_limit(12m)
   (width, height) = each((320, 568), (390, 780))
-  (viewer, opened) = looking.as_a_stone_sets_off(width, height)
+  (viewer, opened) = as_a_stone_sets_off(width, height)
   var twin = copy opened
   viewer.tab.click("Follow a larva")
   id = portrait.worth_following(twin, none) else panic("the sea is empty")
@@ -114,7 +115,7 @@ test "on a phone, a walker, its card and the warning of a leaving stone are all 
 
 test "the largest barnacle, at the closest zoom, is clear of a card and a warning in every window" {
   set_time_limit(64m)
-  (opened, twin) = looking.as_a_stone_sets_off()
+  (opened, twin) = as_a_stone_sets_off()
   var viewer = copy opened
   largest = twin.population.colonies[0].barnacles.max_by(barnacle => barnacle.radius)
     else panic("the stone is bare")

@@ -1,15 +1,15 @@
 // Whatever a pointer can do in the sea, the keys can too.
 import shading { Vec2, vec2 }
 import test_tabs { css, wait }
-import ./looking { Viewer, open_sea, twin_sea }
 import ./sea/pumice { point_of }
+import ./testing/viewer { Viewer }
+import ./testing/visits { as_a_stone_sets_off, open_sea, twin_sea }
 
 with test_tabs
 
 // The canvas is the first stop for Tab, and the sight starts in its middle.
 fn with_sea_focused() -> Viewer {
-  viewer = open_sea()
-  viewer.tab.set_gpu_drawing(false)
+  viewer = open_sea(is_drawn: false)
   viewer.tab.press("tab")
   expect viewer.tab.is_focused(css("canvas"))
   viewer
@@ -44,7 +44,7 @@ test "the keys drag a stone, and let go of it" {
 
 test "the keys catch a stone that's leaving, and it's let go when the focus moves on" {
   set_time_limit(8m)
-  (viewer, twin) = looking.as_a_stone_sets_off()
+  (viewer, twin) = as_a_stone_sets_off()
   (tab, aboard) = (viewer.tab, twin.population.colonies[0].barnacles.size)
   expect tab.has_text(css(".caption"), "sailing on with {aboard} barnacles")
 
@@ -89,8 +89,7 @@ test "the keys look around, when the sight is pushed against the window's edge" 
 
 test "someone who clicks the sea and presses Escape isn't shown the sight" {
   set_time_limit(4m)
-  viewer = open_sea()
-  viewer.tab.set_gpu_drawing(false)
+  viewer = open_sea(is_drawn: false)
   viewer.point_at(Vec2.zero())
   viewer.tab.pointer_down()
   viewer.tab.pointer_up()

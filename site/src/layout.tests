@@ -1,10 +1,10 @@
 // Where the panels are, in windows of many sizes.
 import shading { Vec2 }
 import test_tabs { BoundingBox, BrowserTab, css, open_blank_tab, wait }
-import ./looking { Viewer }
-import ./panels/log
 import ./panels/story
 import ./sea/pumice { point_of }
+import ./testing/viewer { Viewer }
+import ./testing/visits { as_a_stone_sets_off, left_alone_for, open_sea, twin_sea }
 
 with test_tabs
 
@@ -37,7 +37,7 @@ test "on a phone that's on its side, the card doesn't cover the larva that it's 
 
 test "on a phone, the card doesn't cover the caption" {
   set_time_limit(2m)
-  tab = looking.open_sea(390, 780).tab
+  tab = open_sea(390, 780).tab
   tab.click("Follow a larva")
   expect are_apart(tab.bounding_box(css(".story")), tab.bounding_box(css(".caption")))
 }
@@ -115,7 +115,7 @@ pub fn expect_readable(words: Str, tab: BrowserTab, width: Int, height: Int) {
 
 test "the warning of a leaving stone and the tally can be read in every window, with or without a card" {
   set_time_limit(16m)
-  var viewer = looking.as_a_stone_sets_off().0
+  var viewer = as_a_stone_sets_off().0
   viewer.tab.click("Pause")
   for has_card in [false, true] {
     if has_card { viewer.tab.click("Follow a larva") }
@@ -139,7 +139,7 @@ test "the warning of a leaving stone and the tally can be read in every window, 
 
 test "in a low window, the tally doesn't cover a walker's figures" {
   set_time_limit(4m)
-  tab = log.left_alone_for(5).tab
+  tab = left_alone_for(5).tab
   tab.click("Follow a larva")
   for (width, height) in [(568, 270), (640, 280), (740, 280)] {
     tab.resize(width, height)
@@ -158,9 +158,9 @@ test "a larva's card fits every window with its button, whatever it says" {
     ("Fresh, and holding out for somewhere excellent.", 1),
   )
 
-  viewer = log.left_alone_for(seconds)
+  viewer = left_alone_for(seconds)
   tab = viewer.tab
-  story.tap_one_that_says(words, viewer, looking.twin_sea(more_ticks: seconds * 60))
+  story.tap_one_that_says(words, viewer, twin_sea(more_ticks: seconds * 60))
   for (width, height) in sizes[..] + other_sizes {
     tab.resize(width, height)
     (card, button) = (tab.bounding_box(css(".story")), tab.bounding_box("Stick here"))
@@ -186,9 +186,8 @@ test "a larva's card fits every window with its button, whatever it says" {
 // A late settler has the most to say. The styles change just below a height of 320.
 test "a barnacle's card fits every window" {
   set_time_limit(4m)
-  (viewer, twin) = (looking.open_sea(), looking.twin_sea())
+  (viewer, twin) = (open_sea(is_drawn: false), twin_sea())
   tab = viewer.tab
-  tab.set_gpu_drawing(false)
   late = twin.population.colonies[0].barnacles.last() else panic("the stone is bare")
   viewer.point_at(twin.raft.stones[0].to_sea(point_of(late.spot)))
   tab.pointer_down()

@@ -1,7 +1,7 @@
 // What the page does while it's paused.
 import shading { vec2 }
 import test_tabs { css, wait }
-import ./looking { open_sea, tally_of, twin_sea }
+import ./testing/visits { as_a_stone_sets_off, open_before_the_gpu, open_sea, tally_of, twin_sea }
 
 with test_tabs
 
@@ -9,8 +9,7 @@ const paused = "Paused. Resume to move the stones."
 
 test "a paused page says why a stone doesn't move" {
   set_time_limit(4m)
-  viewer = open_sea()
-  viewer.tab.set_gpu_drawing(false)
+  viewer = open_sea(is_drawn: false)
   viewer.tab.click("Pause")
   expect viewer.tab.texts(css(".caption")) == [paused]
 
@@ -47,7 +46,7 @@ test "asking for a stone or for larvae resumes the sea" {
 
 test "a paused page still warns of a leaving stone, which can still be caught" {
   set_time_limit(8m)
-  (viewer, twin) = looking.as_a_stone_sets_off()
+  (viewer, twin) = as_a_stone_sets_off()
   viewer.tab.click("Pause")
   expect viewer.tab.has_text(css(".caption"), "Catch it to keep it.")
 
@@ -61,11 +60,7 @@ test "a paused page still warns of a leaving stone, which can still be caught" {
 
 test "a page that's paused before the GPU is ready stays paused" {
   set_time_limit(4m)
-  tab = test_tabs.open_blank_tab()
-  tab.add_gpu()
-  tab.lose_gpu(missing_for: 1s)
-  tab.set_gpu_drawing(false)
-  tab.visit("/")
+  tab = open_before_the_gpu(1280, 800).tab
   tab.click("Pause")
   counts = tab.texts(css(".tally dd"))
   wait(3s)

@@ -1,10 +1,11 @@
 // What one tap does, and what a double does.
 import test_tabs { BrowserTab, css, in_row, role, wait }
-import ./looking { open_sea, tally_of, twin_sea }
-import ./panels/log { left_alone_for, run_for }
 import ./sea/dice { Dice }
 import ./sea/portrait
 import ./sea/sea { Sea }
+import ./testing/visits {
+  fast_forward, left_alone_for, open_sea, open_touch_screen, tally_of, twin_sea,
+}
 
 with test_tabs
 
@@ -14,17 +15,6 @@ fn in_front(at: (F64, F64), tab: BrowserTab) -> (Text, F64, F64) {
   front = css([".large", "dialog"].first_where(layer => tab.count(css(layer)) == 1) else "html")
   box = tab.bounding_box(front)
   (front, at.0 - box.x, at.1 - box.y)
-}
-
-fn open_touch_screen(width: Int, height: Int) -> BrowserTab {
-  tab = test_tabs.open_blank_tab()
-  tab.add_touch_screen()
-  tab.add_gpu()
-  tab.set_gpu_drawing(false)
-  tab.resize(width, height)
-  tab.visit("/")
-  wait(50ms)
-  tab
 }
 
 type Hand = mouse | finger
@@ -72,7 +62,7 @@ fn is_paused(tab: BrowserTab) -> Bool { tab.count(css(`[aria-label="Resume"]`)) 
 
 fn with_a_stone_dragged(width: Int, height: Int, from: (F64, F64), to: (F64, F64)) -> BrowserTab {
   tab = open_touch_screen(width, height)
-  run_for(5, tab)
+  fast_forward(5, tab)
   Hand.finger.down(from, tab)
   Hand.finger.move(to, tab)
   wait(2s)
@@ -140,9 +130,8 @@ test "wherever the card is about to appear, a tap does just what a click does" {
 
 test "however long a tap or a click takes, it follows whoever was under it when it began" {
   set_time_limit(32m)
-  viewer = open_sea(1200, 750)
+  viewer = open_sea(1200, 750, is_drawn: false)
   tab = viewer.tab
-  tab.set_gpu_drawing(false)
   var twin = twin_sea(), whim = Dice(1), swam_off = 0
   for turn in 0..24 {
     // These are in open water, since a press on a stone would hold it back.

@@ -2,8 +2,8 @@
 import shading
 import test_tabs { BrowserTab, css, in_row, wait }
 import ./layout
-import ./looking { open_sea }
 import ./panels/log
+import ./testing/visits { fast_forward, open_sea }
 
 with test_tabs
 
@@ -14,8 +14,7 @@ fn send_on(number: Int, tab: BrowserTab) {
 }
 
 fn with_eight_afloat(width: Int, height: Int) -> BrowserTab {
-  tab = open_sea(width, height).tab
-  tab.set_gpu_drawing(false)
+  tab = open_sea(width, height, is_drawn: false).tab
   for number in [203, 202, 204, 201] { send_on(number, tab) }
   tab
 }
@@ -39,9 +38,8 @@ test "four full stones are sent on, and then all are kept" {
 
 test "a stone that's held can't be sent on until it's let go, even if that's behind the log" {
   set_time_limit(10m)
-  (viewer, by_finger) = (open_sea(1200, 750), each(false, true))
+  (viewer, by_finger) = (open_sea(1200, 750, is_drawn: false), each(false, true))
   (tab, button) = (viewer.tab, in_row("Stone no. 201", "Send it on"))
-  tab.set_gpu_drawing(false)
   if by_finger {
     tab.finger_down(css("main > canvas"), 600.0, 375.0)
     tab.finger_move(css("main > canvas"), 620.0, 375.0)
@@ -84,13 +82,12 @@ test "on a small phone, every entry and its buttons can be reached, and the tall
 
 test "the log keeps the focus when a stone sails from under it, or while it's seen large" {
   set_time_limit(10m)
-  (tab, is_enlarged) = (open_sea().tab, each(false, true))
-  tab.set_gpu_drawing(false)
+  (tab, is_enlarged) = (open_sea(is_drawn: false).tab, each(false, true))
   send_on(203, tab)
   tab.click("Follow a larva")
   tab.click("Stones")
   if is_enlarged { tab.click("See Stone no. 203 large") } else { tab.focus("Keep it") }
-  while tab.count(css(".sailed li")) == 200 { log.run_for(3, tab) }
+  while tab.count(css(".sailed li")) == 200 { fast_forward(3, tab) }
   if is_enlarged {
     expect tab.texts(css(".large h4, .large .state")) == ["Stone no. 203", "Sailed"]
     tab.press("escape")
@@ -106,8 +103,7 @@ test "the log keeps the focus when a stone sails from under it, or while it's se
 // Each wait that's timed is 300 frames.
 test "frames go by with the log closed, and then open" {
   set_time_limit(10m)
-  tab = open_sea(1200, 750).tab
-  tab.set_gpu_drawing(false)
+  tab = open_sea(1200, 750, is_drawn: false).tab
   wait(3s)
   tab.click("More larvae")
   for control in ["More larvae", "Stones", "Back to the sea"] {

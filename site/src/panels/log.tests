@@ -1,33 +1,17 @@
 import shading { direction }
 import test_tabs { BrowserTab, css, in_row, open_tab, role, wait }
-import ../looking { Viewer, open_sea }
 import ../sea/sea { Sea }
 import ../sea/stone { Stone }
+import ../testing/viewer { Viewer }
+import ../testing/visits { fast_forward, left_alone_for, open_sea, twin_sea }
 
 with test_tabs
 
 pub fn names(list: Str, tab: BrowserTab) -> List<Text> { tab.texts(css(".{list} h4")) }
 
-// The page as it is this many seconds after it opened, and paused.
-pub fn left_alone_for(seconds: Int) -> Viewer {
-  viewer = open_sea(1200, 750)
-  viewer.tab.set_gpu_drawing(false)
-  run_for(seconds, viewer.tab)
-  viewer.tab.click("Pause")
-  viewer
-}
-
-pub fn run_for(seconds: Int, tab: BrowserTab) {
-  tab.set_frame_rate(10)
-  wait(1s * (seconds - 1))
-  tab.set_frame_rate(60)
-  wait(1s)
-}
-
 test "at first, four stones are afloat and filling, and none can be sent on" {
   set_time_limit(4m)
-  tab = open_sea(1200, 750).tab
-  tab.set_gpu_drawing(false)
+  tab = open_sea(1200, 750, is_drawn: false).tab
   tab.click("Pause")
   tab.click("Stones")
   expect tab.texts(css(".afloat li")) == [
@@ -45,13 +29,12 @@ test "at first, four stones are afloat and filling, and none can be sent on" {
 
 test "the sea runs on behind the log, which keeps up with it" {
   set_time_limit(4m)
-  tab = open_sea().tab
-  tab.set_gpu_drawing(false)
+  tab = open_sea(is_drawn: false).tab
   tab.click("New stone")
   tab.click("Stones")
   expect names("afloat", tab).last() == "Stone no. 5"
   for _ in 0..4 {
-    run_for(3, tab)
+    fast_forward(3, tab)
     expect "{barnacles_listed(tab)}" == tab.texts(css(".tally dd"))[2]
   }
 
@@ -97,7 +80,7 @@ fn marked(viewer: Viewer, twin: Sea) -> List<Int> {
 test "a full stone is sent on from the log by keyboard, marked in the sea, and then kept" {
   set_time_limit(64m)
   viewer = left_alone_for(95)
-  var twin = looking.twin_sea(more_ticks: 95 * 60)
+  var twin = twin_sea(more_ticks: 95 * 60)
   tab = viewer.tab
   expect marked(viewer, twin).is_empty()
   tab_to("Stones", tab)
@@ -129,15 +112,14 @@ test "a full stone is sent on from the log by keyboard, marked in the sea, and t
   tab.click(role(:button, "Resume"))
   tab.click("Stones")
   for _ in 0..15 {
-    run_for(2, tab)
+    fast_forward(2, tab)
     expect tab.count(css(".afloat li")) == 5 and not tab.is_visible("Sailing on")
   }
 }
 
 test "with the keyboard alone, a stone is seen large, and the larva is still followed afterward" {
   set_time_limit(4m)
-  tab = open_sea(1200, 750).tab
-  tab.set_gpu_drawing(false)
+  tab = open_sea(1200, 750, is_drawn: false).tab
   tab_to("Follow a larva", tab)
   tab.press("enter")
   followed = tab.texts(css(".story h2"))
@@ -164,12 +146,11 @@ pub fn tab_to(control: Str, tab: BrowserTab) {
 
 test "nine seconds after a phone is turned, the stone that was offered can still be kept" {
   set_time_limit(32m)
-  tab = open_sea(844, 390).tab
-  tab.set_gpu_drawing(false)
-  run_for(247, tab)
+  tab = open_sea(844, 390, is_drawn: false).tab
+  fast_forward(247, tab)
   expect tab.texts(css(".caption"))[0].starts_with("Stone no. 4 is sailing on")
   tab.resize(390, 844)
-  run_for(9, tab)
+  fast_forward(9, tab)
   expect not tab.has_text(css(".caption"), "Stone no. 4")
   tab.click("Pause")
   tab.click("Stones")

@@ -1,8 +1,9 @@
 import shading { Vec2, direction }
 import test_tabs { BrowserTab, css, wait }
-import ../looking { Color, open_sea, twin_sea }
 import ../rules/colony { Colony }
 import ../sea/pumice { Pumice, from_grains, point_of }
+import ../testing/looking { Color, spokes }
+import ../testing/visits { fast_forward, left_alone_for, open_sea, twin_sea }
 import ./log
 
 with test_tabs
@@ -39,9 +40,9 @@ fn Picture.expect_shells(self, colony: Colony, every_nth: Size) {
   large = colony.barnacles.filter(barnacle => barnacle.radius >= 60)
   for index in 0..large.size by every_nth {
     (center, radius) = (point_of(large[index].spot), from_grains(large[index].radius))
-    spokes = [33, 37, 41, 45].map(angle => direction(F32(angle) / 10) * radius)
-    expect spokes.any(spoke => @color_at(center + spoke * 0.8).is_white())
-    lid = spokes.map(spoke => @color_at(center + spoke * 0.17))
+    radii = spokes(radius)
+    expect radii.any(spoke => @color_at(center + spoke * 0.8).is_white())
+    lid = radii.map(spoke => @color_at(center + spoke * 0.17))
     if large[index].reserve.energy > 4000 { expect lid.any(color => color.is_gold()) }
     if large[index].reserve.energy < 1200 { expect lid.any(color => color.is_violet()) }
   }
@@ -78,7 +79,7 @@ test "a picture shows that very stone, keeps up with its shells, and outlasts a 
   tab.set_gpu_drawing(false)
   for control in ["Back to the log", "Back to the sea", "Resume", "Stones"] { tab.click(control) }
   filling = enlarge(2, twin.raft.stones[2].pumice, tab)
-  log.run_for(20, tab)
+  fast_forward(20, tab)
   tab.set_gpu_drawing(true)
   wait(224ms)
   grown = twin_sea(more_ticks: 20 * 60).population.colonies[2]
@@ -93,7 +94,7 @@ fn Picture.sample(self) -> List<Color> {
 
 test "two stones sail on, and their figures and pictures never change afterward" {
   set_time_limit(120m)
-  var viewer = log.left_alone_for(255)
+  var viewer = left_alone_for(255)
   (tab, founders) = (viewer.tab, twin_sea().raft.stones[0].pumice)
   tab.set_gpu_drawing(true)
   tab.click("Stones")
@@ -111,7 +112,7 @@ test "two stones sail on, and their figures and pictures never change afterward"
   // By the end of this minute, the sun has moved a long way.
   tab.set_gpu_drawing(false)
   for control in ["Back to the log", "Back to the sea", "Resume"] { tab.click(control) }
-  log.run_for(60, tab)
+  fast_forward(60, tab)
   tab.click("Pause")
   tab.set_gpu_drawing(true)
   tab.click("Stones")

@@ -1,10 +1,14 @@
 // Telling a larva to stick, from its card.
-import shading { Vec2, direction }
+import shading { Vec2 }
 import test_tabs { BrowserTab, css, role, wait }
-import ../looking { Viewer, open_sea, tally_of, twin_sea }
 import ../sea/pumice { point_of }
 import ../sea/sea { Sea }
-import ./log { left_alone_for, run_for, tab_to }
+import ../testing/looking { spokes }
+import ../testing/viewer { Viewer }
+import ../testing/visits {
+  fast_forward, left_alone_for, open_before_the_gpu, open_sea, tally_of, twin_sea,
+}
+import ./log { tab_to }
 
 with test_tabs
 
@@ -79,7 +83,7 @@ test "a minute later, it has grown on the same spot, and its card still says who
   tab.double_click("Stick here")
   expect card(tab) == told_card and tally(tab)[2] == "83"
   tab.click("Stop following")
-  run_for(60, tab)
+  fast_forward(60, tab)
   tab.click(role(:button, "Pause"))
 
   :exploring(walk) = copy twin.population.larvae[444].activity else panic("it isn't walking")
@@ -104,16 +108,15 @@ test "a minute later, it has grown on the same spot, and its card still says who
   // It's night by now, so the shell's wall is moonlit. A newborn's would end at 0.42.
   tab.click("Stop following")
   viewer.zoom_in_on(at)
-  walls = [33, 37, 41, 45].map(angle => viewer.color_at(at + direction(F32(angle) / 10) * 0.8))
+  walls = spokes(0.8).map(spoke => viewer.color_at(at + spoke))
   expect walls.count(wall => 110 < wall.r < 180 and wall.b > wall.r + 20) >= 2
   expect twin.population.colonies[3].barnacles[0].radius > 80
 }
 
 test "with the keyboard alone, a walker is told to stick, and the focus stays in the card" {
   set_time_limit(8m)
-  tab = open_sea(1200, 750).tab
-  tab.set_gpu_drawing(false)
-  run_for(9, tab)
+  tab = open_sea(1200, 750, is_drawn: false).tab
+  fast_forward(9, tab)
   wait(950ms)  // The rest of the ten seconds passed in `open_sea`.
   for control in [role(:button, "Pause"), "Stones"] {
     tab_to(control, tab)
@@ -173,9 +176,8 @@ test "the button is gray for a drifter and for a walker with no room, and a foun
 
 test "the button keeps the focus as it turns gray, and leaves it to the card of a lost larva" {
   set_time_limit(8m)
-  (viewer, twin) = (open_sea(), twin_sea())
+  (viewer, twin) = (open_sea(is_drawn: false), twin_sea())
   tab = viewer.tab
-  tab.set_gpu_drawing(false)
 
   // This one walks for a while, gives up, and is lost.
   var later = copy twin
@@ -203,12 +205,8 @@ test "the button keeps the focus as it turns gray, and leaves it to the card of 
 
 test "a larva that's told to stick before the GPU is ready is still there once it is" {
   set_time_limit(4m)
-  viewer = open_sea(1200, 750)
+  viewer = open_before_the_gpu(1200, 750)
   tab = viewer.tab
-  tab.set_gpu_drawing(false)
-  tab.lose_gpu(missing_for: 1s)
-  tab.reload()
-  expect tab.is_visible("This page needs a browser that has WebGPU.")
   twin = Sea(1, 1.6)
   id = twin.population.larvae.keys().first_where(
     id => twin.population.can_stick(id) and portrait.nearest(twin, place_of(id, twin), 1) == id

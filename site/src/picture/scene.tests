@@ -1,24 +1,20 @@
 // The picture at dusk and at night. app.tests looks at it by day.
 import shading { direction, vec2 }
-import test_tabs { css, wait }
-import ../looking { Color, Viewer, open_sea, twin_sea }
+import test_tabs { css }
 import ../sea/pumice { from_grains, point_of }
+import ../testing/looking { Color, spokes }
+import ../testing/viewer { Viewer }
+import ../testing/visits { left_alone_for, tally_of, twin_sea }
 
 with test_tabs
 
-// The page and its twin, paused this long after they opened.
-fn after(seconds: Int) -> (Viewer, Sea) {
-  (viewer, twin) = (open_sea(), twin_sea(more_ticks: seconds * 60))
-  viewer.tab.set_gpu_drawing(false)
-  viewer.tab.set_frame_rate(10)
-  wait(1s * (seconds - 1))
-  viewer.tab.set_frame_rate(60)
-  wait(1s)
-  viewer.tab.click("Pause")
+// The page and its twin, paused and drawn this long after they opened.
+fn drawn_after(seconds: Int) -> (Viewer, Sea) {
+  (viewer, twin) = (left_alone_for(seconds, 480, 300), twin_sea(more_ticks: seconds * 60))
   viewer.play_for(48ms)
 
   // If the two had drifted apart, the twin would point at the wrong places.
-  expect viewer.tab.texts(css(".tally dd")) == looking.tally_of(twin)
+  expect viewer.tab.texts(css(".tally dd")) == tally_of(twin)
   (viewer, twin)
 }
 
@@ -52,7 +48,7 @@ fn shell_walls(viewer: Viewer, twin: Sea) -> Color {
 
 test "at dusk the water is gilded on the sun's side, and shells are lit warmly" {
   set_time_limit(6m)
-  (viewer, twin) = after(42)
+  (viewer, twin) = drawn_after(42)
 
   // At noon the water has almost no red in it, and shells are nearly white.
   (sunward, away) = (water_along(-45, viewer, twin), water_along(45, viewer, twin))
@@ -64,7 +60,7 @@ test "at dusk the water is gilded on the sun's side, and shells are lit warmly" 
 
 test "at night the water is dark, shells are moonlit, and gold hatchlings swim over their stone" {
   set_time_limit(6m)
-  (opened, twin) = after(59)
+  (opened, twin) = drawn_after(59)
   var viewer = copy opened
 
   // At noon the water's green is over 50.
@@ -91,6 +87,6 @@ test "at night the water is dark, shells are moonlit, and gold hatchlings swim o
   // A shell still shows that it settled early.
   first = twin.population.colonies[0].barnacles[0]
   center = stone.to_sea(point_of(first.spot))
-  lid = [33, 37, 41, 45].map(angle => direction(F32(angle) / 10) * from_grains(first.radius) * 0.2)
+  lid = spokes(from_grains(first.radius) * 0.2)
   expect lid.any(spoke => viewer.color_at(center + spoke).is_gold())
 }
