@@ -49,9 +49,7 @@ test "a stone is drawn where it's dragged, and no longer where it was" {
   (from, to) = (twin_sea().raft.stones[1].at, vec2(-25, -33))
   expect viewer.color_at(from).is_stone() and viewer.color_at(to).is_water()
 
-  viewer.point_at(from)
-  viewer.tab.pointer_down()
-  viewer.point_at(to)
+  viewer.start_drag(from, to)
   viewer.play_for(1550ms)
   expect viewer.color_at(to).is_stone() and viewer.color_at(from).is_water()
   expect viewer.tab.texts(css(".caption")) == ["Tap any larva or barnacle to follow it."]
@@ -61,9 +59,7 @@ test "a stone that's pulled away leaves bubbles and ripples where it was" {
   set_time_limit(4m)
   var viewer = open_sea(), twin = twin_sea()
   (from, to) = (twin.raft.stones[1].at, vec2(-10, -33))
-  viewer.point_at(from)
-  viewer.tab.pointer_down()
-  viewer.point_at(to)
+  viewer.start_drag(from, to)
   viewer.play_for(800ms)
   viewer.tab.set_gpu_drawing(false)
   viewer.tab.pointer_up()
@@ -136,9 +132,7 @@ test "a tap on a barnacle tells its story, until the viewer stops following it" 
   set_time_limit(4m)
   (viewer, twin) = (open_sea(is_drawn: false), twin_sea())
   (tab, founder) = (viewer.tab, twin.population.colonies[0].barnacles[0])
-  viewer.point_at(twin.raft.stones[0].to_sea(point_of(founder.spot)))
-  tab.pointer_down()
-  tab.pointer_up()
+  viewer.click(twin.raft.stones[0].to_sea(point_of(founder.spot)))
   expect tab.texts(css(".story h2")) == ["Barnacle no. {founder.id + 1}"]
   expect tab.has_text(css(".story p"), "It chose early, and was easily pleased.")
 
@@ -262,9 +256,7 @@ test "a stone that's rising is drawn under one that's afloat" {
 
   // The first stone is pulled over the one that's coming up.
   (from, to) = (twin.raft.stones[0].at, twin.raft.stones[4].at)
-  viewer.point_at(from)
-  viewer.tab.pointer_down()
-  viewer.point_at(to)
+  viewer.start_drag(from, to)
   twin.grab(from)
   twin.drag(to)
   test_tabs.wait(1600ms)

@@ -2,7 +2,6 @@
 import page { Rect }
 import shading { Camera2d, Vec2, direction, vec2 }
 import test_tabs { css, wait }
-import ./keyboard
 import ./layout
 import ./overlay { Overlay }
 import ./picture/marker
@@ -42,9 +41,7 @@ test "a barnacle at the top of the sea comes out from behind its card, and the v
     pixel => viewer.window.top_left + pixel / viewer.pixels * viewer.window.size
   ) else panic("there are two")
   viewer.tab.set_gpu_drawing(false)
-  viewer.point_at(start)
-  viewer.tab.pointer_down()
-  viewer.point_at(end)
+  viewer.start_drag(start, end)
   wait(4s)
   viewer.tab.pointer_up()
   viewer.tab.click("Pause")
@@ -62,9 +59,7 @@ test "a barnacle at the top of the sea comes out from behind its card, and the v
   )?.id else panic("the stone is bare")
   outline = outline_of(id, twin)
   viewer.tab.set_gpu_drawing(false)
-  viewer.point_at(outline.at)
-  viewer.tab.pointer_down()
-  viewer.tab.pointer_up()
+  viewer.click(outline.at)
   viewer.play_for(4s)
   expect viewer.tab.texts(css(".story h2")) == ["Barnacle no. {id + 1}"]
   expect_ring_at(viewer.pixels / 2, outline, 3, viewer)
@@ -124,7 +119,7 @@ test "the largest barnacle, at the closest zoom, is clear of a card and a warnin
   // A tap would catch the stone, and so end the warning.
   viewer.tab.click("Pause")
   viewer.tab.focus(css("canvas"))
-  keyboard.move_sight(viewer, outline_of(largest.id, twin).at)
+  viewer.move_sight(outline_of(largest.id, twin).at)
   viewer.tab.press("enter")
   for _ in 0..2 { viewer.tab.click("Zoom in") }
   expect viewer.tab.texts(css(".story h2")) == ["Barnacle no. {(largest.id + 1).with_commas()}"]

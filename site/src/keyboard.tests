@@ -15,29 +15,16 @@ fn with_sea_focused() -> Viewer {
   viewer
 }
 
-// Each press moves the sight by a hundredth of the window's diagonal.
-pub fn move_sight(viewer: Viewer, by: Vec2) {
-  presses = (by / viewer.window.size.length() * 100).map(count => count.round())
-  for (count, key) in [
-    (presses.x, "right"),
-    (-presses.x, "left"),
-    (presses.y, "down"),
-    (-presses.y, "up"),
-  ] {
-    for _ in 0..count.to_int_clamped(0, 200) { viewer.tab.press(key) }
-  }
-}
-
 test "the keys drag a stone, and let go of it" {
   set_time_limit(4m)
   viewer = with_sea_focused()
   (from, to) = (twin_sea().raft.stones[1].at, vec2(-25, -33))
-  move_sight(viewer, from)
+  viewer.move_sight(from)
   viewer.tab.press("space")
-  move_sight(viewer, to - from)
+  viewer.move_sight(to - from)
   wait(1500ms)
   viewer.tab.press("space")
-  move_sight(viewer, from - to)
+  viewer.move_sight(from - to)
   viewer.play_for(1s)
   expect viewer.color_at(to).is_stone() and viewer.color_at(from + 4).is_water()
 }
@@ -49,7 +36,7 @@ test "the keys catch a stone that's leaving, and it's let go when the focus move
   expect tab.has_text(css(".caption"), "sailing on with {aboard} barnacles")
 
   tab.focus(css("canvas"))
-  move_sight(viewer, twin.raft.stones[0].at)
+  viewer.move_sight(twin.raft.stones[0].at)
   tab.press("space")
   wait(100ms)
   expect not tab.has_text(css(".caption"), "sailing on")
@@ -68,7 +55,7 @@ test "the keys follow the very barnacle that they're aimed at" {
 
   twin = twin_sea()
   barnacle = twin.population.colonies[0].barnacles[each(0, 20, 40)]
-  move_sight(viewer, twin.raft.stones[0].to_sea(point_of(barnacle.spot)))
+  viewer.move_sight(twin.raft.stones[0].to_sea(point_of(barnacle.spot)))
   viewer.tab.press("enter")
   expect viewer.tab.texts(css(".story h2")) == ["Barnacle no. {barnacle.id + 1}"]
 }
@@ -79,7 +66,7 @@ test "the keys look around, when the sight is pushed against the window's edge" 
   viewer.tab.click("Pause")
   viewer.tab.press_in(css("canvas"), "+")
   viewer.window = shading.Camera2d { top_left: vec2(-80, -25), size: vec2(80, 50) }
-  move_sight(viewer, vec2(-90, 0))
+  viewer.move_sight(vec2(-90, 0))
   viewer.play_for(48ms)
   stone = twin_sea().raft.stones[1]
   expect viewer.color_at(stone.at + vec2(4, 6)).is_stone()
@@ -90,9 +77,7 @@ test "the keys look around, when the sight is pushed against the window's edge" 
 test "someone who clicks the sea and presses Escape isn't shown the sight" {
   set_time_limit(4m)
   viewer = open_sea(is_drawn: false)
-  viewer.point_at(Vec2.zero())
-  viewer.tab.pointer_down()
-  viewer.tab.pointer_up()
+  viewer.click(Vec2.zero())
   expect viewer.tab.count(css(".story")) == 1
   viewer.tab.press("escape")
   expect viewer.tab.count(css(".story")) == 0 and not viewer.tab.is_visible(css(".sight"))

@@ -189,9 +189,7 @@ test "a barnacle's card fits every window" {
   (viewer, twin) = (open_sea(is_drawn: false), twin_sea())
   tab = viewer.tab
   late = twin.population.colonies[0].barnacles.last() else panic("the stone is bare")
-  viewer.point_at(twin.raft.stones[0].to_sea(point_of(late.spot)))
-  tab.pointer_down()
-  tab.pointer_up()
+  viewer.click(twin.raft.stones[0].to_sea(point_of(late.spot)))
   expect tab.has_text(css(".story p"), "It left it late, and took what it could get. It has ")
   for (width, height) in sizes[..] + [(568, 319)] {
     tab.resize(width, height)

@@ -14,9 +14,7 @@ test "a paused page says why a stone doesn't move" {
   expect viewer.tab.texts(css(".caption")) == [paused]
 
   (from, to) = (twin_sea().raft.stones[1].at, vec2(-25, 5))
-  viewer.point_at(from)
-  viewer.tab.pointer_down()
-  viewer.point_at(to)
+  viewer.start_drag(from, to)
   wait(1s)
   viewer.tab.pointer_up()
   viewer.play_for(1s)
@@ -50,9 +48,7 @@ test "a paused page still warns of a leaving stone, which can still be caught" {
   viewer.tab.click("Pause")
   expect viewer.tab.has_text(css(".caption"), "Catch it to keep it.")
 
-  viewer.point_at(twin.raft.stones[0].at)
-  viewer.tab.pointer_down()
-  viewer.tab.pointer_up()
+  viewer.click(twin.raft.stones[0].at)
   wait(1s)
   expect viewer.tab.is_visible("Resume") and viewer.tab.texts(css(".caption")) == [paused]
   expect viewer.tab.texts(css(".tally dd")) == tally_of(twin)

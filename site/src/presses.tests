@@ -3,54 +3,12 @@ import test_tabs { BrowserTab, css, in_row, role, wait }
 import ./sea/dice { Dice }
 import ./sea/portrait
 import ./sea/sea { Sea }
+import ./testing/hands { Hand, click_in_place, is_on_backdrop, middle_of }
 import ./testing/visits {
   fast_forward, left_alone_for, open_sea, open_touch_screen, tally_of, twin_sea,
 }
 
 with test_tabs
-
-// A step needs a target, so a place in the window is given by the front dialog or the whole page.
-// The press then goes to whatever is there.
-fn in_front(at: (F64, F64), tab: BrowserTab) -> (Text, F64, F64) {
-  front = css([".large", "dialog"].first_where(layer => tab.count(css(layer)) == 1) else "html")
-  box = tab.bounding_box(front)
-  (front, at.0 - box.x, at.1 - box.y)
-}
-
-type Hand = mouse | finger
-
-fn Hand.down(self, at: (F64, F64), tab: BrowserTab) {
-  (front, x, y) = in_front(at, tab)
-  if self == :finger { return tab.finger_down(front, x, y) }
-  tab.point_at(front, x, y)
-  tab.pointer_down()
-}
-
-fn Hand.move(self, to: (F64, F64), tab: BrowserTab) {
-  (front, x, y) = in_front(to, tab)
-  if self == :finger { return tab.finger_move(front, x, y) }
-  tab.point_at(front, x, y)
-}
-
-fn Hand.up(self, tab: BrowserTab) {
-  if self == :finger { tab.finger_up() } else { tab.pointer_up() }
-}
-
-fn Hand.press(self, at: (F64, F64), tab: BrowserTab) {
-  @down(at, tab)
-  @up(tab)
-}
-
-fn Hand.press_twice(self, at: (F64, F64), tab: BrowserTab) {
-  @press(at, tab)
-  wait(150ms)
-  @press(at, tab)
-}
-
-fn middle_of(target: Str, tab: BrowserTab) -> (F64, F64) {
-  box = tab.bounding_box(target)
-  (box.x + box.width / 2, box.y + box.height / 2)
-}
 
 fn title(tab: BrowserTab) -> Text? { tab.texts(css(".story h2")).first() }
 
@@ -290,12 +248,6 @@ fn all_that_shows(tab: BrowserTab) -> (List<Text>, List<Text>, Bool) {
   (tab.texts(css(".heading, .story, .tally, dialog")), tab.texts(css(":focus")), is_paused(tab))
 }
 
-// No step can aim there, so a test below leaves the mouse where a backdrop is about to be.
-fn is_on_backdrop(x: F64, y: F64, tab: BrowserTab) -> Bool {
-  box = tab.bounding_box(in_front((x, y), tab).0)
-  not (box.x < x < box.x + box.width and box.y < y < box.y + box.height)
-}
-
 test "two or three quick presses on anything that goes away do just what one does" {
   set_time_limit(16m)
   (hand, width, height) = each((Hand.mouse, 1200, 750), (Hand.finger, 390, 844))
@@ -329,8 +281,7 @@ test "a double click doesn't close the dialog that it opens, or go through a bac
     Hand.mouse.move(middle_of(role(:button, button), tab), tab)
     if is_covered { tab.press_in(role(:button, "About"), "enter") }
     for press in 1..=3 {
-      tab.pointer_down()
-      tab.pointer_up()
+      click_in_place(tab)
       expect (button, press, tab.count(css("dialog"))) == (button, press, Int(not is_covered))
       wait(300ms)
     }

@@ -44,9 +44,7 @@ test "a stone that's held can't be sent on until it's let go, even if that's beh
     tab.finger_down(css("main > canvas"), 600.0, 375.0)
     tab.finger_move(css("main > canvas"), 620.0, 375.0)
   } else {
-    viewer.point_at(shading.vec2(0, 0))
-    tab.pointer_down()
-    viewer.point_at(shading.vec2(3, 0))
+    viewer.start_drag(shading.vec2(0, 0), shading.vec2(3, 0))
   }
 
   tab.press_in("Stones", "enter")

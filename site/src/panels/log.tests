@@ -2,6 +2,7 @@ import shading { direction }
 import test_tabs { BrowserTab, css, in_row, open_tab, role, wait }
 import ../sea/sea { Sea }
 import ../sea/stone { Stone }
+import ../testing/hands { click_in_place, tab_to }
 import ../testing/viewer { Viewer }
 import ../testing/visits { fast_forward, left_alone_for, open_sea, twin_sea }
 
@@ -52,8 +53,7 @@ test "Escape closes the log and no more, even after a press on a button that's u
   tab.click("Stones")
   footer = css(".afloat li:first-child footer")
   tab.point_at(footer, tab.bounding_box(footer).width - 40.0, 24.0)
-  tab.pointer_down()
-  tab.pointer_up()
+  click_in_place(tab)
   tab.press("escape")
   expect tab.count(css("dialog")) == 0 and tab.count(css(".story")) == 1
   expect tab.is_focused("Stones")
@@ -134,14 +134,6 @@ test "with the keyboard alone, a stone is seen large, and the larva is still fol
   tab.press("escape")
   expect tab.count(css("dialog")) == 0 and tab.is_focused("Stones")
   expect followed.size == 1 and tab.texts(css(".story h2")) == followed
-}
-
-pub fn tab_to(control: Str, tab: BrowserTab) {
-  for _ in 0..20 {
-    if not tab.is_focused(control) { tab.press("tab") }
-  }
-
-  expect tab.is_focused(control)
 }
 
 test "nine seconds after a phone is turned, the stone that was offered can still be kept" {

@@ -3,12 +3,12 @@ import shading { Vec2 }
 import test_tabs { BrowserTab, css, role, wait }
 import ../sea/pumice { point_of }
 import ../sea/sea { Sea }
+import ../testing/hands { click_in_place, tab_to }
 import ../testing/looking { spokes }
 import ../testing/viewer { Viewer }
 import ../testing/visits {
   fast_forward, left_alone_for, open_before_the_gpu, open_sea, tally_of, twin_sea,
 }
-import ./log { tab_to }
 
 with test_tabs
 
@@ -21,12 +21,6 @@ fn tally(tab: BrowserTab) -> List<Text> { tab.texts(css(".tally dd")) }
 
 fn fourth_stone(tab: BrowserTab) -> Text { tab.texts(css(".afloat li"))[3] }
 
-fn tap(at: Vec2, viewer: Viewer) {
-  viewer.point_at(at)
-  viewer.tab.pointer_down()
-  viewer.tab.pointer_up()
-}
-
 fn place_of(id: Int, twin: Sea) -> Vec2 {
   portrait.of(id, twin)?.outline?.at else panic("it has gone")
 }
@@ -38,7 +32,7 @@ pub fn tap_one_that_says(words: Str, viewer: Viewer, twin: Sea) {
       and place_of(id, twin).y.abs() < 33
       and portrait.nearest(twin, place_of(id, twin), 1) == id
   ) else panic("no larva says {words}")
-  tap(place_of(id, twin), viewer)
+  viewer.click(place_of(id, twin))
   expect card(viewer.tab)[..2] == ["Larva no. {(id + 1).with_commas()}", words]
 }
 
@@ -60,11 +54,7 @@ test "a fussy walker is told to stick, by a click or a double click, and is stil
   // The pointer stays where it is, and a second click goes to whatever is there by then.
   button = tab.bounding_box("Stick here")
   tab.point_at("Stick here", button.width / 2, button.height / 2)
-  for _ in 0..each(1, 2) {
-    tab.pointer_down()
-    tab.pointer_up()
-  }
-
+  for _ in 0..each(1, 2) { click_in_place(tab) }
   expect not tab.is_visible("Resume")
   tab.click(role(:button, "Pause"))
   expect card(tab) == told_card and tab.texts(css(".story dd")) == reasons
@@ -92,7 +82,7 @@ test "a minute later, it has grown on the same spot, and its card still says who
   expect tally(tab) == tally_of(twin)
   stone = twin.raft.stones[3]
   at = stone.to_sea(point_of(walk.spot))
-  tap(at, viewer)
+  viewer.click(at)
   expect card(tab)[0] == "Barnacle no. 445" and card(tab)[2..] == ["89", "81", "41"]
   expect card(tab)[1].starts_with("You chose its spot. ")
 
@@ -100,7 +90,7 @@ test "a minute later, it has grown on the same spot, and its card still says who
   expect neighbors.size > 10
   for neighbor in neighbors {
     tab.click("Stop following")  // The card covers some of them.
-    tap(place_of(neighbor.id, twin), viewer)
+    viewer.click(place_of(neighbor.id, twin))
     expect card(tab)[0] == "Barnacle no. {(neighbor.id + 1).with_commas()}"
     expect card(tab)[1].starts_with("It ")
   }
@@ -161,7 +151,7 @@ test "the button is gray for a drifter and for a walker with no room, and a foun
   set_time_limit(4m)
   (viewer, twin) = (left_alone_for(5), twin_sea(more_ticks: 5 * 60))
   tab = viewer.tab
-  tap(place_of(700, twin), viewer)
+  viewer.click(place_of(700, twin))
   expect card(tab)[..2] == ["Larva no. 701", "Fresh, and holding out for somewhere excellent."]
   expect_press_refused(tab)
 
@@ -169,7 +159,7 @@ test "the button is gray for a drifter and for a walker with no room, and a foun
   expect_press_refused(tab)
 
   founder = twin.population.colonies[0].barnacles[0]
-  tap(place_of(founder.id, twin), viewer)
+  viewer.click(place_of(founder.id, twin))
   expect card(tab)[0] == "Barnacle no. {founder.id + 1}" and not tab.is_visible("Stick here")
   expect card(tab)[1].starts_with("It chose early, and was easily pleased. It has ")
 }
@@ -187,7 +177,7 @@ test "the button keeps the focus as it turns gray, and leaves it to the card of 
       and portrait.of(id, later) is none
       and portrait.nearest(twin, place_of(id, twin), 1) == id
   ) else panic("no walker is lost")
-  tap(place_of(id, twin), viewer)
+  viewer.click(place_of(id, twin))
   expect tab.bounding_box("Stick here").height >= 24.0 and tab.is_enabled("Stick here")
   tab.focus("Stick here")
   tab.set_frame_rate(10)
@@ -211,7 +201,7 @@ test "a larva that's told to stick before the GPU is ready is still there once i
   id = twin.population.larvae.keys().first_where(
     id => twin.population.can_stick(id) and portrait.nearest(twin, place_of(id, twin), 1) == id
   ) else panic("no walker has room")
-  tap(place_of(id, twin), viewer)
+  viewer.click(place_of(id, twin))
   tab.click("Stick here")
   tab.click(role(:button, "Pause"))
   (words, counts) = (card(tab), tally(tab))

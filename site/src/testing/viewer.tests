@@ -1,6 +1,7 @@
 // A tab with a GPU, which a test aims at and looks at by places in the sea.
 import shading { Camera2d, Vec2, vec2 }
 import test_tabs { BrowserTab, css, open_blank_tab, wait }
+import ./hands { click_in_place }
 import ./looking { Color }
 
 // `window` is the part of the sea that the tab should be showing, and `pixels` is the tab's size.
@@ -48,6 +49,32 @@ pub fn Viewer.shows(self, at: Vec2) -> Bool {
 pub fn Viewer.point_at(self, at: Vec2) {
   (x, y) = @pixel_of(at)
   @tab.point_at(css("canvas"), x, y)
+}
+
+// This fails if a panel covers the place.
+pub fn Viewer.click(self, at: Vec2) {
+  @point_at(at)
+  click_in_place(@tab)
+}
+
+// The mouse's button stays down.
+pub fn Viewer.start_drag(self, from: Vec2, to: Vec2) {
+  @point_at(from)
+  @tab.pointer_down()
+  @point_at(to)
+}
+
+// Each press moves the sight by a hundredth of the window's diagonal.
+pub fn Viewer.move_sight(self, by: Vec2) {
+  presses = (by / @window.size.length() * 100).map(count => count.round())
+  for (count, key) in [
+    (presses.x, "right"),
+    (-presses.x, "left"),
+    (presses.y, "down"),
+    (-presses.y, "up"),
+  ] {
+    for _ in 0..count.to_int_clamped(0, 200) { @tab.press(key) }
+  }
 }
 
 // Spreads two fingers about a place, far enough to zoom all the way in from all the way out.
