@@ -6,8 +6,10 @@ import ./picture/stones { Rock }
 import ./sea/pumice { from_grains, point_of }
 import ./sea/sea { Sea }
 import ./testing/looking { spokes }
+import ./testing/reading { read_caption, read_released, read_tally, read_title }
+import ./testing/twins { tally_of, twin_sea }
 import ./testing/viewer { Viewer }
-import ./testing/visits { open_before_the_gpu, open_sea, tally_of, twin_sea }
+import ./testing/visits { open_before_the_gpu, open_sea }
 
 with test_tabs
 
@@ -52,7 +54,7 @@ test "a stone is drawn where it's dragged, and no longer where it was" {
   viewer.start_drag(from, to)
   viewer.play_for(1550ms)
   expect viewer.color_at(to).is_stone() and viewer.color_at(from).is_water()
-  expect viewer.tab.texts(css(".caption")) == ["Tap any larva or barnacle to follow it."]
+  expect read_caption(viewer.tab) == "Tap any larva or barnacle to follow it."
 }
 
 test "a stone that's pulled away leaves bubbles and ripples where it was" {
@@ -133,7 +135,7 @@ test "a tap on a barnacle tells its story, until the viewer stops following it" 
   (viewer, twin) = (open_sea(is_drawn: false), twin_sea())
   (tab, founder) = (viewer.tab, twin.population.colonies[0].barnacles[0])
   viewer.click(twin.raft.stones[0].to_sea(point_of(founder.spot)))
-  expect tab.texts(css(".story h2")) == ["Barnacle no. {founder.id + 1}"]
+  expect read_title(tab) == "Barnacle no. {founder.id + 1}"
   expect tab.has_text(css(".story p"), "It chose early, and was easily pleased.")
 
   // The first to settle had nothing to go on but the texture.
@@ -152,7 +154,7 @@ test "the card doesn't praise an early settler for a poor spot" {
   viewer.tab.reload()  // The press has to come before the first tick.
   viewer.tab.click("Follow a larva")
   test_tabs.wait(8s)
-  expect viewer.tab.texts(css(".story h2")) == ["Barnacle no. 3"]
+  expect read_title(viewer.tab) == "Barnacle no. 3"
   expect viewer.tab.texts(css(".story b"))[2] == "41"
   expect viewer.tab.texts(css(".story p"))[0].starts_with("It chose early, and was easily pleased.")
 }
@@ -191,7 +193,7 @@ test "the tally shows the census, and counts the larvae that the viewer releases
     census.released + 420,
   ]
   expect tab.texts(css(".tally dt")) == ["Drifting", "Exploring", "Settled", "Lost", "Released"]
-  expect tab.texts(css(".tally dd")) == counts.map(count => count.with_commas())
+  expect read_tally(tab) == counts.map(count => count.with_commas())
 }
 
 test "the sea and its counts outlast a pause, a resized window and a lost GPU" {
@@ -206,13 +208,13 @@ test "the sea and its counts outlast a pause, a resized window and a lost GPU" {
   for (width, height) in [(300, 480), (640, 240), (480, 480)] {
     viewer.resize(width, height)
     test_tabs.wait(200ms)
-    expect viewer.tab.texts(css(".tally dd")) == tally_of(twin)
+    expect read_tally(viewer.tab) == tally_of(twin)
   }
 
   viewer.tab.lose_gpu(missing_for: 1s)
   test_tabs.wait(2100ms)
   viewer.play_for(48ms)
-  expect viewer.tab.texts(css(".tally dd")) == tally_of(twin)
+  expect read_tally(viewer.tab) == tally_of(twin)
 
   // The sea has taken the window's new shape, and the stones are where they were.
   for stone in twin.raft.stones[1..] {
@@ -222,19 +224,19 @@ test "the sea and its counts outlast a pause, a resized window and a lost GPU" {
   viewer.tab.set_gpu_drawing(false)
   viewer.tab.click("Resume")
   test_tabs.wait(1s)
-  expect viewer.tab.texts(css(".tally dd")) != tally_of(twin)
+  expect read_tally(viewer.tab) != tally_of(twin)
 }
 
 test "larvae that are released before the GPU is ready are still there once it is" {
   set_time_limit(4m)
   tab = open_before_the_gpu(480, 300).tab
   tab.click("More larvae")
-  released = tab.texts(css(".tally dd"))[4]
+  released = read_released(tab)
   expect tab.is_visible("This page needs a browser that has WebGPU.")
 
   test_tabs.wait(2200ms)
   expect not tab.is_visible("This page needs a browser that has WebGPU.")
-  expect tab.texts(css(".tally dd"))[4] == released
+  expect read_released(tab) == released
 }
 
 test "a new stone comes up in open water" {
@@ -301,8 +303,7 @@ test "the buttons for larvae and stones go dead once the water is full" {
     expect tab.is_disabled(button)
   }
 
-  figures =
-    tab.texts(css(".tally dd")).map(text => text.replace(",", "").to_int() else panic("{text}"))
+  figures = read_tally(tab).map(text => text.replace(",", "").to_int() else panic("{text}"))
   expect figures[0] + figures[1] == 3600 and figures[..4].sum() == figures[4]
 }
 
@@ -315,7 +316,7 @@ test "with six stones staying, there's no new one to be had, and none sets off" 
   tab.set_frame_rate(10)
   for _ in 0..30 {
     test_tabs.wait(1s)
-    expect tab.texts(css(".caption")) == ["Drag a stone through a cloud of larvae."]
+    expect read_caption(tab) == "Drag a stone through a cloud of larvae."
     expect tab.is_disabled("New stone")
   }
 }
@@ -326,7 +327,7 @@ test "no run of buttons and keys takes back what the viewer has added" {
   var luck = random.new(1)
   tab = open_tab("/")
   tab.click("More larvae")
-  counts = tab.texts(css(".tally dd"))
+  counts = read_tally(tab)
   buttons = [
     "Follow a larva", "Stop following", "Pause", "Resume", "Zoom in", "Zoom out", "Show all",
   ]
@@ -334,9 +335,9 @@ test "no run of buttons and keys takes back what the viewer has added" {
   for _ in 0..200 {
     button = buttons[luck.below(buttons.size)]
     if tab.is_visible(button) and not tab.is_disabled(button) { tab.click(button) }
-    expect tab.texts(css(".tally dd")) == counts
+    expect read_tally(tab) == counts
     tab.press_in(css("canvas"), keys[luck.below(keys.size)])
-    expect tab.texts(css(".tally dd")) == counts
+    expect read_tally(tab) == counts
   }
 }
 

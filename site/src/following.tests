@@ -7,14 +7,12 @@ import ./overlay { Overlay }
 import ./picture/marker
 import ./sea/portrait { Outline }
 import ./sea/sea { Sea }
+import ./testing/reading { read_title }
+import ./testing/twins { outline_of, place_of, twin_sea }
 import ./testing/viewer { Viewer }
-import ./testing/visits { as_a_stone_sets_off, open_sea, twin_sea }
+import ./testing/visits { as_a_stone_sets_off, open_sea }
 
 with test_tabs
-
-fn outline_of(id: Int, twin: Sea) -> Outline {
-  portrait.of(id, twin)?.outline else panic("it has gone")
-}
 
 // Its ring is drawn around this pixel, in the window and clear of every panel.
 fn expect_ring_at(pixel: Vec2, outline: Outline, zoom: F32, viewer: Viewer) {
@@ -55,13 +53,13 @@ test "a barnacle at the top of the sea comes out from behind its card, and the v
 
   // A walker is on the very pixel in one window, so this taps the barnacle that's nearest to it.
   id = twin.population.colonies[0].barnacles.min_by(
-    barnacle => (outline_of(barnacle.id, twin).at - end).length()
+    barnacle => (place_of(barnacle.id, twin) - end).length()
   )?.id else panic("the stone is bare")
   outline = outline_of(id, twin)
   viewer.tab.set_gpu_drawing(false)
   viewer.click(outline.at)
   viewer.play_for(4s)
-  expect viewer.tab.texts(css(".story h2")) == ["Barnacle no. {id + 1}"]
+  expect read_title(viewer.tab) == "Barnacle no. {id + 1}"
   expect_ring_at(viewer.pixels / 2, outline, 3, viewer)
 
   viewer.tab.set_gpu_drawing(false)
@@ -101,7 +99,7 @@ test "on a phone, a walker, its card and the warning of a leaving stone are all 
   viewer.tab.click("Pause")
   viewer.play_for(48ms)
 
-  expect viewer.tab.texts(css(".story h2")) == ["Larva no. {(id + 1).with_commas()}"]
+  expect read_title(viewer.tab) == "Larva no. {(id + 1).with_commas()}"
   expect viewer.tab.count(css(".story dl")) == 1
   expect viewer.tab.has_text(css(".caption"), "Catch it to keep it.")
   for words in [".caption", ".story"] { layout.expect_readable(words, viewer.tab, width, height) }
@@ -119,10 +117,10 @@ test "the largest barnacle, at the closest zoom, is clear of a card and a warnin
   // A tap would catch the stone, and so end the warning.
   viewer.tab.click("Pause")
   viewer.tab.focus(css("canvas"))
-  viewer.move_sight(outline_of(largest.id, twin).at)
+  viewer.move_sight(place_of(largest.id, twin))
   viewer.tab.press("enter")
   for _ in 0..2 { viewer.tab.click("Zoom in") }
-  expect viewer.tab.texts(css(".story h2")) == ["Barnacle no. {(largest.id + 1).with_commas()}"]
+  expect read_title(viewer.tab) == "Barnacle no. {(largest.id + 1).with_commas()}"
 
   for (width, height) in layout.sizes {
     viewer.tab.set_gpu_drawing(false)

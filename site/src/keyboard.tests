@@ -2,8 +2,10 @@
 import shading { Vec2, vec2 }
 import test_tabs { css, wait }
 import ./sea/pumice { point_of }
+import ./testing/reading { read_title }
+import ./testing/twins { twin_sea }
 import ./testing/viewer { Viewer }
-import ./testing/visits { as_a_stone_sets_off, open_sea, twin_sea }
+import ./testing/visits { as_a_stone_sets_off, open_sea }
 
 with test_tabs
 
@@ -57,7 +59,7 @@ test "the keys follow the very barnacle that they're aimed at" {
   barnacle = twin.population.colonies[0].barnacles[each(0, 20, 40)]
   viewer.move_sight(twin.raft.stones[0].to_sea(point_of(barnacle.spot)))
   viewer.tab.press("enter")
-  expect viewer.tab.texts(css(".story h2")) == ["Barnacle no. {barnacle.id + 1}"]
+  expect read_title(viewer.tab) == "Barnacle no. {barnacle.id + 1}"
 }
 
 test "the keys look around, when the sight is pushed against the window's edge" {

@@ -1,10 +1,11 @@
 // Where the panels are, in windows of many sizes.
 import shading { Vec2 }
 import test_tabs { BoundingBox, BrowserTab, css, open_blank_tab, wait }
-import ./panels/story
 import ./sea/pumice { point_of }
+import ./testing/reading { tally_figures }
+import ./testing/twins { click_one_that_says, twin_sea }
 import ./testing/viewer { Viewer }
-import ./testing/visits { as_a_stone_sets_off, left_alone_for, open_sea, twin_sea }
+import ./testing/visits { as_a_stone_sets_off, left_alone_for, open_sea }
 
 with test_tabs
 
@@ -64,9 +65,9 @@ fn expect_no_button_alone(tab: BrowserTab) {
 // Each part of the tally begins with its sign, which is under 8.5 pixels wide. There are at least
 // four more between a sign and the figure on either side of it, and they're all on one line.
 pub fn expect_tally_clear(tab: BrowserTab, width: Int, height: Int) {
-  (parts, figures) = (tab.bounding_boxes(css(".tally div")), tab.bounding_boxes(css(".tally dd")))
+  (parts, figures) = (tab.bounding_boxes(css(".tally div")), tab.bounding_boxes(css(tally_figures)))
   expect figures.all(figure => is_inside(figure, width, height) and figure.y == figures[0].y)
-  expect not tab.overflows_horizontally(css(".tally, .tally dd"))
+  expect not tab.overflows_horizontally(css(".tally, {tally_figures}"))
   for k in 1..5 {
     expect parts[k].x >= figures[k - 1].x + figures[k - 1].width + 4.0
     expect figures[k].x >= parts[k].x + 8.5 + 4.0
@@ -93,7 +94,7 @@ test "each panel fits the window, and is clear of the others and of the followed
     for other in parts[..index] { expect are_apart(part, other) }
   }
 
-  expect tab.bounding_boxes(css(".tally dd")).all(count => is_inside(count, width, height))
+  expect tab.bounding_boxes(css(tally_figures)).all(count => is_inside(count, width, height))
   expect_no_button_alone(tab)
   tab.click("About")
   expect is_inside(tab.bounding_box(css("dialog h2")), width, height)
@@ -160,7 +161,7 @@ test "a larva's card fits every window with its button, whatever it says" {
 
   viewer = left_alone_for(seconds)
   tab = viewer.tab
-  story.tap_one_that_says(words, viewer, twin_sea(more_ticks: seconds * 60))
+  click_one_that_says(words, viewer, twin_sea(more_ticks: seconds * 60))
   for (width, height) in sizes[..] + other_sizes {
     tab.resize(width, height)
     (card, button) = (tab.bounding_box(css(".story")), tab.bounding_box("Stick here"))

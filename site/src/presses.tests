@@ -4,17 +4,13 @@ import ./sea/dice { Dice }
 import ./sea/portrait
 import ./sea/sea { Sea }
 import ./testing/hands { Hand, click_in_place, is_on_backdrop, middle_of }
-import ./testing/visits {
-  fast_forward, left_alone_for, open_sea, open_touch_screen, tally_of, twin_sea,
+import ./testing/reading {
+  is_paused, read_caption, read_released, read_settled, read_states, read_tally, read_title,
 }
+import ./testing/twins { tally_of, twin_sea }
+import ./testing/visits { fast_forward, left_alone_for, open_sea, open_touch_screen }
 
 with test_tabs
-
-fn title(tab: BrowserTab) -> Text? { tab.texts(css(".story h2")).first() }
-
-fn settled(tab: BrowserTab) -> Text { tab.texts(css(".tally dd"))[2] }
-
-fn is_paused(tab: BrowserTab) -> Bool { tab.count(css(`[aria-label="Resume"]`)) == 1 }
 
 // ## One tap
 
@@ -33,12 +29,12 @@ test "a tap where “Stick here” is about to appear only follows the larva" {
   tab = with_a_stone_dragged(390, 844, (270, 175), (325, 80))
   tab.tap("Pause")
   Hand.finger.press((325, 80), tab)
-  expect title(tab) == "Larva no. 160" and tab.texts(css(".story b")) == ["79", "71", "52"]
-  expect is_paused(tab) and settled(tab) == "96"
+  expect read_title(tab) == "Larva no. 160" and tab.texts(css(".story b")) == ["79", "71", "52"]
+  expect is_paused(tab) and read_settled(tab) == "96"
 
   wait(1s)
   Hand.finger.press((325, 80), tab)
-  expect title(tab) == "Barnacle no. 160" and settled(tab) == "97" and not is_paused(tab)
+  expect read_title(tab) == "Barnacle no. 160" and read_settled(tab) == "97" and not is_paused(tab)
 }
 
 test "a tap where “Stop following” is about to appear opens a card that stays open" {
@@ -47,7 +43,7 @@ test "a tap where “Stop following” is about to appear opens a card that stay
   tab.tap("Pause")
   Hand.finger.press((350, 32), tab)
   wait(1s)
-  expect title(tab) == "Larva no. 225"
+  expect read_title(tab) == "Larva no. 225"
 }
 
 test "in a running sea too, a tap in the card's corner settles nobody" {
@@ -59,7 +55,7 @@ test "in a running sea too, a tap in the card's corner settles nobody" {
 
   tab = with_a_stone_dragged(width, height, from, to)
   Hand.finger.press(to, tab)
-  expect title(tab) == name and settled(tab) == count
+  expect read_title(tab) == name and read_settled(tab) == count
 }
 
 test "wherever the card is about to appear, a tap does just what a click does" {
@@ -73,7 +69,7 @@ test "wherever the card is about to appear, a tap does just what a click does" {
     screens = Hand.all.map(hand => {
       wait(600ms)
       hand.press(at, tab)
-      if title(tab) is not none { cards += 1 }
+      if read_title(tab) is not none { cards += 1 }
       expect is_paused(tab) and tab.count(css(".story:focus-within")) == 0
       seen = tab.screen()
       tab.press("escape")
@@ -106,8 +102,8 @@ test "however long a tap or a click takes, it follows whoever was under it when 
     wait(400ms)
     for _ in 0..24 { twin.step() }
     hand.up(tab)
-    expect title(tab) == id.map(found => "Larva no. {(found + 1).with_commas()}")
-    expect tab.texts(css(".tally dd")) == tally_of(twin)
+    expect read_title(tab) == id.map(found => "Larva no. {(found + 1).with_commas()}")
+    expect read_tally(tab) == tally_of(twin)
     if portrait.nearest(twin, at, 1) != id { swam_off += 1 }
 
     tab.press("escape")
@@ -125,14 +121,12 @@ test "a double tap on a larva leaves it followed, and doesn't press its card's b
   tab = with_a_stone_dragged(390, 844, (270, 175), (325, 80))
   tab.tap("Pause")
   Hand.finger.press_twice((325, 80), tab)
-  expect title(tab) == "Larva no. 160" and is_paused(tab) and settled(tab) == "96"
+  expect read_title(tab) == "Larva no. 160" and is_paused(tab) and read_settled(tab) == "96"
 
   wait(1s)
   tab.tap("Stick here")
-  expect title(tab) == "Barnacle no. 160" and settled(tab) == "97"
+  expect read_title(tab) == "Barnacle no. 160" and read_settled(tab) == "97"
 }
-
-fn first_state(tab: BrowserTab) -> Text? { tab.texts(css(".state")).first() }
 
 test "a double on “Keep it” keeps the stone, and a press a second later sends it on" {
   set_time_limit(16m)
@@ -145,7 +139,7 @@ test "a double on “Keep it” keeps the stone, and a press a second later send
     tab.click("Stones")
     button = middle_of("Keep it", tab)
     hand.press_twice(button, tab)
-    expect first_state(tab) == "Full" and is_paused(tab)
+    expect read_states(tab)[0] == "Full" and is_paused(tab)
 
     wait(1s)
     hand.press(button, tab)
@@ -159,13 +153,13 @@ test "a double on “Keep it” keeps the stone, and a press a second later send
   Hand.mouse.down(middle_of("Keep it", tab), tab)
   tab.press_in("Keep it", "enter")
   Hand.mouse.up(tab)
-  expect first_state(tab) == "Full"
+  expect read_states(tab)[0] == "Full"
 }
 
 fn following_after_95_seconds() -> BrowserTab {
   tab = left_alone_for(95).tab
   tab.click("Follow a larva")
-  expect title(tab) == "Larva no. 3,768"
+  expect read_title(tab) == "Larva no. 3,768"
   wait(3s)
   tab
 }
@@ -176,8 +170,8 @@ test "a double click on “Send it on” sends the stone, and leaves the larva f
   tab.click("Stones")
   tab.double_click(in_row("Stone no. 1", "Send it on"))
   expect tab.count(css("dialog")) == 0 and not is_paused(tab)
-  expect tab.texts(css(".caption"))[0].starts_with("Stone no. 1 is sailing on with 162 barnacles.")
-  expect title(tab) == "Larva no. 3,768"
+  expect read_caption(tab).starts_with("Stone no. 1 is sailing on with 162 barnacles.")
+  expect read_title(tab) == "Larva no. 3,768"
 }
 
 test "a double click on About's “Back to the sea” leaves the same larva followed" {
@@ -187,7 +181,7 @@ test "a double click on About's “Back to the sea” leaves the same larva foll
   wait(3s)
   tab.click("About")
   tab.double_click("Back to the sea")
-  expect tab.count(css("dialog")) == 0 and title(tab) == "Larva no. 3,296"
+  expect tab.count(css("dialog")) == 0 and read_title(tab) == "Larva no. 3,296"
 }
 
 // Each of these goes away or is covered once it's pressed. It comes after the buttons that lead to
@@ -307,12 +301,12 @@ test "the buttons that stay put count every press, however quick" {
   }
 
   hand.press(middle_of("Follow a larva", tab), tab)
-  first = title(tab)
+  first = read_title(tab)
   hand.press(middle_of("Follow a larva", tab), tab)
-  expect title(tab) != first
+  expect read_title(tab) != first
 
   for button in ["More larvae", "New stone"] { hand.press_twice(middle_of(button, tab), tab) }
-  expect tab.texts(css(".tally dd"))[4] == "2,628" and tab.is_disabled("New stone")
+  expect read_released(tab) == "2,628" and tab.is_disabled("New stone")
 }
 
 test "a press makes a double for half a second, and within 30 pixels" {

@@ -2,7 +2,7 @@
 import shading
 import test_tabs { BrowserTab, css, in_row, wait }
 import ./layout
-import ./panels/log
+import ./testing/reading { barnacles_listed, read_caption, read_names, read_released, read_settled, read_states }
 import ./testing/visits { fast_forward, open_sea }
 
 with test_tabs
@@ -22,15 +22,15 @@ fn with_eight_afloat(width: Int, height: Int) -> BrowserTab {
 test "four full stones are sent on, and then all are kept" {
   set_time_limit(10m)
   tab = with_eight_afloat(1200, 750)
-  expect tab.texts(css(".caption"))[0].starts_with("Stone no. 201 is sailing on with")
+  expect read_caption(tab).starts_with("Stone no. 201 is sailing on with")
   tab.click("Stones")
-  expect tab.texts(css(".state")) == List<Text>.filled(4, "Sailing on") + List<Text>.filled(4, "Filling, 0%")
+  expect read_states(tab) == List<Text>.filled(4, "Sailing on") + List<Text>.filled(4, "Filling, 0%")
   for number in 201..=204 { tab.click(in_row("Stone no. {number}", "Keep it")) }
   wait(1s)
-  expect tab.texts(css(".state"))[..4] == List<Text>.filled(4, "Full")
-  expect log.names("afloat", tab) == List.filled_by(8, k => "Stone no. {201 + k}")
-  expect log.names("sailed", tab) == List.filled_by(200, k => "Stone no. {200 - k}")
-  expect log.barnacles_listed(tab).with_commas() == tab.texts(css(".tally dd"))[2]
+  expect read_states(tab)[..4] == List<Text>.filled(4, "Full")
+  expect read_names("afloat", tab) == List.filled_by(8, k => "Stone no. {201 + k}")
+  expect read_names("sailed", tab) == List.filled_by(200, k => "Stone no. {200 - k}")
+  expect barnacles_listed(tab).with_commas() == read_settled(tab)
   expect tab.count(css(".wisest")) == 1
   tab.click("Back to the sea")
   expect tab.is_disabled("New stone")
@@ -48,7 +48,7 @@ test "a stone that's held can't be sent on until it's let go, even if that's beh
   }
 
   tab.press_in("Stones", "enter")
-  expect tab.texts(css(".state"))[0] == "Full" and tab.is_disabled(button)
+  expect read_states(tab)[0] == "Full" and tab.is_disabled(button)
   if by_finger { tab.finger_up() } else { tab.pointer_up() }
   expect tab.is_enabled(button)
 }
@@ -58,7 +58,7 @@ test "on a small phone, every entry and its buttons can be reached, and the tall
   (width, height) = each((320, 568), (568, 320))
   tab = with_eight_afloat(width, height)
   tab.click("Pause")
-  expect tab.texts(css(".tally dd"))[4].size == "600,000".size
+  expect read_released(tab).size == "600,000".size
   layout.expect_tally_clear(tab, width, height)
 
   tab.click("Stones")

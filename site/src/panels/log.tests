@@ -3,12 +3,14 @@ import test_tabs { BrowserTab, css, in_row, open_tab, role, wait }
 import ../sea/sea { Sea }
 import ../sea/stone { Stone }
 import ../testing/hands { click_in_place, tab_to }
+import ../testing/reading {
+  barnacles_listed, paused_caption, read_caption, read_names, read_settled, read_states,
+}
+import ../testing/twins { twin_sea }
 import ../testing/viewer { Viewer }
-import ../testing/visits { fast_forward, left_alone_for, open_sea, twin_sea }
+import ../testing/visits { fast_forward, left_alone_for, open_sea }
 
 with test_tabs
-
-pub fn names(list: Str, tab: BrowserTab) -> List<Text> { tab.texts(css(".{list} h4")) }
 
 test "at first, four stones are afloat and filling, and none can be sent on" {
   set_time_limit(4m)
@@ -23,7 +25,7 @@ test "at first, four stones are afloat and filling, and none can be sent on" {
   ]
 
   expect tab.is_visible("No stone has sailed yet.") and tab.count(css(".sailed li")) == 0
-  for name in names("afloat", tab) { expect tab.is_disabled(in_row(name, "Send it on")) }
+  for name in read_names("afloat", tab) { expect tab.is_disabled(in_row(name, "Send it on")) }
   tab.click("Back to the sea")
   expect tab.count(css("dialog")) == 0 and tab.is_visible("Resume")
 }
@@ -33,17 +35,13 @@ test "the sea runs on behind the log, which keeps up with it" {
   tab = open_sea(is_drawn: false).tab
   tab.click("New stone")
   tab.click("Stones")
-  expect names("afloat", tab).last() == "Stone no. 5"
+  expect read_names("afloat", tab).last() == "Stone no. 5"
   for _ in 0..4 {
     fast_forward(3, tab)
-    expect "{barnacles_listed(tab)}" == tab.texts(css(".tally dd"))[2]
+    expect "{barnacles_listed(tab)}" == read_settled(tab)
   }
 
   expect barnacles_listed(tab) > 61
-}
-
-pub fn barnacles_listed(tab: BrowserTab) -> Int {
-  tab.texts(css(".log .barnacles")).sum(words => words.cut(' ').0.to_int() else panic("{words}"))
 }
 
 test "Escape closes the log and no more, even after a press on a button that's unavailable" {
@@ -85,7 +83,7 @@ test "a full stone is sent on from the log by keyboard, marked in the sea, and t
   expect marked(viewer, twin).is_empty()
   tab_to("Stones", tab)
   tab.press("enter")
-  expect tab.texts(css(".state")).map(words => words == "Full") == [true, false, false, false]
+  expect read_states(tab).map(words => words == "Full") == [true, false, false, false]
   expect twin.raft.stones[0].ticks_full < 40 * 60
 
   tab_to(in_row("Stone no. 1", "Send it on"), tab)
@@ -96,18 +94,18 @@ test "a full stone is sent on from the log by keyboard, marked in the sea, and t
   twin.send_on(0)
   sea.run_for(edit twin, 1)
   expect marked(viewer, twin) == [0]
-  expect tab.texts(css(".caption"))[0].starts_with("Stone no. 1 is sailing on with")
+  expect read_caption(tab).starts_with("Stone no. 1 is sailing on with")
   tab.click("Stones")
-  expect tab.texts(css(".state"))[0] == "Sailing on"
-  expect names("afloat", tab)[4] == "Stone no. 5" and tab.texts(css(".state"))[4] == "Filling, 0%"
+  expect read_states(tab)[0] == "Sailing on"
+  expect read_names("afloat", tab)[4] == "Stone no. 5" and read_states(tab)[4] == "Filling, 0%"
 
   tab.press_in("Keep it", "enter")
-  expect tab.texts(css(".state"))[0] == "Full" and not tab.is_visible("Keep it")
+  expect read_states(tab)[0] == "Full" and not tab.is_visible("Keep it")
   expect tab.is_enabled(in_row("Stone no. 1", "Send it on"))
   expect tab.is_focused(in_row("Stone no. 1", "Send it on"))
   tab.click("Back to the sea")
   expect marked(viewer, twin).is_empty()
-  expect tab.texts(css(".caption")) == ["Paused. Resume to move the stones."]
+  expect read_caption(tab) == paused_caption
 
   tab.click(role(:button, "Resume"))
   tab.click("Stones")
@@ -140,13 +138,13 @@ test "nine seconds after a phone is turned, the stone that was offered can still
   set_time_limit(32m)
   tab = open_sea(844, 390, is_drawn: false).tab
   fast_forward(247, tab)
-  expect tab.texts(css(".caption"))[0].starts_with("Stone no. 4 is sailing on")
+  expect read_caption(tab).starts_with("Stone no. 4 is sailing on")
   tab.resize(390, 844)
   fast_forward(9, tab)
   expect not tab.has_text(css(".caption"), "Stone no. 4")
   tab.click("Pause")
   tab.click("Stones")
-  expect names("afloat", tab).has("Stone no. 4")
+  expect read_names("afloat", tab).has("Stone no. 4")
   state = css("li:has(#picture-3) .state")
   expect tab.texts(state) == ["Sailing on"]
   tab.click(in_row("Stone no. 4", "Keep it"))

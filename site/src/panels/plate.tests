@@ -3,8 +3,9 @@ import test_tabs { BrowserTab, css, wait }
 import ../rules/colony { Colony }
 import ../sea/pumice { Pumice, from_grains, point_of }
 import ../testing/looking { Color, spokes }
-import ../testing/visits { fast_forward, left_alone_for, open_sea, twin_sea }
-import ./log
+import ../testing/reading { barnacles_listed, read_names, read_settled, read_tally }
+import ../testing/twins { twin_sea }
+import ../testing/visits { fast_forward, left_alone_for, open_sea }
 
 with test_tabs
 
@@ -98,15 +99,15 @@ test "two stones sail on, and their figures and pictures never change afterward"
   (tab, founders) = (viewer.tab, twin_sea().raft.stones[0].pumice)
   tab.set_gpu_drawing(true)
   tab.click("Stones")
-  expect log.names("afloat", tab) == ["Stone no. 2", "Stone no. 3", "Stone no. 5", "Stone no. 6"]
+  expect read_names("afloat", tab) == ["Stone no. 2", "Stone no. 3", "Stone no. 5", "Stone no. 6"]
   sailed: List<Text> = [
     "Stone no. 4 54 barnacles Early 20 Middling 19 Late 15 Average score 59 Wisest so far",
     "Stone no. 1 212 barnacles Early 47 Middling 101 Late 64 Average score 43",
   ]
 
   expect tab.texts(css(".sailed li")) == sailed and not tab.is_visible("No stone has sailed yet.")
-  expect log.barnacles_listed(tab) == 554 and tab.texts(css(".tally dd"))[2] == "554"
-  expect tab.texts(css(".tally dd"))[3..] == ["5,179", "7,120"]
+  expect barnacles_listed(tab) == 554 and read_settled(tab) == "554"
+  expect read_tally(tab)[3..] == ["5,179", "7,120"]
   colors = enlarge(0, founders, tab).sample()
 
   // By the end of this minute, the sun has moved a long way.

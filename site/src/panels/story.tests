@@ -1,40 +1,16 @@
 // Telling a larva to stick, from its card.
-import shading { Vec2 }
 import test_tabs { BrowserTab, css, role, wait }
 import ../sea/pumice { point_of }
 import ../sea/sea { Sea }
 import ../testing/hands { click_in_place, tab_to }
 import ../testing/looking { spokes }
-import ../testing/viewer { Viewer }
-import ../testing/visits {
-  fast_forward, left_alone_for, open_before_the_gpu, open_sea, tally_of, twin_sea,
-}
+import ../testing/reading { paused_caption, read_caption, read_card, read_settled, read_tally }
+import ../testing/twins { click_one_that_says, place_of, tally_of, twin_sea }
+import ../testing/visits { fast_forward, left_alone_for, open_before_the_gpu, open_sea }
 
 with test_tabs
 
-const paused = "Paused. Resume to move the stones."
-
-// Its title, its words and its figures.
-fn card(tab: BrowserTab) -> List<Text> { tab.texts(css(".story h2, .story p, .story b")) }
-
-fn tally(tab: BrowserTab) -> List<Text> { tab.texts(css(".tally dd")) }
-
 fn fourth_stone(tab: BrowserTab) -> Text { tab.texts(css(".afloat li"))[3] }
-
-fn place_of(id: Int, twin: Sea) -> Vec2 {
-  portrait.of(id, twin)?.outline?.at else panic("it has gone")
-}
-
-// The sea has to be in full view. This leaves out its top and bottom, where the panels are.
-pub fn tap_one_that_says(words: Str, viewer: Viewer, twin: Sea) {
-  id = twin.population.larvae.keys().first_where(
-    id => verdict.on(portrait.of(id, twin)) == words
-      and place_of(id, twin).y.abs() < 33
-      and portrait.nearest(twin, place_of(id, twin), 1) == id
-  ) else panic("no larva says {words}")
-  viewer.click(place_of(id, twin))
-  expect card(viewer.tab)[..2] == ["Larva no. {(id + 1).with_commas()}", words]
-}
 
 const told_card: List<Text> = [
   "Barnacle no. 445",
@@ -48,7 +24,7 @@ test "a fussy walker is told to stick, by a click or a double click, and is stil
   set_time_limit(4m)
   tab = left_alone_for(5).tab
   tab.click("Follow a larva")
-  expect card(tab) == ["Larva no. 445", "Nobody here to breed with.", "89", "81", "41"]
+  expect read_card(tab) == ["Larva no. 445", "Nobody here to breed with.", "89", "81", "41"]
   reasons = tab.texts(css(".story dd"))
 
   // The pointer stays where it is, and a second click goes to whatever is there by then.
@@ -57,9 +33,9 @@ test "a fussy walker is told to stick, by a click or a double click, and is stil
   for _ in 0..each(1, 2) { click_in_place(tab) }
   expect not tab.is_visible("Resume")
   tab.click(role(:button, "Pause"))
-  expect card(tab) == told_card and tab.texts(css(".story dd")) == reasons
+  expect read_card(tab) == told_card and tab.texts(css(".story dd")) == reasons
   expect not tab.is_visible("Stick here")
-  expect tally(tab) == ["1,622", "83", "83", "0", "1,788"]
+  expect read_tally(tab) == ["1,622", "83", "83", "0", "1,788"]
   tab.click("Stones")
   expect fourth_stone(tab)
     .starts_with("Stone no. 4 1 barnacle Early 1 Middling 0 Late 0 Average score 41 ")
@@ -71,7 +47,7 @@ test "a minute later, it has grown on the same spot, and its card still says who
   tab = viewer.tab
   tab.click("Follow a larva")
   tab.double_click("Stick here")
-  expect card(tab) == told_card and tally(tab)[2] == "83"
+  expect read_card(tab) == told_card and read_settled(tab) == "83"
   tab.click("Stop following")
   fast_forward(60, tab)
   tab.click(role(:button, "Pause"))
@@ -79,20 +55,20 @@ test "a minute later, it has grown on the same spot, and its card still says who
   :exploring(walk) = copy twin.population.larvae[444].activity else panic("it isn't walking")
   expect twin.stick(444)
   sea.run_for(edit twin, 60)
-  expect tally(tab) == tally_of(twin)
+  expect read_tally(tab) == tally_of(twin)
   stone = twin.raft.stones[3]
   at = stone.to_sea(point_of(walk.spot))
   viewer.click(at)
-  expect card(tab)[0] == "Barnacle no. 445" and card(tab)[2..] == ["89", "81", "41"]
-  expect card(tab)[1].starts_with("You chose its spot. ")
+  expect read_card(tab)[0] == "Barnacle no. 445" and read_card(tab)[2..] == ["89", "81", "41"]
+  expect read_card(tab)[1].starts_with("You chose its spot. ")
 
   neighbors = twin.population.colonies[3].barnacles[1..]
   expect neighbors.size > 10
   for neighbor in neighbors {
     tab.click("Stop following")  // The card covers some of them.
     viewer.click(place_of(neighbor.id, twin))
-    expect card(tab)[0] == "Barnacle no. {(neighbor.id + 1).with_commas()}"
-    expect card(tab)[1].starts_with("It ")
+    expect read_card(tab)[0] == "Barnacle no. {(neighbor.id + 1).with_commas()}"
+    expect read_card(tab)[1].starts_with("It ")
   }
 
   // It's night by now, so the shell's wall is moonlit. A newborn's would end at 0.42.
@@ -118,9 +94,9 @@ test "with the keyboard alone, a walker is told to stick, and the focus stays in
   tab.press("escape")
   tab_to("Follow a larva", tab)
   tab.press("enter")
-  expect card(tab)[0] == "Larva no. 433"
-    and card(tab)[3..] == ["71", "67"]
-    and tally(tab)[2] == "141"
+  expect read_card(tab)[0] == "Larva no. 433"
+    and read_card(tab)[3..] == ["71", "67"]
+    and read_settled(tab) == "141"
 
   // A second press finds nothing to do.
   tab.press("shift+tab")
@@ -129,8 +105,9 @@ test "with the keyboard alone, a walker is told to stick, and the focus stays in
   for _ in 0..2 {
     tab.press(key)
     expect tab.is_focused(css(".story")) and not tab.is_visible("Resume")
-    expect card(tab)[..2] == ["Barnacle no. 433", "You chose its spot. It has 1 mate in reach."]
-    expect tally(tab)[2] == "142"
+    expect read_card(tab)[..2]
+      == ["Barnacle no. 433", "You chose its spot. It has 1 mate in reach."]
+    expect read_settled(tab) == "142"
   }
 
   tab_to("Stones", tab)
@@ -140,11 +117,13 @@ test "with the keyboard alone, a walker is told to stick, and the focus stays in
 }
 
 fn expect_press_refused(tab: BrowserTab) {
-  (words, counts) = (card(tab), tally(tab))
+  (words, counts) = (read_card(tab), read_tally(tab))
   expect tab.is_disabled("Stick here")
   tab.click("Stick here")
   tab.press_in("Stick here", "enter")
-  expect card(tab) == words and tally(tab) == counts and tab.texts(css(".caption")) == [paused]
+  expect read_card(tab) == words
+    and read_tally(tab) == counts
+    and read_caption(tab) == paused_caption
 }
 
 test "the button is gray for a drifter and for a walker with no room, and a founder has none" {
@@ -152,16 +131,16 @@ test "the button is gray for a drifter and for a walker with no room, and a foun
   (viewer, twin) = (left_alone_for(5), twin_sea(more_ticks: 5 * 60))
   tab = viewer.tab
   viewer.click(place_of(700, twin))
-  expect card(tab)[..2] == ["Larva no. 701", "Fresh, and holding out for somewhere excellent."]
+  expect read_card(tab)[..2] == ["Larva no. 701", "Fresh, and holding out for somewhere excellent."]
   expect_press_refused(tab)
 
-  tap_one_that_says("There's no room here.", viewer, twin)
+  click_one_that_says("There's no room here.", viewer, twin)
   expect_press_refused(tab)
 
   founder = twin.population.colonies[0].barnacles[0]
   viewer.click(place_of(founder.id, twin))
-  expect card(tab)[0] == "Barnacle no. {founder.id + 1}" and not tab.is_visible("Stick here")
-  expect card(tab)[1].starts_with("It chose early, and was easily pleased. It has ")
+  expect read_card(tab)[0] == "Barnacle no. {founder.id + 1}" and not tab.is_visible("Stick here")
+  expect read_card(tab)[1].starts_with("It chose early, and was easily pleased. It has ")
 }
 
 test "the button keeps the focus as it turns gray, and leaves it to the card of a lost larva" {
@@ -189,7 +168,7 @@ test "the button keeps the focus as it turns gray, and leaves it to the card of 
     was_gray = was_gray or tab.is_disabled("Stick here")
   }
 
-  expect was_gray and card(tab) == ["Larva no. {id + 1}", "Lost. It never found its place."]
+  expect was_gray and read_card(tab) == ["Larva no. {id + 1}", "Lost. It never found its place."]
   expect not tab.is_visible("Stick here") and tab.is_focused(css(".story"))
 }
 
@@ -204,17 +183,20 @@ test "a larva that's told to stick before the GPU is ready is still there once i
   viewer.click(place_of(id, twin))
   tab.click("Stick here")
   tab.click(role(:button, "Pause"))
-  (words, counts) = (card(tab), tally(tab))
+  (words, counts) = (read_card(tab), read_tally(tab))
   expect words[1].starts_with("You chose its spot. ")
 
   wait(2200ms)
-  expect tab.texts(css(".caption")) == [paused] and card(tab) == words and tally(tab) == counts
+  expect read_caption(tab) == paused_caption
+    and read_card(tab) == words
+    and read_tally(tab) == counts
 }
 
 test "the card says that there's no room if a neighbor has taken it since the larva looked" {
   set_time_limit(24m)
   tab = left_alone_for(168).tab
   tab.click("Follow a larva")
-  expect tally(tab) == ["2,023", "30", "430", "3,389", "5,872"] and tab.is_disabled("Stick here")
-  expect card(tab) == ["Larva no. 5,278", "There's no room here.", "77", "76", "35"]
+  expect read_tally(tab) == ["2,023", "30", "430", "3,389", "5,872"]
+    and tab.is_disabled("Stick here")
+  expect read_card(tab) == ["Larva no. 5,278", "There's no room here.", "77", "76", "35"]
 }

@@ -3,8 +3,10 @@ import shading { direction, vec2 }
 import test_tabs { css }
 import ../sea/pumice { from_grains, point_of }
 import ../testing/looking { Color, spokes }
+import ../testing/reading { read_tally }
+import ../testing/twins { tally_of, twin_sea }
 import ../testing/viewer { Viewer }
-import ../testing/visits { left_alone_for, tally_of, twin_sea }
+import ../testing/visits { left_alone_for }
 
 with test_tabs
 
@@ -14,7 +16,7 @@ fn drawn_after(seconds: Int) -> (Viewer, Sea) {
   viewer.play_for(48ms)
 
   // If the two had drifted apart, the twin would point at the wrong places.
-  expect viewer.tab.texts(css(".tally dd")) == tally_of(twin)
+  expect read_tally(viewer.tab) == tally_of(twin)
   (viewer, twin)
 }
 

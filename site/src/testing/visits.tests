@@ -1,7 +1,7 @@
 // Opening the page, and letting time pass. A page test starts from one of these.
 import test_tabs { BrowserTab, wait }
-import ../rules/population { Census }
 import ../sea/sea { Sea }
+import ./twins { twin_sea }
 import ./viewer { Viewer }
 
 // Drawing is slow in a test. If the sea isn't drawn, it still runs, and `Viewer.play_for` draws it.
@@ -49,16 +49,6 @@ pub fn left_alone_for(seconds: Int, width: Int = 1200, height: Int = 750) -> Vie
   viewer
 }
 
-// ## Twins
-
-// The page always begins with the same sea, so a twin of it says where to look for things. Three
-// ticks pass in `open_sea`.
-pub fn twin_sea(more_ticks: Int = 0, aspect: F32 = 1.6) -> Sea {
-  var twin = Sea(1, aspect)
-  for _ in 0..3 + more_ticks { twin.step() }
-  twin
-}
-
 // The page and its twin, within a second of when the first stone to be finished sets off. It's the
 // founders' stone, which is near the middle.
 pub fn as_a_stone_sets_off(width: Int = 480, height: Int = 300) -> (Viewer, Sea) {
@@ -72,10 +62,4 @@ pub fn as_a_stone_sets_off(width: Int = 480, height: Int = 300) -> (Viewer, Sea)
 
   viewer.tab.set_frame_rate(60)
   (viewer, twin)
-}
-
-// The figures that the page should show for this sea.
-pub fn tally_of(sea: Sea) -> List<Text> {
-  Census { drifting, exploring, settled, lost, released } = sea.population.census()
-  [drifting, exploring, settled, lost, released].map(count => count.with_commas())
 }
