@@ -6,7 +6,7 @@ import ./picture/stones { Rock }
 import ./sea/pumice { from_grains, point_of }
 import ./sea/sea { Sea }
 import ./testing/looking { spokes }
-import ./testing/reading { read_caption, read_released, read_tally, read_title }
+import ./testing/reading { read_caption, read_names, read_released, read_tally, read_title }
 import ./testing/twins { tally_of, twin_sea }
 import ./testing/viewer { Viewer }
 import ./testing/visits { open_before_the_gpu, open_sea }
@@ -237,6 +237,16 @@ test "larvae that are released before the GPU is ready are still there once it i
   test_tabs.wait(2200ms)
   expect not tab.is_visible("This page needs a browser that has WebGPU.")
   expect read_released(tab) == released
+}
+
+test "a stone that's asked for before the GPU is ready is still there once it is" {
+  set_time_limit(4m)
+  tab = open_before_the_gpu(390, 844).tab
+  tab.click("New stone")
+  test_tabs.wait(3s)
+  expect not tab.is_visible("This page needs a browser that has WebGPU.")
+  tab.click("Stones")
+  expect read_names("afloat", tab) == List.filled_by(5, k => "Stone no. {k + 1}")
 }
 
 test "a new stone comes up in open water" {

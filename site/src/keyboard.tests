@@ -2,7 +2,7 @@
 import shading { Vec2, vec2 }
 import test_tabs { css, wait }
 import ./sea/pumice { point_of }
-import ./testing/reading { read_title }
+import ./testing/reading { is_holding, read_title }
 import ./testing/twins { twin_sea }
 import ./testing/viewer { Viewer }
 import ./testing/visits { as_a_stone_sets_off, open_sea }
@@ -42,9 +42,9 @@ test "the keys catch a stone that's leaving, and it's let go when the focus move
   tab.press("space")
   wait(100ms)
   expect not tab.has_text(css(".caption"), "sailing on")
-  expect tab.count(css("canvas.holding")) == 1
+  expect is_holding(tab)
   tab.press("tab")
-  expect tab.count(css("canvas.holding")) == 0
+  expect not is_holding(tab)
 }
 
 test "the keys follow the very barnacle that they're aimed at" {

@@ -1,11 +1,12 @@
-// What one tap does, and what a double does.
+// What one tap does, what a pinch does, and what a double does.
 import test_tabs { BrowserTab, css, in_row, role, wait }
 import ./sea/dice { Dice }
 import ./sea/portrait
 import ./sea/sea { Sea }
-import ./testing/hands { Hand, click_in_place, is_on_backdrop, middle_of }
+import ./testing/hands { Hand, click_in_place, is_on_backdrop, middle_of, pinch, tab_to }
 import ./testing/reading {
-  is_paused, read_caption, read_released, read_settled, read_states, read_tally, read_title,
+  is_holding, is_paused, is_zoomed_in, paused_caption, read_caption, read_released, read_settled,
+  read_states, read_tally, read_title,
 }
 import ./testing/twins { tally_of, twin_sea }
 import ./testing/visits { fast_forward, left_alone_for, open_sea, open_touch_screen }
@@ -112,6 +113,74 @@ test "however long a tap or a click takes, it follows whoever was under it when 
   }
 
   expect swam_off >= 8
+}
+
+test "a tap may slip by 5 pixels, but not by 12" {
+  set_time_limit(4m)
+  (slip, followed) = each((5.0, some("Larva no. 160")), (12.0, none))
+  tab = with_a_stone_dragged(390, 844, (270, 175), (325, 80))
+  tab.tap("Pause")
+  Hand.finger.down((325, 80), tab)
+  Hand.finger.move((325 + slip, 80), tab)
+  Hand.finger.up(tab)
+  expect read_title(tab) == followed and read_settled(tab) == "96"
+}
+
+test "a right click follows nobody, where a left click does" {
+  set_time_limit(4m)
+  tab = left_alone_for(5).tab
+  tab.right_click(css("canvas"))
+  expect read_title(tab) is none
+  Hand.mouse.press((600, 375), tab)
+  expect read_title(tab) == "Barnacle no. 10"
+}
+
+test "a touch that's interrupted lets go of its stone, and follows nobody" {
+  set_time_limit(4m)
+  tab = left_alone_for(5, has_touch_screen: true).tab
+  Hand.finger.down((600, 375), tab)
+  expect is_holding(tab)
+  tab.cancel_touch()
+  expect not is_holding(tab) and read_title(tab) is none
+}
+
+test "a click on empty water closes the card, which “Show all” doesn't, and leaves a pause" {
+  set_time_limit(4m)
+  tab = left_alone_for(5).tab
+  tab.click("Follow a larva")
+  wait(4s)
+  expect is_zoomed_in(tab)
+  tab.click("Show all")
+  expect not is_zoomed_in(tab) and read_title(tab) == "Larva no. 445"
+  wait(4s)
+  Hand.mouse.press((60, 600), tab)
+  expect read_title(tab) is none and is_paused(tab)
+}
+
+// ## Pinches
+
+test "a pinch catches a leaver if its first finger is on it, and not if that's on water" {
+  set_time_limit(16m)
+  (x, y, is_on_stone) = each((700.0, 270.0, true), (600.0, 375.0, false))
+  tab = left_alone_for(95, has_touch_screen: true).tab
+  tab.click("Stones")
+  tab.click(in_row("Stone no. 1", "Send it on"))
+  wait(1s)
+  tab.click(role(:button, "Pause"))
+  pinch((x, y), (x + 20, y), (x + 80, y), tab)
+  expect is_zoomed_in(tab) and (read_caption(tab) == paused_caption) == is_on_stone
+  tab.click("Stones")
+  expect read_states(tab)[0] == if is_on_stone { "Full" } else { "Sailing on" }
+}
+
+test "a press straight after a tap can still begin a pinch" {
+  set_time_limit(4m)
+  tab = left_alone_for(5, has_touch_screen: true).tab
+  Hand.finger.press((60, 600), tab)
+  wait(150ms)
+  expect not is_zoomed_in(tab)
+  pinch((60, 600), (80, 600), (140, 600), tab)
+  expect is_zoomed_in(tab) and read_title(tab) is none
 }
 
 // ## Doubles
@@ -327,12 +396,38 @@ test "a press straight after a tap can still drag a stone, but not by a slip of 
   hand.press((600, 375), tab)
   hand.down((600, 375), tab)
   hand.move((625, 375), tab)
-  expect tab.count(css("canvas.holding")) == 0
+  expect not is_holding(tab)
   hand.move((640, 375), tab)
-  expect tab.count(css("canvas.holding")) == 1
+  expect is_holding(tab)
 
   // That was a drag, so the next press takes hold at once.
   hand.up(tab)
   hand.down((640, 375), tab)
-  expect tab.count(css("canvas.holding")) == 1
+  expect is_holding(tab)
+}
+
+test "keys never make a double" {
+  set_time_limit(4m)
+  tab = left_alone_for(5).tab
+  tab.press_in("Stones", "enter")
+  expect tab.count(css(".log")) == 1
+  tab_to("Back to the sea", tab)
+  for open_logs in [0, 1] {
+    tab.press("enter")
+    expect tab.count(css(".log")) == open_logs
+  }
+}
+
+test "a second half still only drags, while another finger is on a button" {
+  set_time_limit(4m)
+  (tab, is_dragged) = (open_touch_screen(1200, 750), each(false, true))
+  tab.tap("Pause")
+  Hand.finger.press((600, 375), tab)
+  tab.press("escape")
+  Hand.finger.down((600, 375), tab)
+  tab.finger_down("Follow a larva", 20.0, 10.0, finger: 2)
+  if is_dragged { Hand.finger.move((640, 375), tab) }
+  expect is_holding(tab) == is_dragged
+  Hand.finger.up(tab)
+  expect read_title(tab) is none
 }

@@ -32,6 +32,14 @@ pub fn Hand.press_twice(self, at: (F64, F64), tab: BrowserTab) {
   @press(at, tab)
 }
 
+// Puts two fingers down, moves the second, and lifts them both.
+pub fn pinch(first: (F64, F64), second: (F64, F64), to: (F64, F64), tab: BrowserTab) {
+  tab.finger_down(css("html"), first.0, first.1, finger: 1)
+  tab.finger_down(css("html"), second.0, second.1, finger: 2)
+  tab.finger_move(css("html"), to.0, to.1, finger: 2)
+  for finger in [1, 2] { tab.finger_up(finger: finger) }
+}
+
 pub fn middle_of(target: Str, tab: BrowserTab) -> (F64, F64) {
   box = tab.bounding_box(target)
   (box.x + box.width / 2, box.y + box.height / 2)

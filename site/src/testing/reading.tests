@@ -1,5 +1,5 @@
 // Reading the page's words and figures.
-import test_tabs { BrowserTab, css }
+import test_tabs { BrowserTab, css, role }
 
 pub const tally_figures = ".tally dd"
 pub const paused_caption = "Paused. Resume to move the stones."
@@ -18,6 +18,10 @@ pub fn read_caption(tab: BrowserTab) -> Text {
 
 // This works behind a dialog too.
 pub fn is_paused(tab: BrowserTab) -> Bool { tab.count(css(`[aria-label="Resume"]`)) == 1 }
+
+pub fn is_zoomed_in(tab: BrowserTab) -> Bool { tab.is_enabled(role(:button, "Zoom out")) }
+
+pub fn is_holding(tab: BrowserTab) -> Bool { tab.count(css("canvas.holding")) == 1 }
 
 // ## The card
 

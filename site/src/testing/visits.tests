@@ -42,8 +42,13 @@ pub fn fast_forward(seconds: Int, tab: BrowserTab) {
 }
 
 // The page as it is this many seconds after it opened, paused and not drawn.
-pub fn left_alone_for(seconds: Int, width: Int = 1200, height: Int = 750) -> Viewer {
-  viewer = open_sea(width, height, is_drawn: false)
+pub fn left_alone_for(
+  seconds: Int,
+  width: Int = 1200,
+  height: Int = 750,
+  has_touch_screen: Bool = false,
+) -> Viewer {
+  viewer = open_sea(width, height, is_drawn: false, has_touch_screen: has_touch_screen)
   fast_forward(seconds, viewer.tab)
   viewer.tab.click("Pause")
   viewer
