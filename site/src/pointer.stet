@@ -2,42 +2,43 @@
 // and zoom, and a tap picks someone to follow.
 import shading { Vec2, vec2 }
 import extra/gestures { Motion }
-import ./presses
+import ./presses { Press }
 import ./world
 
 pub var is_over_stone = false
 var pointers = gestures.Pointers.new()
 
-// Whoever was under the press when it began, who may have swum on by the time that it ends.
-var aimed_at: Int? = none
+// `at` is where the press began. Whoever was `found` there may have swum on by the time it ends.
+data Aim { press: Press, at: Vec2, found: Int? }
 
-// Where the second half of a double began. It does nothing unless it's dragged away.
-var held_back: Vec2? = none
+// The press that's on the sea, until it turns into a drag or a pinch.
+var aim: Aim? = none
 
 pub fn press(event: PointerEvent) {
   if event.button != 0 { return }
   @pointers.press(event)
-  @aimed_at = world.whoever_is_at(place_of(event))
-  @held_back = none
+  @aim = none
   if @pointers.count() > 1 { return world.let_go() }
-  if presses.makes_a_double(event) {
-    @held_back = place_of(event)
-  } else {
-    world.grab(place_of(event))
-  }
+
+  (begun, at) = (Press.of(event), place_of(event))
+  if not begun.is_second_half() { world.grab(at) }
+  @aim = Aim { press: begun, at, found: world.whoever_is_at(at) }
 }
 
 pub fn move(event: PointerEvent) {
   @is_over_stone = world.sea.raft.stone_at(place_of(event)) is not none
   motion = @pointers.move(event) else return
-  if @held_back is not none and presses.is_near_last_tap(event) { return }
-  if @held_back.take() is some(start) { world.grab(start) }
+  if @aim is some(aim) and aim.press.is_only_slipping(event) { return }
+
+  // A second half only takes hold now that it's a drag.
+  if @aim.take() is some(aim) and aim.press.is_second_half() { world.grab(aim.at) }
   presses.turn_into_drag()
   if world.is_holding { world.drag(place_of(event)) } else { move_camera(motion, event) }
 }
 
 pub fn lift(event: PointerEvent) {
-  if @pointers.lift(event) and @held_back is none { world.pick(@aimed_at) }
+  is_tap = @pointers.lift(event)
+  if is_tap and @aim is some(aim) and not aim.press.is_second_half() { world.pick(aim.found) }
   world.let_go()
 }
 

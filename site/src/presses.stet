@@ -1,5 +1,5 @@
-// Holds each tap and click, anywhere on the page, to what was under it when it began, and has a
-// double do what one press does.
+// Decides which taps and clicks count, anywhere on the page. Each is held to what was under it when
+// it began, and the second half of a double does nothing.
 import browser
 import widgets/dialog { Dialog }
 
@@ -8,15 +8,51 @@ import widgets/dialog { Dialog }
 const double_ms = 500.0
 const double_reach = 30.0
 
-// `words` are what the control said at the time, since a button may change its job.
-data Press { control: Element, words: Text?, is_second_half: Bool }
-
 // Where and when a tap or a click ended. For a double, `control` is that of its first half.
 data Tap { control: Element, x: F64, y: F64, time: F64 }
 
+// `words` are what the control said at the time, since a button may change its job. `first_half`
+// is the tap that this press doubles.
+pub type Press { control: Element, words: Text?, first_half: Tap? }
+
 // This lasts until the press's click comes, or it turns into a drag.
 var latest: Press? = none
+
+// The tap that a press could double.
 var last_tap: Tap? = none
+
+// ## The rule
+
+// Judges a press as it begins. The answer stays with it, whatever is pressed afterward.
+pub fn Press.of(event: PointerEvent) -> Press {
+  control = control_of(browser.event_of(event.handle) else panic("the event is over"))
+  Press { control, words: words_on(control), first_half: tap_doubled_by(event, control) }
+}
+
+pub fn Press.is_second_half(self) -> Bool { @first_half is not none }
+
+// What it's on, or for a second half, what the double began on.
+fn Press.first_control(self) -> Element { @first_half?.control else @control }
+
+fn tap_doubled_by(event: PointerEvent, control: Element) -> Tap? {
+  tap = try tap_near(event)
+
+  // Some buttons count every press. But if what was tapped has gone, it may have been covering one.
+  counts_anyway = control.closest("[data-repeats]") is not none and tap.control.is_connected
+  if event.time_stamp - tap.time <= double_ms and not counts_anyway { tap } else { none }
+}
+
+// A second half that moves doesn't become a drag until it has left the tap's reach.
+pub fn Press.is_only_slipping(self, move: PointerEvent) -> Bool {
+  @is_second_half() and tap_near(move) is not none
+}
+
+fn tap_near(event: PointerEvent) -> Tap? {
+  tap = try @last_tap
+  if (event.client_x - tap.x).hypot(event.client_y - tap.y) <= double_reach { tap } else { none }
+}
+
+// ## Following a press
 
 // The page's outermost element, which hears every press outside a dialog.
 pub view GuardedMain(children: view(), ...main) {
@@ -32,33 +68,22 @@ pub view GuardedDialog(on.close, children: view(), ...dialog) {
   </Dialog>
 }
 
-pub fn makes_a_double(event: PointerEvent) -> Bool {
-  @last_tap is some(tap) and event.time_stamp - tap.time <= double_ms and is_near_last_tap(event)
+// A run of quick presses is over as soon as one comes that's no part of it.
+fn begin(event: PointerEvent) {
+  press = Press.of(event)
+  (@latest, @last_tap) = (press, press.first_half)
 }
 
-pub fn is_near_last_tap(event: PointerEvent) -> Bool {
-  @last_tap is some(tap) and (event.client_x - tap.x).hypot(event.client_y - tap.y) <= double_reach
+fn end(event: PointerEvent) {
+  control = @latest?.first_control() else return
+  if event.button != 0 { return }
+  @last_tap = Tap { control, x: event.client_x, y: event.client_y, time: event.time_stamp }
 }
 
 // A drag or a pinch is no part of a double.
 pub fn turn_into_drag() { (@latest, @last_tap) = (none, none) }
 
-fn begin(event: PointerEvent) {
-  control = control_of(browser.event_of(event.handle) else panic("the event is over"))
-
-  // If what was last tapped has gone, it may have been covering this button.
-  counts_anyway =
-    control.closest("[data-repeats]") is not none and @last_tap?.control.is_connected == true
-  if counts_anyway or not makes_a_double(event) { @last_tap = none }
-  @latest = Press { control, words: words_on(control), is_second_half: @last_tap is not none }
-}
-
-fn end(event: PointerEvent) {
-  press = @latest else return
-  if event.button != 0 { return }
-  control = @last_tap?.control else press.control
-  @last_tap = Tap { control, x: event.client_x, y: event.client_y, time: event.time_stamp }
-}
+// ## Guarding the controls
 
 // A finger's `mousedown` and `click` come after it lifts, and go to whatever is there by then.
 // These listeners hear them before any control does.
@@ -70,7 +95,7 @@ fn intercept(root: HTMLElement) {
 // A double click that stays on the same text still selects a word.
 fn guard_focus(event: MouseEvent) {
   press = @latest else return
-  if control_of(event) != (@last_tap?.control else press.control) { event.prevent_default() }
+  if control_of(event) != press.first_control() { event.prevent_default() }
 }
 
 fn guard_click(event: MouseEvent) {
@@ -78,7 +103,7 @@ fn guard_click(event: MouseEvent) {
   if is_from_key { return }
   press = @latest.take() else return
   control = control_of(event)
-  if press.is_second_half or control != press.control or words_on(control) != press.words {
+  if press.is_second_half() or control != press.control or words_on(control) != press.words {
     event.stop_propagation()
   }
 }
