@@ -2,7 +2,7 @@ import random
 import shading { Vec2, direction, vec2 }
 import test_tabs { css, open_tab }
 import ./picture/light { Light }
-import ./picture/stones { Rock }
+import ./picture/stones
 import ./sea/pumice { from_grains, point_of }
 import ./sea/sea { Sea }
 import ./testing/looking { spokes }
@@ -283,7 +283,7 @@ test "a stone that's rising is drawn under one that's afloat" {
     .map(outward => afloat.to_sea(outward * (afloat.pumice.rim(outward) - 0.1)))
     .filter(
       at => twin.raft.stones[4..].any(
-        rising => Rock.of(rising).color_at(at, Light(0, 0.01)) is not none
+        rising => stones.color_at(stones.rock_of(rising), at, Light(0, 0.01)) is not none
       )
     )
   viewer.zoom_in_on(shared[0])

@@ -6,6 +6,7 @@ import shading {
   smoothstep, vec2, white,
 }
 import ../rules/colony { Barnacle, Colony }
+import ../sea/geometry { into_frame }
 import ../sea/pumice { from_grains, point_of }
 import ../sea/sea { Sea }
 import ../sea/tick
@@ -82,7 +83,7 @@ pub fn Shell.shadow_at(self, at: Vec2, light: Light) -> Rgba {
 
 pub fn Shell.color_at(self, at: Vec2, light: Light) -> Rgba {
   turn = @facing.rotate(direction(@phase))
-  local = (at - @at).rotate(vec2(turn.x, -turn.y)) / @radius
+  local = into_frame(at - @at, turn) / @radius
   opening = vec2(local.x * 0.88, local.y * 1.12)
   past_crater = opening.length() * 0.7 + (abs(opening.x) + abs(opening.y)) * 0.25 - crater
   (wall, edge) = @wall(local, turn, past_crater, light)

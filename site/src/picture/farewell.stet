@@ -1,6 +1,6 @@
 // Draws the mark of a stone that's leaving: a band of orange and white around it, like a lifebuoy.
 // The band lies in the water, clear of the stone, and looks the same by day and night.
-import shading { Quad, Rgba, Vec2, abs, black, rgb, sin, vec2, white }
+import shading { Quad, Rgba, Vec2, abs, black, rgb, sin, white }
 import ../sea/stone { Berth }
 import ./light { Light }
 
@@ -14,7 +14,7 @@ pub fn quad(leaver: Berth, light: Light) -> Quad {
 }
 
 pub fn color_at(leaver: Berth, at: Vec2, light: Light) -> Rgba {
-  local = (at - leaver.at).rotate(vec2(leaver.facing.x, -leaver.facing.y))
+  local = leaver.from_sea(at)
   half = half_width(light)
   off_band = abs(leaver.pumice.outside(local) - gap - half * 1.5) - half
 

@@ -1,4 +1,4 @@
-import shading { direction }
+import shading { direction, vec2 }
 import ../sea/dice { Dice }
 import ../sea/pumice { Pumice }
 

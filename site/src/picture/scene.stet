@@ -5,6 +5,7 @@ import graphics { Frame, RenderPass, Texture }
 import shading { Camera2d, black, transparent }
 import ../sea/portrait { Outline }
 import ../sea/sea { Sea }
+import ../sea/stone { Berth }
 import ./barnacles { Shell }
 import ./farewell
 import ./foam
@@ -13,13 +14,13 @@ import ./larvae { Figure }
 import ./light { Light }
 import ./marker
 import ./ray
-import ./stones { Rock }
+import ./stones
 import ./water
 
 pub fn draw(sea: Sea, view: Camera2d, followed: Outline?, canvas: HTMLCanvasElement) {
   var frame = Frame.new(canvas)
   light = Light(sea.ticks, view.size.y / F32(frame.height))
-  rocks = gpu.Buffer.of(sea.raft.stones.map(Rock.of).sorted_by(rock => -rock.depth))
+  rocks = gpu.Buffer.of(sea.raft.stones.map(stones.rock_of).sorted_by(rock => -rock.depth))
   figures = larvae.layers(sea)
   below = frame.render_to_texture(frame.width, frame.height, transparent, (edit pass) => {
     pass.camera = view
@@ -49,7 +50,7 @@ pub fn draw(sea: Sea, view: Camera2d, followed: Outline?, canvas: HTMLCanvasElem
   })
 }
 
-fn draw_depths(edit pass: RenderPass, sea: Sea, rocks: gpu.Buffer<Rock>, light: Light) {
+fn draw_depths(edit pass: RenderPass, sea: Sea, rocks: gpu.Buffer<Berth>, light: Light) {
   pass.fill(pixel => water.depths(pixel.position_2d(), light))
   if sea.visitor is some(manta) {
     pass.draw_quads(
@@ -63,8 +64,8 @@ fn draw_depths(edit pass: RenderPass, sea: Sea, rocks: gpu.Buffer<Rock>, light: 
   pass.draw_quads(
     rocks,
     :alpha,
-    rock => rock.shadow_quad(light),
-    (pixel, rock) => rock.shadow_at(pixel.position_2d(), light),
+    rock => stones.shadow_quad(rock, light),
+    (pixel, rock) => stones.shadow_at(rock, pixel.position_2d(), light),
   )
 }
 
@@ -96,12 +97,12 @@ fn draw_bubbles(edit pass: RenderPass, sea: Sea, light: Light) {
   )
 }
 
-fn draw_stones(edit pass: RenderPass, sea: Sea, rocks: gpu.Buffer<Rock>, light: Light) {
+fn draw_stones(edit pass: RenderPass, sea: Sea, rocks: gpu.Buffer<Berth>, light: Light) {
   pass.draw_quads(
     rocks,
     :premultiplied,
-    rock => rock.quad(),
-    (pixel, rock) => rock.waterline_at(pixel.position_2d(), light),
+    stones.quad,
+    (pixel, rock) => stones.waterline_at(rock, pixel.position_2d(), light),
   )
   draw_rocks(edit pass, rocks, light)
   tracks = gpu.Buffer.of(footprints.tracks(sea))
@@ -113,12 +114,12 @@ fn draw_stones(edit pass: RenderPass, sea: Sea, rocks: gpu.Buffer<Rock>, light: 
   )
 }
 
-pub fn draw_rocks(edit pass: RenderPass, rocks: gpu.Buffer<Rock>, light: Light) {
+pub fn draw_rocks(edit pass: RenderPass, rocks: gpu.Buffer<Berth>, light: Light) {
   pass.draw_quads(
     rocks,
     :alpha,
-    rock => rock.quad(),
-    (pixel, rock) => rock.color_at(pixel.position_2d(), light),
+    stones.quad,
+    (pixel, rock) => stones.color_at(rock, pixel.position_2d(), light),
   )
 }
 

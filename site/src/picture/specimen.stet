@@ -6,10 +6,10 @@ import graphics { Frame }
 import shading { Camera2d, Rgb, Vec2, abs, fract, noise, rgb, smoothstep, srgb, vec2 }
 import ../rules/colony { Colony }
 import ../sea/pumice { Pumice }
+import ../sea/stone { Berth }
 import ./barnacles
 import ./light { Light }
 import ./scene
-import ./stones { Rock }
 
 const paper = srgb(0xefe6d0)
 
@@ -26,7 +26,7 @@ pub fn framing(pumice: Pumice) -> Camera2d {
 pub fn draw(pumice: Pumice, colony: Colony, canvas: HTMLCanvasElement) {
   (frame, view) = (Frame.new(canvas), framing(pumice))
   light = Light(0, view.size.y / F32(frame.height))
-  rock = Rock { pumice, at: Vec2.zero(), facing: vec2(1, 0), depth: 0 }
+  rock = Berth { pumice, at: Vec2.zero(), facing: vec2(1, 0), depth: 0 }
   frame.render_to_screen(paper, (edit pass) => {
     pass.camera = view
     pass.fill(pixel => paper_at(pixel.position_2d(), pumice, light))

@@ -17,7 +17,9 @@ fn busy_sea(ticks_of_rising: Int) -> Sea {
 }
 
 // How much of what's below the stone it hides at this place.
-fn cover_of(stone: Stone, at: Vec2) -> F32 { Rock.of(stone).color_at(at, Light(0, 0.01))?.a else 0 }
+fn cover_of(stone: Stone, at: Vec2) -> F32 {
+  color_at(rock_of(stone), at, Light(0, 0.01))?.a else 0
+}
 
 test "a tap finds a larva that's drawn in open water, and never one that's hidden" {
   set_time_limit(2m)

@@ -1,6 +1,6 @@
 // The moving water, seen from above. Places are measured from the middle of the sea, with y down.
 import shading { Vec2, sin, sqrt, vec2 }
-import ./distance { is_within }
+import ./geometry { is_within }
 import ./tick
 
 // The sea takes the window's shape, but always has the same area.

@@ -2,7 +2,7 @@
 import shading { Vec2, clamp, direction, random, sin }
 import ../rules/larva { Swim }
 import ./current { Current }
-import ./distance { is_within }
+import ./geometry { is_within }
 import ./stone { Stone }
 import ./tick
 

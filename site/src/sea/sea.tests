@@ -2,7 +2,7 @@ import shading { direction }
 import ../rules/colony { Barnacle }
 import ../rules/larva { Walk }
 import ../rules/reserve { Reserve }
-import ./distance { is_within }
+import ./geometry { is_within }
 import ./pumice { from_grains, point_of, spot_at }
 
 pub fn run_for(edit sea: Sea, seconds: Int) {

@@ -1,7 +1,7 @@
 // A floating stone, which drifts, turns and can be pulled along.
 import shading { Vec2, direction, mix, saturate, vec2 }
 import ./current { Current }
-import ./distance { is_within }
+import ./geometry { into_frame, is_within }
 import ./pumice { Pumice }
 import ./tick
 import ./trail { Trail }
@@ -28,11 +28,26 @@ pub data Stone {
   afloat_until: Int = 0,
 }
 
-// The room that a stone takes up in the water.
+// A stone's shape, and where it lies in the water. It's all that a bump or a shader needs.
 pub data Berth { pumice: Pumice, at: Vec2, facing: Vec2, depth: F32 }
 
 pub fn Stone.berth(self) -> Berth {
   Berth { pumice: @pumice, at: @at, facing: @facing, depth: @depth }
+}
+
+pub fn Berth.from_sea(self, at: Vec2) -> Vec2 { into_frame(at - @at, @facing) }
+
+// How far the stone sticks out in the direction of a unit vector. A lobe that's a little to one
+// side may reach farthest.
+pub fn Berth.reach(self, toward: Vec2) -> F32 {
+  ahead = into_frame(toward, @facing)
+  var farthest: F32 = 0
+  for k in -3..=3 {
+    aside = direction(F32(k) * 0.2)
+    farthest = max(farthest, @pumice.rim(ahead.rotate(aside)) * aside.x)
+  }
+
+  farthest * (1 - @depth)
 }
 
 // Takes back a move that there was no room for. A stone that's rising rises no further, but stays
@@ -48,7 +63,7 @@ pub fn Stone.keep(edit self) { (@is_leaving, @ticks_full) = (false, 0) }
 
 pub fn Stone.to_sea(self, on_stone: Vec2) -> Vec2 { @at + on_stone.rotate(@facing) }
 
-pub fn Stone.from_sea(self, at: Vec2) -> Vec2 { (at - @at).rotate(vec2(@facing.x, -@facing.y)) }
+pub fn Stone.from_sea(self, at: Vec2) -> Vec2 { into_frame(at - @at, @facing) }
 
 // How far a place in the sea is past the stone's edge. It's negative on the stone.
 pub fn Stone.outside(self, at: Vec2) -> F32 { @pumice.outside(@from_sea(at)) }
@@ -88,19 +103,6 @@ pub fn Stone.pull(edit self, handle: Vec2, toward: Vec2) {
   force = (toward - @at - arm) * 22 - handle_velocity * 7
   @velocity += force * tick.seconds
   @spin += arm.cross(force) / @pumice.radius.powi(2) * (0.5 * tick.seconds)
-}
-
-// How far the stone sticks out in the direction of a unit vector. A lobe that's a little to one
-// side may reach farthest.
-pub fn Berth.reach(self, toward: Vec2) -> F32 {
-  ahead = toward.rotate(vec2(@facing.x, -@facing.y))
-  var farthest: F32 = 0
-  for k in -3..=3 {
-    aside = direction(F32(k) * 0.2)
-    farthest = max(farthest, @pumice.rim(ahead.rotate(aside)) * aside.x)
-  }
-
-  farthest * (1 - @depth)
 }
 
 // Larvae trickle onto a stone that lies still, but one that's moving sweeps them up.
