@@ -3,6 +3,7 @@
 import shading { Camera2d, Vec2, clamp, mix }
 import ./overlay { Overlay }
 import ./picture/marker
+import ./sea/geometry { past_edge }
 import ./sea/portrait { Outline }
 import ./sea/sea { Sea }
 
@@ -75,8 +76,7 @@ pub fn Camera.glide(edit self, sea: Sea, overlay: Overlay) {
 // Where the followed one is, for as long as any of it is in the sea.
 fn Camera.sighting(self, sea: Sea) -> Outline? {
   outline = try portrait.of(try @followed, sea)?.outline
-  beyond = outline.at.abs() - sea.current.extent
-  if max(beyond.x, beyond.y) <= outline.radius { outline } else { none }
+  if past_edge(outline.at, sea.current.extent) <= outline.radius { outline } else { none }
 }
 
 fn Camera.chase(edit self, outline: Outline, overlay: Overlay, extent: Vec2) {

@@ -1,5 +1,6 @@
 // The title, a line on what's happening or what to try, and the key to the colors.
 import ../sea/day
+import ../sea/leaving { can_be_caught }
 import ../sea/logbook
 import ../sea/sea { Sea }
 import ../stage
@@ -18,7 +19,8 @@ pub view Heading() {
 }
 
 fn caption(sea: Sea, has_dragged: Bool) -> Text {
-  if sea.raft.stones.first_where(stone => stone.can_be_caught(sea.current.extent)) is some(leaver) {
+  extent = sea.current.extent
+  if sea.raft.stones.first_where(stone => can_be_caught(stone, extent)) is some(leaver) {
     aboard = sea.population.colonies[leaver.id].barnacles.size.with_noun("barnacle", "barnacles")
     return "{logbook.name(leaver.id)} is sailing on with {aboard}. Catch it to keep it."
   }

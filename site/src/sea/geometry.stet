@@ -11,3 +11,10 @@ pub fn is_within(reach: F32, a: Vec2, b: Vec2) -> Bool {
 // Turns a vector from the sea's axes into those of something that faces this way. It undoes
 // `rotate(facing)`.
 pub fn into_frame(vector: Vec2, facing: Vec2) -> Vec2 { vector.rotate(vec2(facing.x, -facing.y)) }
+
+// How far a place is outside a rectangle that reaches from the sea's middle to `corner`. It's
+// negative inside.
+pub fn past_edge(at: Vec2, corner: Vec2) -> F32 {
+  beyond = at.abs() - corner
+  max(beyond.x, beyond.y)
+}

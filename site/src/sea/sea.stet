@@ -10,6 +10,7 @@ import ./dice { Dice }
 import ./exploring
 import ./founders
 import ./growing
+import ./leaving
 import ./logbook { Entry }
 import ./manta { Manta }
 import ./pumice { Pumice }
@@ -133,14 +134,14 @@ pub fn Sea.reshape(edit self, aspect: F32, overshoot: Vec2 = Vec2.zero()) {
     identical(@raft, old @raft)
   } else {
     @raft.stones.size == old @raft.stones.size and every index, was in old @raft.stones {
-      not voyages.is_in_reach(was, old @current.extent + overshoot)
+      not leaving.is_in_reach(was, old @current.extent + overshoot)
         or @raft.stones[index].afloat_until >= @ticks + 10 * tick.per_second
     }
   }
 
-  extent = @current.extent
+  (extent, horizon) = (@current.extent, @current.extent + overshoot)
   @current.reshape(aspect)
-  if @current.extent != extent { voyages.give_grace(edit @raft, extent + overshoot, @ticks) }
+  if @current.extent != extent { voyages.give_grace(edit @raft, horizon, @ticks) }
 }
 
 pub fn Sea.toggle_pause(edit self) { @is_paused = not @is_paused }
@@ -309,13 +310,8 @@ fn Sea.move_water(edit self) {
 fn Sea.move_stones(edit self, overshoot: Vec2) {
   @raft.step(@current)
   voyages.plan_departures(edit @raft, @population.colonies)
-  voyages.forget_departed(
-    edit @raft,
-    edit @sailed,
-    @population,
-    @current.extent + overshoot,
-    @ticks,
-  )
+  horizon = @current.extent + overshoot
+  voyages.log_departed(edit @raft, edit @sailed, @population, horizon, @ticks)
   prove has_own_colonies(@raft.stones, @population.colonies.size)
   if voyages.count_staying(@raft) < voyages.fewest_staying { @raise_stone() }
 }

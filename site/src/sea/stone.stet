@@ -71,11 +71,6 @@ pub fn Stone.outside(self, at: Vec2) -> F32 { @pumice.outside(@from_sea(at)) }
 // Whether it hides what's in the water at this place.
 pub fn Stone.covers(self, at: Vec2) -> Bool { @depth == 0 and @outside(at) < 0 }
 
-// Whether it's leaving, and enough of it is still in the window to take hold of.
-pub fn Stone.can_be_caught(self, extent: Vec2) -> Bool {
-  @is_leaving and @outside(@at.min(extent).max(extent * -1)) < -0.5
-}
-
 // Lets the water slow the stone and carry it.
 pub fn Stone.float(edit self, current: Current) {
   @depth = max(@depth - tick.seconds / seconds_to_rise, 0)

@@ -4,9 +4,10 @@ import shading { Vec2, vec2 }
 import ../rules/colony { Colony }
 import ../rules/population { Population }
 import ./dice { Dice }
+import ./leaving { has_sailed_off, is_in_reach }
 import ./logbook { Entry }
 import ./pumice { Pumice, from_grains }
-import ./raft { Raft, are_apart, are_the_same, grab_margin, held_stone_stays }
+import ./raft { Raft, are_apart, are_the_same, held_stone_stays }
 import ./searching { walkers_are_afloat }
 import ./stone { Stone }
 import ./tick
@@ -93,15 +94,10 @@ fn next_to_leave(raft: Raft) -> Size? {
 
 fn is_finished(stone: Stone) -> Bool { stone.ticks_full > ticks_to_finish and not stone.is_leaving }
 
-// Whether a press in a view that reaches this far might take hold of the stone.
-pub fn is_in_reach(stone: Stone, extent: Vec2) -> Bool {
-  past_edge(stone, extent) <= stone.pumice.bound() + grab_margin
-}
-
 // This includes the stones that are staying, since one may set off before it's back in view.
-pub fn give_grace(edit raft: Raft, extent: Vec2, now: Int) {
+pub fn give_grace(edit raft: Raft, horizon: Vec2, now: Int) {
   for edit stone in raft.stones {
-    if is_in_reach(stone, extent) {
+    if is_in_reach(stone, horizon) {
       stone.afloat_until = max(stone.afloat_until, now + ticks_of_grace)
     }
   }
@@ -117,11 +113,11 @@ pub spec fn none_goes_early(before: [Stone], after: [Stone], ticks: Int) -> Bool
 
 // Moves each stone that's gone for good from the raft to `sailed`. Its colony stays in the
 // population, so its barnacles still count as settled.
-pub fn forget_departed(
+pub fn log_departed(
   edit raft: Raft,
   edit sailed: List<Entry>,
   population: Population,
-  extent: Vec2,
+  horizon: Vec2,
   ticks: Int,
 ) {
   claim none_goes_early(old raft.stones, raft.stones, ticks)
@@ -157,23 +153,11 @@ pub fn forget_departed(
       walkers_are_afloat(population, raft.stones)
     }
 
-    (id, is_gone) = (raft.stones[index].id, has_sailed_off(raft.stones[index], extent, ticks))
+    (id, is_gone) = (raft.stones[index].id, has_sailed_off(raft.stones[index], horizon, ticks))
     if is_gone and not population.larvae.any((_, larva) => larva.is_on(id)) {
       sailed.push(Entry.of(raft.stones.remove(index), population.colonies[id], :sailed))
     }
   }
-}
-
-fn has_sailed_off(stone: Stone, extent: Vec2, ticks: Int) -> Bool {
-  stone.is_leaving
-    and ticks > stone.afloat_until
-    and past_edge(stone, extent) > stone.pumice.bound() + 8
-}
-
-// How far the stone's center is outside the sea.
-fn past_edge(stone: Stone, extent: Vec2) -> F32 {
-  beyond = stone.at.abs() - extent
-  max(beyond.x, beyond.y)
 }
 
 // The most open of a few places that are tried at random.

@@ -1,6 +1,7 @@
 import ../rules/appraisal { Appraisal }
 import ../rules/colony { Barnacle, Spot }
 import ../rules/reserve { Reserve }
+import ./leaving { can_be_caught }
 import ./sea { Sea }
 
 fn run_until_one_leaves(edit world: Sea) -> Stone {
@@ -129,7 +130,7 @@ test "a stone that's leaving stays afloat until it's out of sight, and its last 
   var afloat = copy world.raft, sailed = List<Entry>()
   for edit stone in afloat.stones { (stone.at, stone.is_leaving) = (vec2(500, 0), stone.id != 1) }
   afloat.stones[3].at = vec2(80 + afloat.stones[3].pumice.radius, 0)
-  forget_departed(edit afloat, edit sailed, world.population, vec2(80, 50), 1)
+  log_departed(edit afloat, edit sailed, world.population, vec2(80, 50), 1)
   expect afloat.stones.map(stone => stone.id) == [0, 1, 3]
   expect sailed.map(entry => entry.id) == [2]
 }
@@ -261,7 +262,7 @@ test "a leaver that's out of reach comes back if it's kept, until it's gone for 
   var world = sea.with_four_full()
   world.send_on(2)
   while world.raft.stones[2].at.length() < 60
-      or world.raft.stones[2].can_be_caught(world.current.extent) {
+      or can_be_caught(world.raft.stones[2], world.current.extent) {
     world.step()
   }
 
@@ -309,7 +310,7 @@ test "a leaver that a turned phone puts out of sight comes back if it's kept, an
   set_time_limit(4m)
   var world = Sea(1, F32(844) / 390)
   sea.run_for(edit world, 247)
-  expect world.raft.stone(3)?.can_be_caught(world.current.extent) == true
+  expect world.raft.stone(3) is some(offered) and can_be_caught(offered, world.current.extent)
   world.reshape(F32(390) / 844)
   sea.run_for(edit world, 9)
   expect leavers(world).has(3)
@@ -329,7 +330,7 @@ test "whatever shapes the window takes, a leaver that could be caught has ten mo
   var whim = Dice(each(1..=6)), world = sea.with_four_full(), due = Map<Size, Int>()
   for id in 0..4 { world.send_on(id) }
   while world.sailed.size < 4 {
-    for stone in world.raft.stones.filter(one => one.can_be_caught(world.current.extent)) {
+    for stone in world.raft.stones.filter(one => can_be_caught(one, world.current.extent)) {
       due[stone.id] = world.ticks + 600
     }
 
