@@ -16,7 +16,7 @@ git ls-files package.stet site | while read -r file; do
 done
 
 source="$copy/site/src"
-{ printf 'import ./%s\n' appraisal reserve; cat site/src/rules/population.stet slow/long-visit/population.txt; } > "$source/rules/population.stet"
+{ echo 'import ./reserve'; cat site/src/rules/population.stet slow/long-visit/population.txt; } > "$source/rules/population.stet"
 cat slow/long-visit/sea.txt >> "$source/sea/sea.stet"
 cp slow/long-visit/tests.txt "$source/long_visit.tests"
 sed "s/^  @sea = fresh$/  fresh.stage_visit(${SAILED:-200})\n&/" site/src/world.stet > "$source/world.stet"

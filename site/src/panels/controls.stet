@@ -15,14 +15,14 @@ pub view Controls(on.log, on.about) {
       </button>
       <button
         data-repeats=""
-        disabled={not world.sea.has_room_for_larvae()}
+        disabled={not world.sea.can_release_larvae()}
         on.click={world.release_cloud()}
       >
         <Icon name={icons.sparkles}/>"More larvae"
       </button>
       <button
         data-repeats=""
-        disabled={not world.sea.has_room_for_stones()}
+        disabled={not world.sea.can_raise_stone()}
         on.click={world.raise_stone()}
       >
         <Icon name={icons.plus}/>"New stone"

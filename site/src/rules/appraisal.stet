@@ -15,6 +15,9 @@ pub data Appraisal {
   crowding: Score = 0,
 }
 
+// The crowding of a spot where no shell would fit. Any other spot has less.
+pub const no_room = 100
+
 // Neighbors beyond this many only compete for food.
 const welcome_neighbors = 4
 
@@ -27,18 +30,20 @@ table company_points(mates: Size) -> Score {
 }
 
 pub fn appraise(senses: Senses) -> Appraisal {
-  claim result.has_room() == (senses.room > 0)
+  claim result.found_room() == (senses.room > 0)
 
   rivals = (senses.mates - welcome_neighbors).clamp(0, 8)
   Appraisal {
     texture: senses.roughness * 45 / 100,
     company: company_points(senses.mates),
     footprints: min(senses.footprints, 10) * 2,
-    crowding: if senses.room == 0 { 100 } else { (100 - senses.room) * 3 / 5 + rivals * 5 },
+    crowding: if senses.room == 0 { no_room } else { (100 - senses.room) * 3 / 5 + rivals * 5 },
   }
 }
 
-pub fn Appraisal.has_room(self) -> Bool { @crowding < 100 }
+// Whether a shell would have fitted when the larva looked. A neighbor may have taken the room
+// since.
+pub fn Appraisal.found_room(self) -> Bool { @crowding < no_room }
 
 pub fn Appraisal.score(self) -> Score {
   // The score is the sum of the reasons that the viewer is shown, as far as the scale goes.

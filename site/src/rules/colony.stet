@@ -57,7 +57,8 @@ pub fn Spot.is_within(self, distance: Int, other: Spot) -> Bool {
 
 pub fn Colony.new() -> Colony { Colony {} }
 
-pub fn Colony.has_room(self, spot: Spot, radius: Radius) -> Bool {
+// Whether no shell is in the way now. This knows nothing of the stone's edge.
+pub fn Colony.is_clear(self, spot: Spot, radius: Radius) -> Bool {
   claim result == every other in @barnacles { not would_overlap(spot, radius, other) }
 
   not @barnacles.any(other => spot.is_within(radius + other.radius, other.spot))
@@ -68,7 +69,7 @@ pub fn Colony.attach(edit self, newcomer: Barnacle) -> Bool {
   claim result == every other in old @barnacles { not overlap(newcomer, other) }
   claim if result { @barnacles == old @barnacles + [newcomer] } else { identical(self, old self) }
 
-  if not @has_room(newcomer.spot, newcomer.radius) { return false }
+  if not @is_clear(newcomer.spot, newcomer.radius) { return false }
   @barnacles.push(newcomer)
   true
 }

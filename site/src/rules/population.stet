@@ -1,5 +1,6 @@
 // Every larva that was ever released, and what has become of it. Other modules decide where larvae
 // go, but can only change a Population through these methods, so its rules hold whatever they do.
+import ./appraisal { no_room }
 import ./colony { Barnacle, Colony, newborn_radius, stays_put }
 import ./larva { Activity, Larva, Walk }
 
@@ -110,11 +111,11 @@ pub fn Population.add_stone(edit self) -> Size {
 }
 
 // How many more larvae would fit in the water.
-pub fn Population.room(self) -> Size { most_larvae - @larvae.size }
+pub fn Population.vacancies(self) -> Size { most_larvae - @larvae.size }
 
 // Returns the larva's id.
 pub fn Population.release(edit self, larva: Larva) -> ignorable Int {
-  proved require @room() > 0
+  proved require @vacancies() > 0
   claim @larvae.size == old @larvae.size + 1
   claim @released == old @released + 1 and @lost == old @lost and @larvae.has(result)
   claim not (old @larvae).has(result) and identical(@larvae[result], larva)
@@ -147,15 +148,79 @@ pub fn Population.lose(edit self, id: Int) {
   if @larvae.swap_remove(id) is not none { @lost += 1 }
 }
 
+pub fn Population.grow(edit self, stone: Size, index: Size) {
+  claim identical(self, Population { ..old self, colonies: @colonies })
+
+  @colonies[stone].grow(index)
+}
+
+// ## Attaching
+//
+// A walker either settles by its own choice, or is told to stick. Either way it attaches at the
+// spot that it appraised, which is at the end of its stride.
+
+// Attaches a walker if its spot meets its standard and is clear. Returns whether it did.
+pub fn Population.settle(edit self, id: Int, now: Int) -> ignorable Bool {
+  claim result == has_found_its_place(old self, id)
+  claim if result {
+    has_attached(old self, self, id, now, false)
+  } else {
+    identical(self, old self)
+  }
+
+  claim only_one_changes(old self, self, id)
+
+  @attach(id, now, was_told: false)
+}
+
+// Attaches a walker whatever its standard, if its spot has room. Returns whether it did.
+pub fn Population.stick(edit self, id: Int, now: Int) -> Bool {
+  claim result == has_room_to_stick(old self, id)
+  claim if result { has_attached(old self, self, id, now, true) } else { identical(self, old self) }
+  claim only_one_changes(old self, self, id)
+
+  @can_stick(id) and @attach(id, now, was_told: true)
+}
+
+// A neighbor may have settled or grown since the walker appraised its spot.
+pub fn Population.can_stick(self, id: Int) -> Bool {
+  claim result == has_room_to_stick(self, id)
+
+  @larvae.get(id)?.activity is some(:exploring(walk))
+    and walk.appraisal.found_room()
+    and @colonies[walk.stone].is_clear(walk.spot, newborn_radius)
+}
+
+fn Population.attach(edit self, id: Int, now: Int, was_told: Bool) -> Bool {
+  Larva { reserve, activity } = @larvae.get(id) else return false
+  :exploring(Walk { stone, spot, appraisal, .. }) = activity else return false
+  if not was_told and appraisal.score() < reserve.standard() { return false }
+
+  newcomer = Barnacle { id, spot, reserve, appraisal, settled_at: now, was_told }
+  if not @colonies[stone].attach(newcomer) { return false }
+  _ = @larvae.swap_remove(id)
+  true
+}
+
+// It's walking, its spot meets its standard, and no shell is in the way there now.
 spec fn has_found_its_place(population: Population, id: Int) -> Bool {
   population.larvae.get(id) is some(Larva { reserve, activity: :exploring(walk) })
     and walk.appraisal.score() >= reserve.standard()
     and population.colonies.get(walk.stone) is some(neighbors)
-    and neighbors.has_room(walk.spot, newborn_radius)
+    and neighbors.is_clear(walk.spot, newborn_radius)
 }
 
-// The walker is now the newest barnacle on its stone, on the spot that it had appraised, and with
-// the reserve and the appraisal that it had.
+// It's walking, it found room at its spot, and no shell is in the way there now. Nothing here
+// depends on its standard or on how long it has looked.
+pub spec fn has_room_to_stick(population: Population, id: Int) -> Bool {
+  population.larvae.get(id) is some(Larva { activity: :exploring(walk), .. })
+    and walk.appraisal.crowding < no_room
+    and population.colonies.get(walk.stone) is some(neighbors)
+    and neighbors.is_clear(walk.spot, newborn_radius)
+}
+
+// The walker is no longer a larva, but the newest barnacle on its stone. It has the spot, the
+// reserve and the appraisal that it had.
 pub spec fn has_attached(
   before: Population,
   after: Population,
@@ -165,6 +230,7 @@ pub spec fn has_attached(
 ) -> Bool {
   before.larvae.get(id) is some(was)
     and was.activity is :exploring(walked)
+    and not after.larvae.has(id)
     and after.colonies[walked.stone].barnacles
       == before.colonies[walked.stone].barnacles + [
         Barnacle {
@@ -179,31 +245,6 @@ pub spec fn has_attached(
       ]
 }
 
-// Attaches a larva where it stands, if the spot meets its standard and has room. Returns whether
-// it did.
-pub fn Population.settle(edit self, id: Int, now: Int) -> ignorable Bool {
-  claim @released == old @released and @lost == old @lost
-  claim result == has_found_its_place(old self, id)
-  claim if result { not @larvae.has(id) } else { identical(self, old self) }
-  claim others_are_untouched(old @larvae, @larvae, id)
-  claim @colonies.size == old @colonies.size and every stone, home in old @colonies {
-    identical(@colonies[stone], home) or ((old @larvae).get(id) is some(was) and was.is_on(stone))
-  }
-
-  claim if result { has_attached(old self, self, id, now, false) }
-
-  @attach(id, now, was_told: false)
-}
-
-// It's walking, it found room at its spot, and no shell is in the way there now. Nothing here
-// depends on its standard or on how long it has looked.
-pub spec fn has_room_to_stick(population: Population, id: Int) -> Bool {
-  population.larvae.get(id) is some(Larva { activity: :exploring(walk), .. })
-    and walk.appraisal.crowding < 100
-    and population.colonies.get(walk.stone) is some(neighbors)
-    and neighbors.has_room(walk.spot, newborn_radius)
-}
-
 // No other larva has changed, and nor has the colony of any stone but the one that it was on.
 pub spec fn only_one_changes(before: Population, after: Population, id: Int) -> Bool {
   others_are_untouched(before.larvae, after.larvae, id)
@@ -214,39 +255,4 @@ pub spec fn only_one_changes(before: Population, after: Population, id: Int) -> 
       identical(after.colonies[stone], home)
         or (before.larvae.get(id) is some(was) and was.is_on(stone))
     }
-}
-
-// A neighbor may have settled or grown since the walker appraised its spot.
-pub fn Population.can_stick(self, id: Int) -> Bool {
-  claim result == has_room_to_stick(self, id)
-
-  @larvae.get(id)?.activity is some(:exploring(walk))
-    and walk.appraisal.has_room()
-    and @colonies[walk.stone].has_room(walk.spot, newborn_radius)
-}
-
-// Attaches a walker whatever its standard, if its spot has room. Returns whether it did.
-pub fn Population.stick(edit self, id: Int, now: Int) -> Bool {
-  claim result == has_room_to_stick(old self, id)
-  claim if result { has_attached(old self, self, id, now, true) } else { identical(self, old self) }
-  claim only_one_changes(old self, self, id)
-
-  @can_stick(id) and @attach(id, now, was_told: true)
-}
-
-fn Population.attach(edit self, id: Int, now: Int, was_told: Bool) -> Bool {
-  Larva { reserve, activity } = @larvae.get(id) else return false
-  :exploring(Walk { stone, spot, appraisal, .. }) = activity else return false
-  if not was_told and appraisal.score() < reserve.standard() { return false }
-
-  newcomer = Barnacle { id, spot, reserve, appraisal, settled_at: now, was_told }
-  if not @colonies[stone].attach(newcomer) { return false }
-  _ = @larvae.swap_remove(id)
-  true
-}
-
-pub fn Population.grow(edit self, stone: Size, index: Size) {
-  claim identical(self, Population { ..old self, colonies: @colonies })
-
-  @colonies[stone].grow(index)
 }

@@ -52,7 +52,7 @@ pub fn walk_on(
 // A larva looks around for a while before it will consider staying, and then considers each spot
 // that it reaches, as long as a shell would fit there.
 pub fn is_deciding(id: Int, walk: Walk) -> Bool {
-  has_arrived(walk) and walk.ticks > patience(id) / 3 and walk.appraisal.has_room()
+  has_arrived(walk) and walk.ticks > patience(id) / 3 and walk.appraisal.found_room()
 }
 
 fn patience(id: Int) -> Int { (10 + id % 15) * tick.per_second }

@@ -36,7 +36,7 @@ pub fn visit(edit population: Population, stone: Stone, visitors: Size, edit dic
       ticks: dice.whole(0, tick.per_second),
     }
 
-    if not walk.appraisal.has_room() or population.room() == 0 { continue }
+    if not walk.appraisal.found_room() or population.vacancies() == 0 { continue }
     energy = full_energy * 9 / 10 - full_energy * 4 / 5 * k / visitors
     id = population.release(Larva {
       reserve: Reserve(energy, fussiness),

@@ -9,8 +9,8 @@ import ./sea { Sea }
 
 const larva_radius: F32 = 0.6
 
-// An appraisal is as the larva made it, but `has_room` says whether a shell would fit there now.
-pub type Stage = drifting | exploring(Appraisal, has_room: Bool) | settled(Appraisal, mates: Size)
+// An appraisal is as the larva made it, but `can_stick` says whether a shell would fit there now.
+pub type Stage = drifting | exploring(Appraisal, can_stick: Bool) | settled(Appraisal, mates: Size)
 
 // A circle in the sea that holds a larva or a barnacle.
 pub data Outline { at: Vec2, radius: F32 }
@@ -38,7 +38,7 @@ pub fn of(id: Int, sea: Sea) -> Portrait? {
 
 fn of_larva(id: Int, larva: Larva, sea: Sea) -> Portrait {
   stage: Stage = if larva.activity is :exploring(walk) {
-    :exploring(walk.appraisal, has_room: sea.population.can_stick(id))
+    :exploring(walk.appraisal, can_stick: sea.population.can_stick(id))
   } else {
     :drifting
   }

@@ -216,7 +216,7 @@ fn Sea.add_stone(edit self, at: Vec2, radius: F32, depth: F32) {
   })
 }
 
-pub fn Sea.has_room_for_stones(self) -> Bool {
+pub fn Sea.can_raise_stone(self) -> Bool {
   voyages.count_staying(@raft) < voyages.enough_staying and @raft.stones.size < voyages.most_afloat
 }
 
@@ -225,7 +225,7 @@ pub fn Sea.raise_stone(edit self) {
   spec is_crowded = voyages.count_staying(old @raft) >= 6 or old @raft.stones.size == 8
   claim @raft.stones.size == old @raft.stones.size + if is_crowded { 0 } else { 1 }
 
-  if not @has_room_for_stones() { return }
+  if not @can_raise_stone() { return }
   @is_paused = false
   at = voyages.open_water(@raft, @current.extent, edit @dice)
   @add_stone(at, @dice.between(10.5, 15), 1)
@@ -244,7 +244,7 @@ pub fn Sea.release_cloud(edit self, center: Vec2, depth: F32 = 1.0, spent: Size 
   @is_paused = false
   cloud = clouds.nearest(@current, center)
   turn = @dice.direction()
-  for _ in 0..min(cloud_size, @population.room()) {
+  for _ in 0..min(cloud_size, @population.vacancies()) {
     offset = clouds.place_in_spiral(edit @dice).rotate(turn)
     heading = (offset.perpendicular() * -1).normalize() else turn
     swim = Swim { at: center + offset, heading, cloud, depth: depth * @dice.between(0.8, 2) }
@@ -330,9 +330,9 @@ fn Sea.hatch_broods(edit self) {
     cloud = clouds.nearest(@current, stone.at)
     brood = breeding.hatchlings(stone, @population.colonies[stone.id], @ticks, cloud, edit @dice)
     for swim in brood {
-      if @has_room_for_larvae() { @population.release(clouds.new_larva(swim, edit @dice)) }
+      if @can_release_larvae() { @population.release(clouds.new_larva(swim, edit @dice)) }
     }
   }
 }
 
-pub fn Sea.has_room_for_larvae(self) -> Bool { @population.room() > 0 }
+pub fn Sea.can_release_larvae(self) -> Bool { @population.vacancies() > 0 }

@@ -32,7 +32,7 @@ pub fn fill(edit sea: Sea, index: Size, seconds: Int) {
 fn settle_at(edit sea: Sea, stone: Stone, point: Vec2) {
   spot = spot_at(point)
   appraisal = exploring.judge(0, spot, stone, sea.population.colonies[stone.id])
-  if not appraisal.has_room() { return }
+  if not appraisal.found_room() { return }
   id = sea.population.release(Larva {
     reserve: Reserve(6000, 0),
     activity: :exploring(Walk { stone: stone.id, from: spot, spot, appraisal }),
@@ -407,7 +407,7 @@ test "after a stone has sailed on, each of the others still has its own colony" 
     // A walker never thinks that there's room on top of a shell that was there when it looked.
     for _, larva in sea.population.larvae {
       :exploring(walk) = larva.activity else continue
-      if walk.ticks == 0 or walk.ticks % 24 != 0 or not walk.appraisal.has_room() { continue }
+      if walk.ticks == 0 or walk.ticks % 24 != 0 or not walk.appraisal.found_room() { continue }
       expect sea.population.colonies[walk.stone].barnacles.all(
         one => one.settled_at == sea.ticks or not walk.spot.is_within(one.radius, one.spot)
       )
@@ -482,7 +482,7 @@ test "a walker sticks just when no shell is in the way, and nobody else is chang
       } else {
         expect told.population == sea.population
         refused += 1
-        if walk.appraisal.has_room() { taken_since += 1 }
+        if walk.appraisal.found_room() { taken_since += 1 }
       }
     }
   }

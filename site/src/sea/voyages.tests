@@ -41,7 +41,7 @@ test "no stone is raised while six are staying, or eight are afloat" {
   var world = Sea(1, 1.6)
   for index in 0..leaving { sea.send_off(edit world, index) }
   for _ in 0..20 { world.raise_stone() }
-  expect world.raft.stones.size == afloat and not world.has_room_for_stones()
+  expect world.raft.stones.size == afloat and not world.can_raise_stone()
 }
 
 test "a stone that sets off makes room for a new one, and can still be caught" {
@@ -49,14 +49,14 @@ test "a stone that sets off makes room for a new one, and can still be caught" {
   var world = Sea(1, 1.6)
   for index, seconds in [90, 80, 36] { sea.fill(edit world, index, seconds) }
   for _ in 0..2 { world.raise_stone() }
-  expect not world.has_room_for_stones()
+  expect not world.can_raise_stone()
 
   leaver = run_until_one_leaves(edit world)
-  expect leaver.id == 0 and world.ticks == 4 * 60 + 1 and world.has_room_for_stones()
+  expect leaver.id == 0 and world.ticks == 4 * 60 + 1 and world.can_raise_stone()
   world.raise_stone()
   world.grab(leaver.at)
   world.let_go()
-  expect count_staying(world.raft) == 7 and not world.has_room_for_stones()
+  expect count_staying(world.raft) == 7 and not world.can_raise_stone()
 
   // The one that was caught takes forty seconds to be finished again.
   expect run_until_one_leaves(edit world).id == 1 and world.ticks == 44 * 60 + 2
@@ -238,7 +238,7 @@ test "four full stones are sent on, four bare ones rise, and all eight can be ke
 
   for id in 0..4 { world.keep(id) }
   sea.run_for(edit world, 1)
-  expect count_staying(world.raft) == 8 and not world.has_room_for_stones()
+  expect count_staying(world.raft) == 8 and not world.can_raise_stone()
   expect world.sailed.is_empty()
 }
 
