@@ -2,7 +2,7 @@
 import shading { Camera2d, Vec2 }
 import ./camera { Camera }
 import ./overlay { Overlay }
-import ./rules/population { Census }
+import ./rules/population { Census, Population }
 import ./sea/portrait { Portrait }
 import ./sea/sea { Sea }
 
@@ -10,9 +10,11 @@ const seed = 1
 
 // The GPU keeps nothing from frame to frame, so the sea survives losing it.
 pub var sea = first_sea()
-var is_laid_out = false
 pub var lens = Camera()
 pub var has_dragged = false
+
+// Who was in the sea as the page opened. This is none from the first frame on.
+var opening_population: Population? = @sea.population
 
 pub live followed: Int? = @lens.followed
 pub live census: Census = @sea.population.census()
@@ -23,17 +25,18 @@ pub live is_holding: Bool = @sea.raft.held() is not none
 // This stands in until the window's shape is known.
 fn first_sea() -> Sea { Sea(seed, 1.6) }
 
-// The sea is laid out afresh when the window's shape is first known, unless the viewer has already
-// added to it. The buttons work while the page waits for a GPU.
+// The first frame lays the sea out afresh for its window. But the buttons work while the page waits
+// for a GPU, so if the viewer has changed who's in the sea, it's kept.
 pub fn reshape(aspect: F32) {
-  claim @is_laid_out
-  claim if old @is_laid_out { identical(@sea.population, old @sea.population) }
+  claim @opening_population is none
+  claim old @opening_population == old @sea.population
+    or identical(@sea.population, old @sea.population)
 
-  if @is_laid_out { return @sea.reshape(aspect, @lens.overshoot) }
+  is_untouched = @opening_population.take() is some(opening) and opening == @sea.population
+  if not is_untouched { return @sea.reshape(aspect, @lens.overshoot) }
   var fresh = Sea(seed, aspect)
   if @sea.is_paused { fresh.toggle_pause() }
   @sea = fresh
-  @is_laid_out = true
 }
 
 pub fn step(overlay: Overlay) {
@@ -94,22 +97,9 @@ pub fn stick() {
 
   claim identical(@lens, old @lens)
 
-  // Laying the sea out afresh would take the barnacle back.
-  claim @is_laid_out or identical(@sea, old @sea)
-
-  if @followed is some(id) and @sea.stick(id) { @is_laid_out = true }
+  if @followed is some(id) { @sea.stick(id) }
 }
 
-pub fn release_cloud() {
-  claim @is_laid_out
+pub fn release_cloud() { @sea.release_cloud_in_open_water() }
 
-  @is_laid_out = true
-  @sea.release_cloud_in_open_water()
-}
-
-pub fn raise_stone() {
-  claim @is_laid_out
-
-  @is_laid_out = true
-  @sea.raise_stone()
-}
+pub fn raise_stone() { @sea.raise_stone() }
