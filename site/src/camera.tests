@@ -1,6 +1,7 @@
 import page { Rect }
 import shading { vec2 }
 import ./sea/portrait { Outline }
+import ./sea/sea { add_drifter, send_off }
 
 const extent = vec2(80, 50)
 
@@ -125,7 +126,7 @@ test "a larva in each corner of the sea comes into plain sight" {
   set_time_limit(4m)
   var visit = visit_on(each(screens))
   corner = vec2(each(-1, 1), each(-1, 1)) * visit.sea.current.extent
-  visit.lens.follow(sea.add_drifter(edit visit.sea, corner))
+  visit.lens.follow(add_drifter(edit visit.sea, corner))
   visit.sea.toggle_pause()
   visit.run(240)
   expect visit.is_in_plain_sight()
@@ -148,7 +149,7 @@ test "the view doesn't chase a barnacle whose stone has sailed out of the sea" {
   var visit = founder_at(vec2(0.6, -0.6), laptop)
   visit.run(240)
   visit.sea.toggle_pause()
-  sea.send_off(edit visit.sea, 0)
+  send_off(edit visit.sea, 0)
   while visit.past_edge(visit.outline().at) < 0 {
     expect visit.is_in_plain_sight()
     visit.run(1)
@@ -169,7 +170,7 @@ test "a stone that has sailed past the sea's edge doesn't vanish while the view 
   var visit = founder_at(vec2(0.4, 0), laptop)
   visit.sea.toggle_pause()
   visit.run(600)
-  sea.send_off(edit visit.sea, 0)
+  send_off(edit visit.sea, 0)
   var last = copy visit.sea.raft.stones[0]
   while visit.sea.raft.stone(0) is some(stone) {
     last = stone

@@ -1,6 +1,6 @@
 import shading { direction }
 import test_tabs { BrowserTab, css, in_row, open_tab, role, wait }
-import ../sea/sea { Sea }
+import ../sea/sea { Sea, run_for }
 import ../sea/stone { Stone }
 import ../testing/hands { click_in_place, tab_to }
 import ../testing/reading {
@@ -92,7 +92,7 @@ test "a full stone is sent on from the log by keyboard, marked in the sea, and t
   wait(1s)
   tab.click(role(:button, "Pause"))  // The pointer was left on it, so its tooltip is showing too.
   twin.send_on(0)
-  sea.run_for(edit twin, 1)
+  run_for(edit twin, 1)
   expect marked(viewer, twin) == [0]
   expect read_caption(tab).starts_with("Stone no. 1 is sailing on with")
   tab.click("Stones")

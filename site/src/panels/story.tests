@@ -1,7 +1,7 @@
 // Telling a larva to stick, from its card.
 import test_tabs { BrowserTab, css, role, wait }
 import ../sea/pumice { point_of }
-import ../sea/sea { Sea }
+import ../sea/sea { Sea, run_for }
 import ../testing/hands { click_in_place, tab_to }
 import ../testing/looking { spokes }
 import ../testing/reading { paused_caption, read_caption, read_card, read_settled, read_tally }
@@ -54,7 +54,7 @@ test "a minute later, it has grown on the same spot, and its card still says who
 
   :exploring(walk) = copy twin.population.larvae[444].activity else panic("it isn't walking")
   expect twin.stick(444)
-  sea.run_for(edit twin, 60)
+  run_for(edit twin, 60)
   expect read_tally(tab) == tally_of(twin)
   stone = twin.raft.stones[3]
   at = stone.to_sea(point_of(walk.spot))
@@ -150,7 +150,7 @@ test "the button keeps the focus as it turns gray, and leaves it to the card of 
 
   // This one walks for a while, gives up, and is lost.
   var later = copy twin
-  sea.run_for(edit later, 80)
+  run_for(edit later, 80)
   id = twin.population.larvae.keys().first_where(
     id => twin.population.can_stick(id)
       and portrait.of(id, later) is none

@@ -35,10 +35,9 @@ pub fn on(subject: Portrait?) -> Text {
 }
 
 // A walker's card says that there's no room exactly when it can't be told to stick.
-pub proof fn says_why_it_cannot_stick(ocean: Sea, id: Int) {
-  require ocean.population.larvae.get(id) is some(larva) and larva.is_exploring()
-  claim (on(portrait.of(id, ocean)) == "There's no room here.")
-    == not ocean.population.can_stick(id)
+pub proof fn says_why_it_cannot_stick(sea: Sea, id: Int) {
+  require sea.population.larvae.get(id) is some(larva) and larva.is_exploring()
+  claim (on(portrait.of(id, sea)) == "There's no room here.") == not sea.population.can_stick(id)
 }
 
 fn choice(spot: Appraisal, reserve: Reserve, was_told: Bool) -> Text {

@@ -2,7 +2,7 @@ import shading { Vec2 }
 import ../rules/figures { Figures }
 import ../sea/portrait { Outline, Stage }
 import ../sea/pumice { point_of }
-import ../sea/sea { Sea }
+import ../sea/sea { Sea, run_for, send_off }
 
 fn about(stage: Stage, energy: reserve.Energy) -> Text {
   on(Portrait {
@@ -26,13 +26,13 @@ test "a walker names what's wrong with a spot" {
 }
 
 test "a larva that has just landed on rough pumice doesn't call it smooth" {
-  var ocean = Sea(1, 1.6), landed = 0
-  for _ in 0..10 { ocean.step() }
-  for id, larva in ocean.population.larvae {
+  var sea = Sea(1, 1.6), landed = 0
+  for _ in 0..10 { sea.step() }
+  for id, larva in sea.population.larvae {
     :exploring(walk) = larva.activity else continue
-    ground = ocean.raft.stones[walk.stone].pumice
+    ground = sea.raft.stones[walk.stone].pumice
     if walk.ticks > 10 or ground.roughness(point_of(walk.spot)) < 0.9 { continue }
-    expect on(portrait.of(id, ocean)) != "Too smooth to grip."
+    expect on(portrait.of(id, sea)) != "Too smooth to grip."
     landed += 1
   }
 
@@ -99,14 +99,14 @@ test "a barnacle that was told to stick is neither praised nor blamed" (
 
 test "only the barnacle that was told to stick says so, even after its stone has sailed on" {
   set_time_limit(2m)
-  var ocean = Sea(1, 1.6)
-  sea.run_for(edit ocean, 5)
-  expect ocean.stick(444)
-  sea.run_for(edit ocean, 60)
-  ids = ocean.population.colonies.flat_map(home => home.barnacles.map(one => one.id))
-  expect ids.filter(id => on(portrait.of(id, ocean)).contains("You chose")) == [444]
+  var sea = Sea(1, 1.6)
+  run_for(edit sea, 5)
+  expect sea.stick(444)
+  run_for(edit sea, 60)
+  ids = sea.population.colonies.flat_map(home => home.barnacles.map(one => one.id))
+  expect ids.filter(id => on(portrait.of(id, sea)).contains("You chose")) == [444]
 
-  sea.send_off(edit ocean, 3)
-  while ocean.raft.stone(3) is not none { ocean.step() }
-  expect on(portrait.of(444, ocean)) == "You chose its spot. Its stone has sailed on."
+  send_off(edit sea, 3)
+  while sea.raft.stone(3) is not none { sea.step() }
+  expect on(portrait.of(444, sea)) == "You chose its spot. Its stone has sailed on."
 }

@@ -1,19 +1,20 @@
 import ../rules/population { Population }
 import ./dice { Dice }
+import ./sea { run_for }
 
 // Each stone is in the log once, with all its barnacles, and those that had sailed are as they
 // were.
-pub fn expect_kept_up(earlier: Logbook, then: Population, ocean: Sea) {
-  log = Logbook.of(ocean)
+pub fn expect_kept_up(earlier: Logbook, then: Population, sea: Sea) {
+  log = Logbook.of(sea)
   entries = log.afloat + log.sailed
-  expect ids(entries).sorted() == List.filled_by(ocean.population.colonies.size, id => id)
-  expect ids(log.afloat) == ocean.raft.stones.map(stone => stone.id).sorted()
+  expect ids(entries).sorted() == List.filled_by(sea.population.colonies.size, id => id)
+  expect ids(log.afloat) == sea.raft.stones.map(stone => stone.id).sorted()
   expect entries.sum(entry => entry.figures.early + entry.figures.middling + entry.figures.late)
-    == ocean.population.census().settled
+    == sea.population.census().settled
 
   expect log.sailed[log.sailed.size - earlier.sailed.size..] == earlier.sailed
   for entry in earlier.sailed {
-    expect ocean.population.colonies[entry.id] == then.colonies[entry.id]
+    expect sea.population.colonies[entry.id] == then.colonies[entry.id]
   }
 }
 
@@ -32,14 +33,14 @@ test "the log opens with the founders' stone, one that has a few settlers, and t
 
 test "a stone is logged as sailed once it's gone, with those that settled after it set off" {
   set_time_limit(4m)
-  var ocean = Sea(1, 1.6)
-  while not ocean.raft.stones[0].is_leaving { ocean.step() }
-  (leaver, earlier) = (copy ocean.raft.stones[0], Logbook.of(ocean))
+  var sea = Sea(1, 1.6)
+  while not sea.raft.stones[0].is_leaving { sea.step() }
+  (leaver, earlier) = (copy sea.raft.stones[0], Logbook.of(sea))
   expect earlier.afloat[0].status == :sailing_on and earlier.afloat[0].figures.barnacles == 206
   expect ids(earlier.afloat) == [0, 1, 2, 3, 4] and earlier.sailed.is_empty()
 
-  while ocean.ticks < 255 * 60 { ocean.step() }
-  log = Logbook.of(ocean)
+  while sea.ticks < 255 * 60 { sea.step() }
+  log = Logbook.of(sea)
   expect ids(log.afloat) == [1, 2, 4, 5] and ids(log.sailed) == [3, 0] and log.wisest == 3
   expect log.sailed[1] == Entry {
     id: 0,
@@ -48,9 +49,9 @@ test "a stone is logged as sailed once it's gone, with those that settled after 
     status: :sailed,
   }
 
-  then = copy ocean.population
-  sea.run_for(edit ocean, 60)
-  expect_kept_up(log, then, ocean)
+  then = copy sea.population
+  run_for(edit sea, 60)
+  expect_kept_up(log, then, sea)
 }
 
 fn sailed_with(id: Size, early: Size, barnacles: Size) -> Entry {

@@ -1,51 +1,51 @@
 import shading { vec2 }
+import ./sea { add_drifter, after_a_departure }
 
 test "pointing at a barnacle picks it, and pointing at empty water picks nobody" {
-  world = Sea(1, 1.6)
-  founder = world.population.colonies[1].barnacles[0]
-  at = world.raft.stones[1].to_sea(point_of(founder.spot))
-  expect nearest(world, at, 1) == founder.id
-  expect of(founder.id, world)?.outline?.at == at
-  expect nearest(world, vec2(79, -49), 1) is none
+  sea = Sea(1, 1.6)
+  founder = sea.population.colonies[1].barnacles[0]
+  at = sea.raft.stones[1].to_sea(point_of(founder.spot))
+  expect nearest(sea, at, 1) == founder.id
+  expect of(founder.id, sea)?.outline?.at == at
+  expect nearest(sea, vec2(79, -49), 1) is none
 }
 
 test "a followed larva can be found until it settles or is lost" {
   set_time_limit(2m)
-  var world = Sea(1, 1.6)
-  walker = worth_following(world, none) else panic("the sea is empty")
-  straggler = world.population.census().released - 1
-  expect of(walker, world)?.stage is some(:exploring(_, _))
-    and of(straggler, world)?.stage == :drifting
-  expect worth_following(world, walker) != walker
+  var sea = Sea(1, 1.6)
+  walker = worth_following(sea, none) else panic("the sea is empty")
+  straggler = sea.population.census().released - 1
+  expect of(walker, sea)?.stage is some(:exploring(_, _)) and of(straggler, sea)?.stage == :drifting
+  expect worth_following(sea, walker) != walker
 
-  for _ in 0..60 * 60 { world.step() }
-  expect of(walker, world)?.stage is some(:settled(_, _)) and of(straggler, world) is none
+  for _ in 0..60 * 60 { sea.step() }
+  expect of(walker, sea)?.stage is some(:settled(_, _)) and of(straggler, sea) is none
 }
 
 test "after a stone has sailed on, its barnacles are out of sight, and the rest can be picked" {
   set_time_limit(2m)
-  world = sea.after_a_departure()
-  sailor = world.population.colonies[0].barnacles[0]
-  expect of(sailor.id, world) is some(Portrait { stage: :settled(_, _), outline: none, .. })
+  sea = after_a_departure()
+  sailor = sea.population.colonies[0].barnacles[0]
+  expect of(sailor.id, sea) is some(Portrait { stage: :settled(_, _), outline: none, .. })
 
-  stone = world.raft.stone(1) else panic("only the first stone has gone")
-  founder = world.population.colonies[1].barnacles[0]
+  stone = sea.raft.stone(1) else panic("only the first stone has gone")
+  founder = sea.population.colonies[1].barnacles[0]
   at = stone.to_sea(point_of(founder.spot))
-  expect nearest(world, at, 1) == founder.id
-  expect of(founder.id, world)?.outline?.at == at
+  expect nearest(sea, at, 1) == founder.id
+  expect of(founder.id, sea)?.outline?.at == at
 }
 
 test "a tap on a barnacle doesn't pick a larva that's hidden under its stone" {
-  var world = Sea(1, 1.6)
-  founder = copy world.population.colonies[0].barnacles[0]
+  var sea = Sea(1, 1.6)
+  founder = copy sea.population.colonies[0].barnacles[0]
   on_shell = point_of(founder.spot) + vec2(from_grains(founder.radius) - 0.3, 0)
-  at = world.raft.stones[0].to_sea(on_shell)
-  _ = sea.add_drifter(edit world, at)
-  expect nearest(world, at, 1) == founder.id
+  at = sea.raft.stones[0].to_sea(on_shell)
+  _ = add_drifter(edit sea, at)
+  expect nearest(sea, at, 1) == founder.id
 }
 
 test "a tap on empty water doesn't pick a larva that's too deep to see" {
-  var world = Sea(1, 1.6)
-  _ = sea.add_drifter(edit world, vec2(79, -49), depth: 1.5)
-  expect nearest(world, vec2(79, -49), 1) is none
+  var sea = Sea(1, 1.6)
+  _ = add_drifter(edit sea, vec2(79, -49), depth: 1.5)
+  expect nearest(sea, vec2(79, -49), 1) is none
 }

@@ -1,5 +1,5 @@
 import shading { direction }
-import ./sea { Sea }
+import ./sea { Sea, crowd }
 
 // The tests of a stone's edge take these for the limits of its shape.
 const smallest_radius: F32 = 8.5
@@ -16,10 +16,10 @@ pub fn lumpiest(radius: F32, edit luck: Dice) -> Pumice {
 
 test "no stone in a sea is larger, smaller or lumpier than the tests of its edge allow for" {
   set_time_limit(2m)
-  var luck = Dice(1), ocean = Sea(each(1..=20), 1.6)
-  sea.crowd(edit ocean)
+  var luck = Dice(1), sea = Sea(each(1..=20), 1.6)
+  crowd(edit sea)
   limit = lumpiest(largest_radius, edit luck)
-  for stone in ocean.raft.stones {
+  for stone in sea.raft.stones {
     shape = stone.pumice
     expect smallest_radius <= shape.radius <= largest_radius
     expect shape.two_lobes.length() < limit.two_lobes.length() + 1e-6
