@@ -2,6 +2,7 @@ import shading { direction }
 import ../rules/colony { Barnacle }
 import ../rules/larva { Walk }
 import ../rules/reserve { Reserve }
+import ../testing/measuring { expect_shells_inside_edges }
 import ./geometry { is_within }
 import ./pumice { from_grains, point_of, spot_at }
 
@@ -26,6 +27,16 @@ pub fn fill(edit sea: Sea, index: Size, seconds: Int) {
 
   for _ in 0..60 { growing.grow_all(edit sea.population, stone) }
   sea.raft.stones[index].ticks_full = seconds * tick.per_second
+}
+
+// Larvae that would take anything try each spot, from the stone's edge inward.
+pub fn cover_edge(edit sea: Sea, stone: Stone) {
+  for inland in 0..12 {
+    for k in 0..126 {
+      outward = direction(F32(k) * 0.05)
+      settle_at(edit sea, stone, outward * (stone.pumice.rim(outward) - F32(inland) * 0.1))
+    }
+  }
 }
 
 // A larva that would take anything settles here, if there's room.
@@ -73,6 +84,14 @@ pub fn after_a_departure() -> Sea {
   while sea.raft.stone(0) is not none { sea.step() }
   expect sea.raft.stones.map(stone => stone.id) == [1, 2, 3, 4, 5, 6]
   sea
+}
+
+pub fn walkers(sea: Sea) -> List<Int> {
+  sea.population.larvae.filter((_, larva) => larva.is_exploring()).keys()
+}
+
+pub fn visitors(sea: Sea, stone: Size) -> Int {
+  sea.population.larvae.count((_, larva) => larva.is_on(stone))
 }
 
 test "larvae stay in view, and are lost when their energy runs out" {
@@ -163,17 +182,6 @@ test "those that settle early get better spots than those that settle late" {
   expect mean_score(early) > mean_score(late) + 15
 }
 
-fn expect_shells_inside_edges(sea: Sea) {
-  for stone in sea.raft.stones {
-    for barnacle in sea.population.colonies[stone.id].barnacles {
-      for k in 0..32 {
-        rim = point_of(barnacle.spot) + direction(F32(k) * 0.2) * from_grains(barnacle.radius)
-        expect stone.pumice.outside(rim) <= 0
-      }
-    }
-  }
-}
-
 test "shells grow, the early ones most, and none hangs over the edge" {
   set_time_limit(2m)
   var sea = Sea(each(1, 2, 3), 1.6)
@@ -198,10 +206,6 @@ fn sweep(edit sea: Sea, stone: Size, to: Vec2) {
   sea.let_go()
 }
 
-fn visitors(sea: Sea, stone: Size) -> Int {
-  sea.population.larvae.count((_, larva) => larva.is_on(stone))
-}
-
 test "a stone that's dragged through a cloud picks up larvae, and leaves a wake that dies away" {
   var dragged = Sea(1, 1.6), untouched = Sea(1, 1.6)
   cloud = clouds.hearts(dragged.current)[3]
@@ -215,154 +219,6 @@ test "a stone that's dragged through a cloud picks up larvae, and leaves a wake 
   run_for(edit dragged, 15)
   expect dragged.wake.bubbles.is_empty()
   expect dragged.current.flow(cloud) == dragged.current.drift(cloud)
-}
-
-// One thing that a restless viewer might do, with a pointer that may be well outside the window.
-fn meddle(edit sea: Sea, edit whim: Dice) {
-  match whim.whole(0, 9) {
-    0 => {
-      // Few stones finish in so short a run, so one is helped on its way.
-      free =
-        sea.raft.stones.find_where(stone => not stone.is_leaving and stone.id != sea.raft.held())
-      if voyages.count_staying(sea.raft) >= 6 and free is some(index) { send_off(edit sea, index) }
-
-      sea.raise_stone()
-    }
-    1 => sea.release_cloud_in_open_water()
-    2 => sea.reshape(whim.between(0.3, 2).powi(2))
-    3 => sea.let_go()
-    4 | 5 => sea.grab(sea.raft.stones[whim.whole(0, sea.raft.stones.size - 1)].at)
-    else => sea.drag(whim.scatter(90))
-  }
-}
-
-fn expect_rules_kept(before: Population, after: Population) {
-  for id, was in before.larvae {
-    now = after.larvae.get(id) else continue
-    expect now.reserve.energy < was.reserve.energy
-      and now.reserve.standard() <= was.reserve.standard()
-  }
-
-  for stone, colony in before.colonies {
-    for index, was in colony.barnacles {
-      now = after.colonies[stone].barnacles[index]
-      expect Barnacle { ..now, radius: was.radius } == was
-    }
-  }
-
-  census = after.census()
-  expect census.drifting + census.exploring + census.settled + census.lost == census.released
-}
-
-// The proofs keep stones apart by an estimate of their edges. This measures the shells themselves,
-// where they lie in the sea.
-fn expect_shells_apart(sea: Sea) {
-  shells = sea.raft.stones.flat_map(
-    stone => sea.population.colonies[stone.id].barnacles.map(
-      barnacle => (stone.to_sea(point_of(barnacle.spot)), from_grains(barnacle.radius))
-    )
-  )
-
-  for index, (at, radius) in shells {
-    expect shells[..index].all(
-      ((other, its_radius)) => (at - other).length() > radius + its_radius - 0.001
-    )
-  }
-}
-
-// A stone's shells that could be near enough to touch those of another stone.
-fn shells_facing(other: Stone, stone: Stone, sea: Sea) -> List<(Vec2, F32)> {
-  (center, near) = (stone.from_sea(other.at), other.pumice.bound() + 2)
-  sea.population.colonies[stone.id].barnacles
-    .filter(barnacle => is_within(near, center, point_of(barnacle.spot)))
-    .map(barnacle => (stone.to_sea(point_of(barnacle.spot)), from_grains(barnacle.radius)))
-}
-
-// This is quick enough for every tick. It returns how many pairs of shells it had to measure.
-fn expect_no_clash_between_stones(sea: Sea) -> ignorable Int {
-  var measured = 0
-  for index, a in sea.raft.stones {
-    // A stone that's rising may pass under the others, so it has to be bare.
-    if a.depth > 0 {
-      expect sea.population.colonies[a.id].barnacles.is_empty() and visitors(sea, a.id) == 0
-    }
-
-    for b in sea.raft.stones[..index] {
-      if not is_within(a.pumice.bound() + b.pumice.bound(), a.at, b.at) { continue }
-      theirs = shells_facing(a, b, sea)
-      for (at, radius) in shells_facing(b, a, sea) {
-        expect theirs.all(((other, its_radius)) => not is_within(radius + its_radius, at, other))
-        measured += theirs.size
-      }
-    }
-  }
-
-  measured
-}
-
-test "the rules hold however the viewer meddles" {
-  set_time_limit(4m)
-  seed = each(1, 2, 3, 4, 18)
-  var sea = Sea(seed, 1.6), whim = Dice(seed + 100)
-  for _ in 0..300 {
-    (before, logged) = (copy sea.population, logbook.Logbook.of(sea))
-    meddle(edit sea, edit whim)
-    for _ in 0..whim.whole(1, 50) {
-      sea.step()
-      expect_no_clash_between_stones(sea)
-    }
-
-    expect_rules_kept(before, sea.population)
-    logbook.expect_kept_up(logged, before, sea)
-    expect_shells_apart(sea)
-    expect sea.population.larvae.all((_, larva) => sea.pose(larva).0.is_finite())
-  }
-
-  expect_shells_inside_edges(sea)
-}
-
-test "shells never meet while stones that are covered to their edges are ground together" {
-  set_time_limit(4m)
-  var sea = Sea(each(1, 2), 1.6), whim = Dice(7), measured = 0
-  for _ in 0..2 { sea.raise_stone() }
-  run_for(edit sea, 3)
-  for stone in copy sea.raft.stones { cover_edge(edit sea, stone) }
-  expect_shells_inside_edges(sea)
-
-  // A stone is held by its edge, so that it spins, and is swung through the middle of another. A
-  // narrow window presses them all together too.
-  for _ in 0..30 {
-    held = copy sea.raft.stones[whim.whole(0, sea.raft.stones.size - 1)]
-    sea.reshape([F32(0.1), 1.6, 10][whim.whole(0, 2)])
-    sea.grab(held.at + whim.direction() * held.pumice.radius * 0.75)
-    sea.drag(held.at.mix(sea.raft.stones[whim.whole(0, sea.raft.stones.size - 1)].at, 4))
-    for _ in 0..60 {
-      sea.step()
-      measured += expect_no_clash_between_stones(sea)
-    }
-  }
-
-  expect measured > 50_000
-}
-
-// Larvae that would take anything try each spot, from the stone's edge inward.
-fn cover_edge(edit sea: Sea, stone: Stone) {
-  for inland in 0..12 {
-    for k in 0..126 {
-      outward = direction(F32(k) * 0.05)
-      settle_at(edit sea, stone, outward * (stone.pumice.rim(outward) - F32(inland) * 0.1))
-    }
-  }
-}
-
-// The proof that stones stay apart has to start from somewhere.
-test "the first stones begin apart, whatever the window's shape" {
-  sea = Sea(1, each(0.05, 0.2, 0.35, 0.46, 0.75, 1, 1.6, 2.4, 4, 20))
-  for index, a in sea.raft.stones {
-    for b in sea.raft.stones[..index] {
-      expect (a.at - b.at).length() > a.pumice.bound() + b.pumice.bound() + 0.5
-    }
-  }
 }
 
 test "at nightfall, fresh larvae hatch over the first stone, and count as released" {
@@ -448,10 +304,6 @@ test "the manta stays where it is until the next tick, whatever shape the sea ta
 
 // ## Telling a larva to stick
 
-fn walkers(sea: Sea) -> List<Int> {
-  sea.population.larvae.filter((_, larva) => larva.is_exploring()).keys()
-}
-
 test "a walker sticks just when no shell is in the way, and nobody else is changed" {
   set_time_limit(4m)
   var sea = Sea(1, 1.6), refused = 0, taken_since = 0
@@ -488,34 +340,6 @@ test "a walker sticks just when no shell is in the way, and nobody else is chang
   }
 
   expect refused > taken_since > 0
-}
-
-test "the rules hold if larvae are told to stick as they land, while the viewer meddles" {
-  set_time_limit(4m)
-  seed = each(1, 2)
-  var sea = Sea(seed, 1.6), whim = Dice(seed + 100), told = Set<Int>()
-  for _ in 0..150 {
-    (before, logged) = (copy sea.population, logbook.Logbook.of(sea))
-    meddle(edit sea, edit whim)
-    for _ in 0..whim.whole(1, 50) {
-      sea.step()
-      for id in walkers(sea) {
-        if id % 2 == 0 and sea.stick(id) { told.add(id) }
-      }
-
-      expect_no_clash_between_stones(sea)
-    }
-
-    expect_rules_kept(before, sea.population)
-    logbook.expect_kept_up(logged, before, sea)
-    expect_shells_apart(sea)
-  }
-
-  expect_shells_inside_edges(sea)
-  all = sea.population.colonies.flat_map(home => home.barnacles)
-  expect all.all(one => one.was_told == told.has(one.id))
-  expect all.all(one => told.has(one.id) or one.appraisal.score() >= one.reserve.standard())
-  expect told.size > 200 and all.count(one => one.settled_at > 0 and not one.was_told) > 20
 }
 
 test "barnacles that were told to stick grow and breed just as if they had chosen" {
