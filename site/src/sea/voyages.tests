@@ -1,7 +1,11 @@
 import ../rules/appraisal { Appraisal }
 import ../rules/colony { Barnacle, Spot }
 import ../rules/reserve { Reserve }
+import ../testing/measuring { expect_shells_inside_edges }
+import ./day
+import ./geometry { is_within }
 import ./leaving { can_be_caught }
+import ./pumice { point_of }
 import ./sea {
   Sea, after_a_departure, fill, run_for, send_off, with_four_full, with_three_finished,
 }
@@ -358,4 +362,44 @@ test "only a new shape gives a stone more time, and only if the view could reach
   run_for(edit sea, 4)
   sea.reshape(F32(aspect), vec2(F32(overshoot), 0))
   expect sea.raft.stones[2].afloat_until == until
+}
+
+test "after a stone has sailed on, each of the others still has its own colony" {
+  set_time_limit(2m)
+  var sea = after_a_departure(), hatched = 0
+  gone = copy sea.population.colonies[0]
+  while sea.ticks < 84 * tick.per_second {
+    so_far = sea.population.census().released
+    sea.step()
+
+    // A walker never thinks that there's room on top of a shell that was there when it looked.
+    for _, larva in sea.population.larvae {
+      :exploring(walk) = larva.activity else continue
+      if walk.ticks == 0 or walk.ticks % 24 != 0 or not walk.appraisal.found_room() { continue }
+      expect sea.population.colonies[walk.stone].barnacles.all(
+        one => one.settled_at == sea.ticks or not walk.spot.is_within(one.radius, one.spot)
+      )
+    }
+
+    if not day.is_hatching_time(sea.ticks) { continue }
+    for id in so_far..sea.population.census().released {
+      expect is_over_a_parent(sea.pose(sea.population.larvae[id]).0, sea)
+      hatched += 1
+    }
+  }
+
+  expect hatched > 50 and sea.population.colonies[0] == gone
+  expect_shells_inside_edges(sea)
+  for stone in sea.raft.stones {
+    expect sea.population.colonies[stone.id].barnacles.any(barnacle => barnacle.radius > 55)
+  }
+}
+
+fn is_over_a_parent(at: Vec2, sea: Sea) -> Bool {
+  stone = sea.raft.stone_at(at) else return false
+  home = sea.population.colonies[stone.id]
+  home.barnacles.any(
+    parent => is_within(0.5, at, stone.to_sea(point_of(parent.spot)))
+      and home.count_mates(parent.spot, parent.radius) > 0
+  )
 }
