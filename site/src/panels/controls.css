@@ -7,17 +7,3 @@ button:hover:enabled { border-color: var(--primary); }
 
 /* The zoom buttons stand on the footer, however many rows that has. */
 .zoom { position: absolute; inset: auto 0.9rem 100% auto; width: 8rem; pointer-events: auto; }
-
-/* In a low window, the followed larva's card needs the right side. */
-@media (max-height: 480px) {
-  .zoom { inset: auto auto 100% 0; }
-}
-
-@media (max-width: 700px), (max-height: 480px) {
-  button:not(.icon) :global(svg) { display: none; }
-}
-
-@media (max-width: 480px) {
-  .controls { gap: 0.25rem; }
-  button:not(.icon) { padding-inline: 0.5rem; font-size: 0.75rem; }
-}

@@ -10,20 +10,3 @@ h1 { margin: 0; font-size: 1.8rem; font-weight: 400; font-style: italic; }
 p { margin: 0.15rem 0 0; }
 .key { display: flex; align-items: center; gap: 0.5rem; font-size: 0.75rem; color: var(--faint); }
 .key span { width: 3.5rem; height: 5px; border-radius: 3px; background: linear-gradient(90deg, #ffce59, #ff7c86, #8b7cff); }
-
-/* In a small window, the title gives up its room to the card and to whoever is followed. */
-@media (max-width: 700px), (max-height: 480px) {
-  header { padding: 0.2rem 0.7rem 0.35rem; }
-  h1 { font-size: 1.4rem; }
-  .with-card h1 { position: absolute; clip-path: inset(50%); }
-}
-
-/* On the smallest phones, so does the key. */
-@media (max-height: 600px) and (orientation: portrait) {
-  .with-card .key { display: none; }
-}
-
-/* In the lowest windows, closer lines leave room for whoever is followed. */
-@media (max-height: 319px) and (min-width: 481px) {
-  p { line-height: 1.2; }
-}

@@ -67,21 +67,3 @@ li :focus-visible, .large :focus-visible { outline: 2px solid #0d3557; outline-o
   background: #f4eddd;
   color: #2b2318;
 }
-
-@media (orientation: landscape) {
-  .large { grid-template-columns: min(100dvh - 3rem, 100vw - 17rem) 13rem; }
-}
-
-@media (max-width: 700px), (max-height: 480px) {
-  header { padding: 0.35rem 0.6rem; }
-  h2 { font-size: 1.1rem; }
-  .drawer { padding: 0 0.6rem 0.6rem; }
-
-  /* The label goes beside the picture, so that a whole card is in view. */
-  ul { grid-template-columns: repeat(auto-fill, minmax(min(16rem, 100%), 1fr)); gap: 0.5rem; }
-  li { flex-direction: row; gap: 0.5rem; padding: 0.45rem; }
-  .thumbnail { align-self: start; width: min(38%, 7.5rem); margin: 0; }
-  li h4 { font-size: 1.05rem; }
-  li footer { padding-top: 0.2rem; font-size: 0.75rem; }
-  li footer button { padding-inline: 0.5rem; font-size: inherit; }
-}

@@ -29,24 +29,3 @@ dl { display: flex; justify-content: space-between; gap: 0; margin: 0.6rem 0 0; 
 dl div { display: block; }
 dt { font-size: 0.75rem; font-weight: 400; color: var(--faint); }
 dd { margin: 0; }
-
-@media (max-width: 700px), (max-height: 480px) {
-  aside { padding: 0.3rem 0.7rem 0.4rem; }
-}
-
-/* The card is at its narrowest here, and a walker's words have to stay on two lines. */
-@media (max-width: 560px) and (orientation: landscape) {
-  section { gap: 0.25rem; }
-  section button { padding-inline: 0.35rem; }
-}
-
-@media (max-width: 700px) and (orientation: portrait) {
-  aside { width: 100%; background: #041224; }
-}
-
-/* In the lowest windows, closer lines keep the card above the tally. */
-@media (max-height: 319px) and (min-width: 481px) {
-  p, .gauge, dt, dd { line-height: 1.2; }
-  p { min-height: 2.4em; margin: 0 0 0.25rem; }
-  dl { margin-top: 0.25rem; }
-}
