@@ -2,11 +2,11 @@
 import page { Rect }
 import shading { Camera2d, Vec2, direction, vec2 }
 import test_tabs { css, wait }
-import ./layout
 import ./overlay { Overlay }
 import ./picture/marker
 import ./sea/portrait { Outline }
 import ./sea/sea { Sea }
+import ./testing/fitting { expect_readable, expect_uncovered, promised_windows }
 import ./testing/reading { read_title }
 import ./testing/twins { outline_of, place_of, twin_sea }
 import ./testing/viewer { Viewer }
@@ -26,7 +26,7 @@ fn expect_ring_at(pixel: Vec2, outline: Outline, zoom: F32, viewer: Viewer) {
 
   // The ring's line and its dark edge reach a little farther.
   scale = viewer.pixels.x / size.x
-  layout.expect_uncovered(pixel, radius * scale + max(0.088 * scale, 2.2), viewer)
+  expect_uncovered(pixel, radius * scale + max(0.088 * scale, 2.2), viewer)
 }
 
 test "a barnacle at the top of the sea comes out from behind its card, and the view comes back" {
@@ -102,7 +102,7 @@ test "on a phone, a walker, its card and the warning of a leaving stone are all 
   expect read_title(viewer.tab) == "Larva no. {(id + 1).with_commas()}"
   expect viewer.tab.count(css(".story dl")) == 1
   expect viewer.tab.has_text(css(".caption"), "Catch it to keep it.")
-  for words in [".caption", ".story"] { layout.expect_readable(words, viewer.tab, width, height) }
+  for words in [".caption", ".story"] { expect_readable(words, viewer.tab, width, height) }
   expect_in_plain_sight(outline_of(id, twin), 3, viewer)
 }
 
@@ -122,7 +122,7 @@ test "the largest barnacle, at the closest zoom, is clear of a card and a warnin
   for _ in 0..2 { viewer.tab.click("Zoom in") }
   expect read_title(viewer.tab) == "Barnacle no. {(largest.id + 1).with_commas()}"
 
-  for (width, height) in layout.sizes {
+  for (width, height) in promised_windows {
     viewer.tab.set_gpu_drawing(false)
     viewer.resize(width, height)
     viewer.play_for(4s)

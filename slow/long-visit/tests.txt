@@ -1,7 +1,7 @@
 // long-visit.sh runs these on a page that opens with 200 stones sailed, and four full ones afloat.
 import shading
 import test_tabs { BrowserTab, css, in_row, wait }
-import ./layout
+import ./testing/fitting { expect_log_fits, expect_tally_clear }
 import ./testing/reading { barnacles_listed, read_caption, read_names, read_released, read_settled, read_states }
 import ./testing/visits { fast_forward, open_sea }
 
@@ -59,7 +59,7 @@ test "on a small phone, every entry and its buttons can be reached, and the tall
   tab = with_eight_afloat(width, height)
   tab.click("Pause")
   expect read_released(tab).size == "600,000".size
-  layout.expect_tally_clear(tab, width, height)
+  expect_tally_clear(tab, width, height)
 
   tab.click("Stones")
   expect tab.count(css(".afloat li")) == 8 and tab.count(css(".sailed li")) == 200
@@ -75,7 +75,7 @@ test "on a small phone, every entry and its buttons can be reached, and the tall
     expect tab.count(css(".log canvas")) <= 16
   }
 
-  for id in [0, 100, 207] { layout.expect_log_fits(id, tab, width, height) }
+  for id in [0, 100, 207] { expect_log_fits(id, tab, width, height) }
 }
 
 test "the log keeps the focus when a stone sails from under it, or while it's seen large" {
